@@ -1,0 +1,113 @@
+// The words of a line, apart from the numbers, dates, spacing and case that vary between printings.
+import unicode
+
+pub type Symbol = word(Text) | number | calendar | sign(Char)
+
+pub data Token { symbol: Symbol, text: Str }
+
+// `around` matches any line that begins with its head and ends with its tail.
+pub type Wording = exactly(List<Symbol>) | around(head: List<Symbol>, tail: List<Symbol>)
+
+const calendar_names = """
+  MONDAY TUESDAY WEDNESDAY THURSDAY FRIDAY SATURDAY SUNDAY MON TUE TUES WED THU THUR THURS FRI SAT
+  SUN JANUARY FEBRUARY MARCH APRIL MAY JUNE JULY AUGUST SEPTEMBER OCTOBER NOVEMBER DECEMBER
+  JAN FEB MAR APR JUN JUL AUG SEP SEPT OCT NOV DEC AM PM
+  """
+const calendar_words: Set<Text> = Set.of(calendar_names.words().map(word => "{word}"))
+
+type Run = letters | digits | repeated(Char)
+
+fn run_of(char: Char) -> Run {
+  if char.is_digit() {
+    :digits
+  } else if unicode.is_letter(char) {
+    :letters
+  } else {
+    :repeated(char)
+  }
+}
+
+pub fn tokens(line: Str) -> List<Token> {
+  var found = List<Token>(), rest = line.trim_start()
+  while rest.decode_char(0) is some((first, _)) {
+    run = run_of(first)
+    (text, after) = unicode.split_prefix_where(rest, char => run_of(char) == run)
+    symbol: Symbol = match run {
+      :digits => :number
+      :repeated(char) => :sign(char)
+      :letters => {
+        word = unicode.upper(text)
+        if calendar_words.has(word) { :calendar } else { :word(word) }
+      }
+    }
+
+    found.push(Token { symbol, text })
+    rest = after.trim_start()
+  }
+
+  found
+}
+
+pub fn symbols(line: Str) -> List<Symbol> { tokens(line).map(token => token.symbol) }
+
+pub fn Wording.matches(self, line: [Symbol]) -> Bool {
+  match self {
+    :exactly(all) => line == all
+    :around(head, tail) => line.size >= head.size + tail.size
+      and line.first_items(head.size) == head
+      and line.last_items(tail.size) == tail
+  }
+}
+
+pub fn Wording.fixed(self) -> List<Symbol> {
+  match self {
+    :exactly(all) => all
+    :around(head, tail) => head + tail
+  }
+}
+
+pub fn Wording.word_count(self) -> Int { @fixed().count(symbol => symbol is :word(_)) }
+
+fn Wording.ends(self) -> ([Symbol], [Symbol]) {
+  match self {
+    :exactly(all) => (all, all)
+    :around(head, tail) => (head, tail)
+  }
+}
+
+fn common_start(a: [Symbol], b: [Symbol]) -> Int {
+  var size = 0
+  while size < a.size and size < b.size and a[size] == b[size] { size += 1 }
+  size
+}
+
+// Keeps what the two have in common at each end, so that it matches whatever either of them does.
+pub fn Wording.shared_with(self, other: Wording) -> Wording {
+  if self == other { return self }
+  (head, tail) = @ends()
+  (other_head, other_tail) = other.ends()
+  head_size = common_start(head, other_head)
+
+  // The head and the tail mustn't overlap in the shorter line.
+  room_left = min(@fixed().size, other.fixed().size) - head_size
+  tail_size = min(common_start(tail.reversed(), other_tail.reversed()), room_left)
+  :around(copy head.first_items(head_size), copy tail.last_items(tail_size))
+}
+
+fn Symbol.describe(self) -> Text {
+  match self {
+    :word(word) => word
+    :number => "<number>"
+    :calendar => "<date>"
+    :sign(char) => "{char}"
+  }
+}
+
+pub fn Wording.describe(self) -> Text {
+  shown: List<Symbol> = match self {
+    :exactly(all) => all
+    :around(head, tail) => head + [Symbol.sign('…')] + tail
+  }
+
+  shown.map(symbol => symbol.describe()).join(" ")
+}
