@@ -48,3 +48,5 @@ pub fn as_printed(line: Str) -> Text {
 
   text
 }
+
+pub fn indent(text: Str) -> Int { text.size - text.trim_start().size }

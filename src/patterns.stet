@@ -1,0 +1,130 @@
+// Learns the fixed features of every kind of line but an animal's: its wording and its indent.
+import unicode
+import ./marks { Kind, Sample }
+import ./printout
+import ./wording { Symbol, Wording }
+
+// A colon that comes later than this is part of a sentence, and doesn't end a label.
+const max_label_words = 3
+
+pub data Pattern {
+  kind: Kind,
+  wording: Wording,
+  indent: Int?,    // This is none if the samples differ, as centered lines do.
+  wide_gaps: Int,  // The most that any sample had.
+}
+
+// A kind can have several patterns, as a page has a title, column names and a footer.
+pub fn learn(samples: [Sample]) -> List<Pattern> {
+  var patterns = List<Pattern>()
+  for sample in samples {
+    if sample.kind is not :animal { absorb(edit patterns, Pattern.of(sample)) }
+  }
+
+  patterns
+}
+
+fn absorb(edit patterns: List<Pattern>, take new: Pattern) {
+  for edit known in patterns {
+    if known.merged_with(new) is some(merged) {
+      known = merged
+      return
+    }
+  }
+
+  patterns.push(new)
+}
+
+fn Pattern.of(sample: Sample) -> Pattern {
+  line = wording.symbols(sample.text)
+  signs = line.find_where(symbol => symbol is not :sign(_)) else line.size
+  learned: Wording = match sample.kind {
+    :room | :hold => :around(copy line.first_items(label_size(line) else (signs + 1)), [])
+    :note => :around(copy line.first_items(label_size(line) else signs), [])
+    :page | :columns | :animal | :subtotal | :total => :exactly(line)
+  }
+
+  Pattern {
+    kind: if sample.kind is :columns { :page } else { sample.kind },
+    wording: learned,
+    indent: printout.indent(sample.text),
+    wide_gaps: wide_gaps(sample.text),
+  }
+}
+
+// How many symbols there are in a label such as "** MEDICAL HOLD:", if the line begins with one.
+fn label_size(line: [Symbol]) -> Int? {
+  colon = try line.find(:sign(':'))
+  words = line[..colon].count(symbol => symbol is not :sign(_))
+  if words <= max_label_words { colon + 1 } else { none }
+}
+
+// Runs of three or more spaces, which a row of columns has and a sentence seldom does.
+fn wide_gaps(text: Str) -> Int {
+  text.split_text("   ").filter(part => not part.is_blank()).size - 1
+}
+
+// Returns none if too little would be left to know the lines by.
+fn Pattern.merged_with(self, other: Pattern) -> Pattern? {
+  if @kind != other.kind { return none }
+  shared = @wording.shared_with(other.wording)
+  has_same_indent = @indent == other.indent
+  is_alike = match @kind {
+    // A page heading is left out of the entries, so it has to be known by most of its words.
+    :page | :columns => @wording == other.wording
+      or shared.word_count() * 3 > max(@wording.word_count(), other.wording.word_count()) * 2
+    :subtotal | :total => @wording == other.wording or shared.word_count() > 0
+    :room => has_same_indent or not shared.fixed().is_empty()
+    :note | :hold | :animal => has_same_indent and @wording == other.wording
+  }
+
+  if not is_alike { return none }
+  Pattern {
+    kind: @kind,
+    wording: shared,
+    indent: if has_same_indent { @indent } else { none },
+    wide_gaps: max(@wide_gaps, other.wide_gaps),
+  }
+}
+
+// How well a line fits: 0 if it doesn't, 1 by its wording or its indent alone, and by both, 1 more
+// for each fixed symbol.
+fn Pattern.score(self, text: Str, line: [Symbol]) -> Int {
+  if not @wording.matches(line) { return 0 }
+  is_in_place = @indent is none or @indent == printout.indent(text)
+  fixed = @wording.fixed().size
+  if fixed > 0 {
+    return if is_in_place { 1 + fixed } else { 1 }
+  }
+
+  // An indent alone mustn't take in line noise, or the columns of a smudged animal line.
+  is_prose = is_mostly_words(text) and wide_gaps(text) <= max(@wide_gaps, 1)
+  if is_in_place and is_prose { 1 } else { 0 }
+}
+
+fn is_mostly_words(text: Str) -> Bool {
+  ink = text.char_list().filter(char => char != ' ')
+  ink.count(char => char.is_digit() or unicode.is_letter(char)) * 2 >= ink.size
+}
+
+// The patterns that tie for the best fit.
+pub fn best_fits(patterns: [Pattern], text: Str) -> List<Pattern> {
+  line = wording.symbols(text)
+  var best = List<Pattern>(), best_score = 1
+  for pattern in patterns {
+    score = pattern.score(text, line)
+    if score > best_score {
+      best.clear()
+      best_score = score
+    }
+
+    if score == best_score { best.push(pattern) }
+  }
+
+  best
+}
+
+pub fn Pattern.describe(self) -> List<Text> {
+  place = if @indent is some(indent) { "column {indent + 1}" } else { "any column" }
+  [@kind.name, place, @wording.describe()]
+}
