@@ -1,0 +1,157 @@
+// Learns the columns of an animal's line, and reads other lines by them.
+import unicode
+import ./marks { BadMarks, Sample }
+
+// Ids and dates have this many digits. Ages and weights, whose shapes vary, seldom do.
+const min_code_digits = 3
+
+// Positions count characters from 0, and `end` is the first one after.
+pub data Column {
+  name: Text,
+  start: Int,
+  end: Int,
+  shapes: List<Text> = [],  // If there are any, a cell has to have one of them.
+}
+
+data Word { text: Text, start: Int, end: Int }
+
+fn words_of(line: Str) -> List<Word> {
+  var words = List<Word>()
+  for at, char in line.char_list() {
+    if char is ' ' | '|' { continue }
+    if words.last()?.end != at { words.push(Word { text: "", start: at, end: at }) }
+    edit word = words[words.size - 1]
+    word.text.push_char(char)
+    word.end = at + 1
+  }
+
+  words
+}
+
+fn Column.overlaps(self, word: Word) -> Bool { word.start < @end and @start < word.end }
+
+// "D-01" has the shape "A-9".
+fn shape(cell: Str) -> Text {
+  var classes = cell.char_list().map(char => {
+    if char.is_digit() { '9' } else if unicode.is_letter(char) { 'A' } else { char }
+  })
+
+  classes.dedup()
+  classes.map(char => "{char}").join("")
+}
+
+pub fn learn(samples: [Sample]) -> List<Column> {
+  animals = samples.filter(sample => sample.kind is :animal)
+  details = animals.flat_map(sample => words_of(sample.text))
+  heading = find_heading(samples, details) else fail BadMarks {
+    message: "no page heading lines up with the animals' details: mark their column names as 'columns'",
+  }
+
+  underlines = samples.filter(is_underlining).flat_map(sample => words_of(sample.text))
+  var columns = divide(heading, details + underlines)
+  rows = animals.map(sample => cells(columns, sample.text) else panic("a sample fits its columns"))
+  for at, edit column in columns {
+    if rows.all(row => row[at].bytes.count(byte => byte.is_digit()) >= min_code_digits) {
+      for row in rows { column.shapes.push_unique(shape(row[at])) }
+    }
+  }
+
+  // Something has to tell an animal from a sentence, so failing a code, it's the first cell.
+  if columns.all(column => column.shapes.is_empty()) {
+    for row in rows { columns[0].shapes.push_unique(shape(row[0])) }
+  }
+
+  columns
+}
+
+// The line marked `columns`, or else the page heading whose words line up best with the details.
+fn find_heading(samples: [Sample], details: [Word]) -> List<Word>? {
+  var best = List<Word>(), most_aligned = 1
+  for sample in samples {
+    words = words_of(sample.text)
+    if not sample.text.char_list().any(unicode.is_letter) { continue }
+    if sample.kind is :columns { return words }
+    if sample.kind is not :page { continue }
+    aligned =
+      words.count(word => details.any(cell => cell.start == word.start or cell.end == word.end))
+    if aligned > most_aligned and aligned * 3 >= words.size * 2 {
+      best = words
+      most_aligned = aligned
+    }
+  }
+
+  if best.is_empty() { none } else { best }
+}
+
+// A line such as "---- ------ ---" shows each column's full width.
+fn is_underlining(sample: Sample) -> Bool {
+  sample.kind is :page
+    and sample.text.words().count() > 1
+    and sample.text.bytes.all(byte => byte is ' ' | '-' | '=' | '_')
+}
+
+// Splits the page wherever every sample has a space.
+fn divide(heading: [Word], below: [Word]) -> List<Column> {
+  var strips = List<Column>()
+  for word in (heading + below).sorted_by(word => word.start) {
+    if strips.last() is some(last) and word.start <= last.end {
+      strips[strips.size - 1].end = max(last.end, word.end)
+    } else {
+      strips.push(Column { name: "", start: word.start, end: word.end })
+    }
+  }
+
+  var columns = List<Column>()
+  for strip in strips {
+    name = heading.filter(word => strip.overlaps(word)).map(word => word.text).join(" ")
+    is_filled = below.any(word => strip.overlaps(word))
+    if columns.last() is some(last) and continues(last, Column { ..strip, name }, is_filled) {
+      joined = "{last.name} {name}"
+      columns[columns.size - 1] = Column { name: joined.trim(), start: last.start, end: strip.end }
+    } else {
+      columns.push(Column { ..strip, name })
+    }
+  }
+
+  columns
+}
+
+// A strip with no name holds a cell's second word, and one with no cells holds a name's. But a
+// column of holds is often empty in every sample.
+fn continues(last: Column, strip: Column, is_filled: Bool) -> Bool {
+  strip.name.is_empty()
+    or not is_filled and strip.start == last.end + 1 and not strip.is_for_holds()
+}
+
+pub fn Column.is_for_holds(self) -> Bool {
+  unicode
+    .split_where(@name, char => not unicode.is_letter(char))
+    .any(word => word.upper_ascii() is "HOLD" | "HOLDS" | "HLD")
+}
+
+// Returns none if a word crosses from one column into the next, or is left of them all.
+fn cells(columns: [Column], line: Str) -> List<Text>? {
+  var row = List.filled(columns.size, List<Text>())
+  for word in words_of(line) {
+    at = try columns.find_last_where(column => column.start < word.end)
+    if at > 0 and columns[at - 1].overlaps(word) { return none }
+    row[at].push(word.text)
+  }
+
+  row.map(words => words.join(" "))
+}
+
+// Returns a cell for each column, if the line has an animal's fixed features.
+pub fn read_animal(columns: [Column], line: Str) -> List<Text>? {
+  row = try cells(columns, line)
+  for at, column in columns {
+    if not column.shapes.is_empty() and not column.shapes.has(shape(row[at])) { return none }
+  }
+
+  if row.count(cell => not cell.is_empty()) * 2 >= row.size { row } else { none }
+}
+
+pub fn Column.describe(self) -> List<Text> {
+  shapes = if @shapes.is_empty() { "" } else { ", shaped like {@shapes.join(" or ")}" }
+  ["animal", "columns {@start + 1}-{@end}", "{@name}{shapes}"]
+}
