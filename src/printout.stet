@@ -50,3 +50,5 @@ pub fn as_printed(line: Str) -> Text {
 }
 
 pub fn indent(text: Str) -> Int { text.size - text.trim_start().size }
+
+pub fn is_damaged(text: Str) -> Bool { text.contains("{damage}") }

@@ -1,0 +1,73 @@
+// Reads what varies in a line, once its kind is known: a room's name, a note's text or a count.
+import ./wording { Symbol, Token, Wording }
+
+const decoration = ascii_set(" *=-#<>[]~_|")
+const continuation_marks: List<Text> = ["CONT", "CONTD", "CONT'D", "CONTINUED"]
+
+// Any other label, such as "DIET:", is part of what the note says.
+const note_labels: List<Text> = ["NOTE", "NOTES", "MEMO", "COMMENT", "COMMENTS", "REMARKS"]
+
+// A heading that's repeated on a new page gives the same name, with or without "(continued)".
+pub fn room_name(line: Str, learned: Wording) -> Text {
+  fixed = learned.fixed()
+
+  // The label of "WARD 2: CATS" stays, since its number tells one room from another.
+  has_label = fixed.has(:sign(':')) and not fixed.has(:number)
+  heading = if has_label and line.cut(':') is (_, some(rest)) { rest } else { line }
+  spaced = heading.replace("(", " (")
+  name = spaced.words().filter(word => not is_continuation_mark(word)).join(" ")
+  name.trim_chars(decoration)
+}
+
+fn is_continuation_mark(word: Str) -> Bool {
+  continuation_marks.has(word.trim_chars(ascii_set("()[].-*")).upper_ascii())
+}
+
+pub fn remark(line: Str) -> Text {
+  text = line[line.skip(0, decoration)..]
+  (label, rest) = text.cut(':')
+  body = if rest is some(after) and note_labels.has(label.upper_ascii()) { after } else { text }
+  body.words().list().join(" ")
+}
+
+// A room's name may have numbers too. The count is the number that's labeled as one, or else the
+// first after a colon, the one that begins the line or the last.
+pub fn count(line: Str) -> Int? {
+  plain = without_thousands_commas(line)
+  tokens = wording.tokens(plain)
+  var numbers = List<Int>()
+  for at, token in tokens {
+    if token.symbol is :number and symbol_at(tokens, at + 1) != Symbol.sign(':') {
+      numbers.push(at)
+    }
+  }
+
+  likeliest = numbers.find_where(at => is_labeled_as_count(tokens, at))
+    else numbers.find_where(at => follows_colon(tokens, at))
+    else numbers.find(0)
+  chosen = if likeliest is some(index) { numbers[index] } else { try numbers.last() }
+  tokens[chosen].text.to_int()
+}
+
+fn symbol_at(tokens: [Token], at: Int) -> Symbol? { tokens.get(at)?.symbol }
+
+fn follows_colon(tokens: [Token], at: Int) -> Bool {
+  symbol_at(tokens, at - 1) is some(:sign(':' | '='))
+}
+
+// As in "TOTAL: 4" and "4 ANIMALS", but not the first number of "101 ANIMALS: 4".
+fn is_labeled_as_count(tokens: [Token], at: Int) -> Bool {
+  before = symbol_at(tokens, if follows_colon(tokens, at) { at - 2 } else { at - 1 })
+  if before is some(:word("TOTAL" | "SUBTOTAL" | "COUNT" | "ANIMALS")) { return true }
+  symbol_at(tokens, at + 1) is some(:word("ANIMAL" | "ANIMALS"))
+    and not follows_colon(tokens, at + 3)
+}
+
+fn without_thousands_commas(line: Str) -> Text {
+  line.words()
+    .map(word => {
+      is_number = word.bytes.all(byte => byte.is_digit() or byte == ',')
+      if is_number { word.replace(",", "") } else { "{word}" }
+    })
+    .join(" ")
+}

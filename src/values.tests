@@ -1,0 +1,31 @@
+fn name(label: Str, line: Str) -> Text { room_name(line, :around(wording.symbols(label), [])) }
+
+test "a room's name is the same on every page" {
+  ending = each("", " (CONTINUED)", "(cont.)", "  - Cont'd", " ***")
+  expect name("ROOM:", "ROOM:  DOG RUN 1{ending}") == "DOG RUN 1"
+}
+
+expect name("*", "  *** CATS ***") == "CATS"
+expect name("WARD 1:", "WARD 2: CATS") == "WARD 2: CATS"
+expect name("", "DOGS: NORTH") == "DOGS: NORTH"
+
+expect remark("   Note:  shy   at first") == "shy at first"
+expect remark(" ** DIET: wet food") == "DIET: wet food"
+
+test "the count is told from a line's other numbers" {
+  line = each(
+    "SUBTOTAL FOR RUN 1:  4",
+    "SUBTOTAL 101: 4",
+    "4 in ward 2",
+    "Ward 2 has 4 animals (1 on hold)",
+    "ROOM: 101  ANIMALS: 4",
+    "ROOM: 101  TOTAL = 4  HOLDS: 1",
+    "RUN 1 TOTAL 4 OF 12",
+    "RUN 1 ........ 4",
+  )
+  expect count(line) == 4
+}
+
+expect count("TOTAL: 1,204") == 1204
+expect count("SUBTOTAL FOR RUN 1:") is none
+expect count("TOTAL: 99999999999999999999") is none
