@@ -104,12 +104,13 @@ fn divide(heading: [Word], below: [Word]) -> List<Column> {
   var columns = List<Column>()
   for strip in strips {
     name = heading.filter(word => strip.overlaps(word)).map(word => word.text).join(" ")
+    named = Column { name, start: strip.start, end: strip.end }
     is_filled = below.any(word => strip.overlaps(word))
-    if columns.last() is some(last) and continues(last, Column { ..strip, name }, is_filled) {
-      joined = "{last.name} {name}"
+    if columns.last() is some(last) and continues(last, named, is_filled) {
+      joined = "{last.name} {named.name}"
       columns[columns.size - 1] = Column { name: joined.trim(), start: last.start, end: strip.end }
     } else {
-      columns.push(Column { ..strip, name })
+      columns.push(named)
     }
   }
 

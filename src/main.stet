@@ -1,32 +1,72 @@
 // The command line and the files. No other module uses a port.
 import cli
 import io
-import ./marks
+import system
+import ./layout { Layout }
+import ./marks { BadMarks }
 import ./printout
+
+table Exit     | code: u8 {
+  clean        | 0
+  needs_review | 1
+  failed       | 2
+}
 
 // Recovers animal records from a shelter's paged inventory report.
 data Options { command: Command }
 
 type Command =
-  | sheet(report: cli.File)  // print a report with a margin to mark sample lines in
+  | sheet(report: cli.File)               // print a report with a margin to mark sample lines in
+  | learn(marks: cli.File)                // show the fixed features of the marked lines
+  | classify(report: cli.File, Classify)  // print a report with each line's kind in the margin
+
+data Classify {
+  marks: cli.File,  // the sheet with the marked lines
+}
 
 Options is cli.Cli { command as "COMMAND" }
+Classify is cli.Cli { marks as "-m --marks FILE" }
 
-fn print_sheet(report: cli.File) -> u8 {
+fn read_layout(sheet: cli.File) -> Layout { Layout.learn(marks.parse(io.read(sheet.path()))) }
+
+fn print_sheet(report: cli.File) -> Exit {
   lines = printout.read(io.read(report.path()))
   Console.print(marks.instructions)
   for line in lines { Console.print(marks.sheet_row("", line)) }
 
-  0
+  :clean
 }
 
-fn run(command: Command) -> u8 {
+fn print_features(sheet: cli.File) -> Exit {
+  Console.print(read_layout(sheet).describe().trim_end())
+  :clean
+}
+
+fn print_classified(report: cli.File, options: Classify) -> Exit {
+  lines = read_layout(options.marks).classify(io.read(report.path()))
+  for line in lines { Console.print(marks.sheet_row(line.mark(), line.printed)) }
+
+  if lines.any(line => line.is_unclassified()) { :needs_review } else { :clean }
+}
+
+fn run(command: Command) -> Exit {
   match command {
     :sheet(report) => print_sheet(report)
+    :learn(sheet) => print_features(sheet)
+    :classify(report, options) => print_classified(report, options)
   }
 }
 
 fn main() -> u8 {
   options = cli.read<Options>("kennel") catch e { return cli.report(e) }
-  run(options.command) catch e { io.report(2, "kennel: {e}") }
+  exit = run(options.command) catch e {
+    message = match e {
+      BadMarks(bad) => "in the marks, {bad.message}"
+      io.Error(error) => "{error}"
+    }
+
+    return io.report(Exit.failed.code, "kennel: {system.unquoted_line(message)}")
+  }
+
+  exit.code
 }

@@ -6,6 +6,11 @@ import ./printout { PrintedLine }
 
 pub type Kind = page | columns | room | animal | note | hold | subtotal | total
 
+// The line of column names is one of the page's headings.
+pub fn Kind.classified_as(self) -> Kind {
+  if self is :columns { :page } else { self }
+}
+
 // `row` is where the sample is in the marks file.
 pub data Sample { row: Int, kind: Kind, text: Text }
 

@@ -45,7 +45,7 @@ fn Pattern.of(sample: Sample) -> Pattern {
   }
 
   Pattern {
-    kind: if sample.kind is :columns { :page } else { sample.kind },
+    kind: sample.kind.classified_as(),
     wording: learned,
     indent: printout.indent(sample.text),
     wide_gaps: wide_gaps(sample.text),

@@ -1,0 +1,78 @@
+// All that's learned from the marked samples, and the classifying of other lines by it.
+import unicode
+import ./columns { Column }
+import ./lines { Content, Line, kind_of }
+import ./marks { BadMarks, Kind, Sample }
+import ./patterns { Pattern }
+import ./printout
+import ./values
+
+// A short report may have no notes, holds or total to mark.
+const required_kinds: List<Kind> = [:page, :room, :animal, :subtotal]
+
+pub type Layout { patterns: List<Pattern>, pub readonly columns: List<Column> }
+
+pub fn Layout.learn(samples: [Sample]) -> Layout {
+  for kind in required_kinds {
+    if not samples.any(sample => sample.kind.classified_as() == kind) {
+      fail BadMarks { message: "no line is marked as '{kind.name}'" }
+    }
+  }
+
+  layout = Layout { patterns: patterns.learn(samples), columns: columns.learn(samples) }
+  for sample in samples { layout.check_sample(sample) }
+
+  layout
+}
+
+// Marks that contradict each other are refused, since they'd misread the other lines too.
+fn Layout.check_sample(self, sample: Sample) {
+  content = @content_of(sample.text)
+  if kind_of(content) == sample.kind.classified_as() { return }
+  reason = if content is :unclassified(doubt) { doubt.message } else { "fits another kind better" }
+  fail BadMarks { message: "line {sample.row} is marked as '{sample.kind.name}', but {reason}" }
+}
+
+pub fn Layout.classify(self, report: [u8]) -> List<Line> {
+  printout.read(report).map(printed => Line { content: @content_of(printed.text), printed })
+}
+
+fn Layout.content_of(self, text: Str) -> Content {
+  if text.is_empty() { return :blank }
+  if printout.is_damaged(text) { return :unclassified(:damaged) }
+
+  fits = patterns.best_fits(@patterns, text)
+  is_heading = fits.any(fit => fit.kind is :page)
+
+  // Columns say more about a line than an indent does, but no more than fixed words do.
+  if not is_heading and columns.read_animal(@columns, text) is some(cells) {
+    is_contested = fits.any(fit => fit.wording.word_count() > 0)
+    return if is_contested { :unclassified(:ambiguous) } else { :animal(cells) }
+  }
+
+  best = fits.first() else return :unclassified(:no_fit)
+  if fits.any(fit => fit.kind != best.kind) { return :unclassified(:ambiguous) }
+  read_as(best, text) else :unclassified(:no_value)
+}
+
+fn read_as(pattern: Pattern, text: Str) -> Content? {
+  match pattern.kind {
+    :page | :columns => :page
+    :room => {
+      name = values.room_name(text, pattern.wording)
+      if name.is_empty() { none } else { :room(name) }
+    }
+    :note => :note(values.remark(text))
+    :hold => :hold(values.remark(text))
+    :subtotal => :subtotal(try values.count(text))
+    :total => :total(try values.count(text))
+    :animal => panic("an animal's line has columns, and no pattern")
+  }
+}
+
+pub fn Layout.describe(self) -> Text {
+  var rows: List<List<Text>> = [["KIND", "WHERE", "FIXED FEATURES"]]
+  rows += @patterns.sorted_by(pattern => Int(pattern.kind)).map(pattern => pattern.describe())
+  rows += @columns.map(column => column.describe())
+  unicode.format_table(rows, [])
+}
