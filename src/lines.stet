@@ -39,3 +39,4 @@ pub fn Line.mark(self) -> Text {
 }
 
 pub fn Line.is_unclassified(self) -> Bool { @content is :unclassified(_) }
+pub fn Line.is_animal(self) -> Bool { @content is :animal(_) }

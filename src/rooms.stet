@@ -1,0 +1,124 @@
+// Reassembles classified lines into rooms, and each room's lines into its animals' entries.
+import ./lines { Line }
+
+// An animal's line and all that follows it, page headings included. `start` and `end`, here and in
+// a Room, are indexes into the report's lines.
+pub data Entry { start: Size, lines: List<Line> }
+
+pub data Room {
+  name: Text?,  // This is none for animals that come under no heading.
+  start: Size,
+  end: Size,
+  entries: List<Entry>,
+  subtotal: Int?,
+}
+
+pub fn Room.is_flagged(self) -> Bool { @subtotal != @entries.size }
+
+// Only these end an entry. Page headings, blank lines and the room's repeated heading don't.
+spec fn ends_entry(line: Line, room: Text?) -> Bool {
+  match line.content {
+    :animal(_) | :subtotal(_) | :total(_) => true
+    :room(name) => room != name
+    :page | :blank | :note(_) | :hold(_) | :unclassified(_) => false
+  }
+}
+
+// The entry is an animal's line and every line after it, up to the first that ends it.
+spec fn is_whole(entry: Entry, room: Text?, report: [Line]) -> Bool {
+  end = entry.start + entry.lines.size
+  entry.start < end <= report.size
+    and entry.lines == report[entry.start..end]
+    and report[entry.start].is_animal()
+    and (every at in entry.start + 1..end { not ends_entry(report[at], room) })
+    and (end == report.size or ends_entry(report[end], room))
+}
+
+// The room has an entry for each of its animal lines, and the name and subtotal that were printed.
+spec fn is_as_printed(room: Room, report: [Line]) -> Bool {
+  room.start < room.end <= report.size
+    and room.entries.size == report[room.start..room.end].count(line => line.is_animal())
+    and (every entry in room.entries { room.start <= entry.start < room.end })
+    and (if room.name is not none { report[room.start].content is :room(_) })
+    and (every at in room.start..room.end {
+      if report[at].content is :room(name) { room.name == name }
+    })
+    and room.is_flagged()
+      == not (report[room.end - 1].content is :subtotal(count) and count == room.entries.size)
+}
+
+pub fn assemble(report: [Line]) -> List<Room> {
+  // A page break never separates an animal from its notes or its hold.
+  claim every room in result {
+    every entry in room.entries { is_whole(entry, room.name, report) }
+  }
+
+  // A room is flagged exactly when it doesn't end in a subtotal that equals its count.
+  claim every room in result { is_as_printed(room, report) }
+
+  // No animal is lost or invented.
+  claim result.sum(room => room.entries.size) == report.count(line => line.is_animal())
+  claim every at, line in report {
+    if line.is_animal() {
+      any room in result {
+        any entry in room.entries { entry.start == at }
+      }
+    }
+  }
+
+  var rooms = List<Room>(), next = 0
+  while next < report.size {
+    if opens_room(report[next]) {
+      room = read_room(report, next)
+      next = room.end
+      rooms.push(room)
+    } else {
+      next += 1
+    }
+  }
+
+  rooms
+}
+
+// An animal or a subtotal opens a room too, in case the heading couldn't be read.
+fn opens_room(line: Line) -> Bool { line.content is :room(_) | :animal(_) | :subtotal(_) }
+
+fn closes_room(line: Line, name: Text?) -> Bool {
+  line.content is :subtotal(_) | :total(_) or line.content is :room(other) and name != other
+}
+
+fn read_room(report: [Line], start: Size) -> Room {
+  require start < report.size and opens_room(report[start])
+  claim result.start == start and is_as_printed(result, report)
+  claim every entry in result.entries { is_whole(entry, result.name, report) }
+  claim every at in start..result.end {
+    if report[at].is_animal() {
+      any entry in result.entries { entry.start == at }
+    }
+  }
+
+  name: Text? = if report[start].content is :room(heading) { heading } else { none }
+  var end = start
+  while end < report.size and not closes_room(report[end], name) { end += 1 }
+
+  entries = read_entries(report, start, end)
+  if report.get(end)?.content is some(:subtotal(count)) {
+    return Room { name, start, end: end + 1, entries, subtotal: count }
+  }
+
+  Room { name, start, end, entries, subtotal: none }
+}
+
+fn read_entries(report: [Line], start: Size, end: Size) -> List<Entry> {
+  require start <= end <= report.size
+
+  var entries = List<Entry>()
+  for at in start..end {
+    if not report[at].is_animal() { continue }
+    var after = at + 1
+    while after < end and not report[after].is_animal() { after += 1 }
+    entries.push(Entry { start: at, lines: copy report[at..after] })
+  }
+
+  entries
+}
