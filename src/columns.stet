@@ -1,6 +1,7 @@
 // Learns the columns of an animal's line, and reads other lines by them.
 import unicode
 import ./marks { BadMarks, Sample }
+import ./wording
 
 // Ids and dates have this many digits. Ages and weights, whose shapes vary, seldom do.
 const min_code_digits = 3
@@ -125,9 +126,7 @@ fn continues(last: Column, strip: Column, is_filled: Bool) -> Bool {
 }
 
 pub fn Column.is_for_holds(self) -> Bool {
-  unicode
-    .split_where(@name, char => not unicode.is_letter(char))
-    .any(word => word.upper_ascii() is "HOLD" | "HOLDS" | "HLD")
+  wording.plain_words(@name).any(word => word is "HOLD" | "HOLDS" | "HLD")
 }
 
 // Returns none if a word crosses from one column into the next, or is left of them all.

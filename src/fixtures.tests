@@ -1,9 +1,26 @@
 // What several modules' tests share.
+import ./layout { Layout }
 import ./lines { Content, Line }
+import ./marks
 import ./printout { PrintedLine }
 
 pub const example_report: Str = embed "../examples/report.txt"
 pub const example_marks: Str = embed "../examples/marks.txt"
+
+// A small report format, for tests that write their own reports.
+pub const small_marks = """
+  page    |SHELTER LIST PAGE 1
+  page    |ID    NAME  STATUS    HOLD
+  room    |ROOM: DOGS
+  animal  |A100  REX   AVAILABLE
+  note    |   NOTE: shy
+  note    |      at first
+  hold    |  LEGAL: court case
+  subtotal|COUNT: 1
+  total   |TOTAL: 1
+  """
+
+pub fn small_layout() -> Layout { Layout.learn(marks.parse(small_marks)) }
 
 pub fn numbered(contents: [Content]) -> List<Line> {
   List.filled_by(contents.size, at => {

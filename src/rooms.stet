@@ -13,6 +13,11 @@ pub data Room {
   subtotal: Int?,
 }
 
+pub fn Entry.cells(self) -> [Text] {
+  :animal(cells) = @lines[0].content else panic("an entry begins with an animal's line")
+  cells
+}
+
 pub fn Room.is_flagged(self) -> Bool { @subtotal != @entries.size }
 
 // Only these end an entry. Page headings, blank lines and the room's repeated heading don't.

@@ -24,10 +24,13 @@ fn is_continuation_mark(word: Str) -> Bool {
 }
 
 pub fn remark(line: Str) -> Text {
-  text = line[line.skip(0, decoration)..]
-  (label, rest) = text.cut(':')
-  body = if rest is some(after) and note_labels.has(label.upper_ascii()) { after } else { text }
-  body.words().list().join(" ")
+  text = after_note_label(line) else line[line.skip(0, decoration)..]
+  text.words().list().join(" ")
+}
+
+pub fn after_note_label(line: Str) -> Str? {
+  (label, rest) = line.cut(':')
+  if note_labels.has(label.trim_chars(decoration).upper_ascii()) { rest } else { none }
 }
 
 // A room's name may have numbers too. The count is the number that's labeled as one, or else the

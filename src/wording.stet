@@ -50,6 +50,14 @@ pub fn tokens(line: Str) -> List<Token> {
 
 pub fn symbols(line: Str) -> List<Symbol> { tokens(line).map(token => token.symbol) }
 
+// The runs of letters and digits, in capitals.
+pub fn plain_words(text: Str) -> List<Text> {
+  unicode
+    .split_where(text, char => run_of(char) is :repeated(_))
+    .filter(word => not word.is_empty())
+    .map(word => unicode.upper(word))
+}
+
 pub fn Wording.matches(self, line: [Symbol]) -> Bool {
   match self {
     :exactly(all) => line == all

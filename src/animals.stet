@@ -1,0 +1,86 @@
+// Reads an animal's details, notes and holds from its entry.
+import ./columns { Column }
+import ./lines { Line }
+import ./policy { Policy }
+import ./printout
+import ./rooms { Entry }
+import ./values
+
+pub data Animal { room: Text?, cells: List<Text>, notes: Text, holds: List<Text> }
+
+pub fn Animal.read(entry: Entry, room: Text?, columns: [Column], policy: Policy) -> Animal {
+  // No hold line is overlooked, wherever in the entry it is.
+  claim if entry.lines.any(line => line.content is :hold(_)) { not result.holds.is_empty() }
+
+  cells = entry.cells()
+  (notes, hold_lines) = remarks(entry.lines)
+  var holds = hold_lines + holds_in_cells(cells, columns, policy) + holds_in_notes(notes, policy)
+  if room is some(name) and policy.mentions_hold(name) { holds.push("Room: {name}") }
+
+  Animal { room, cells, notes: notes.join(" "), holds }
+}
+
+// Returns the lines of the notes, and each hold with the lines that it's wrapped onto.
+fn remarks(lines: [Line]) -> (List<Text>, List<Text>) {
+  claim result.1.size == lines.count(line => line.content is :hold(_))
+
+  var notes = List<Text>(), holds = List<Text>()
+  var hold_indent: Int? = none
+  for line in lines {
+    if line.content is :hold(text) {
+      holds.push(text)
+      hold_indent = printout.indent(line.printed.text)
+    } else if line.content is :note(text) {
+      if hold_indent is some(indent) and continues_hold(line.printed.text, indent) {
+        holds[holds.size - 1].add(" {text}")
+      } else {
+        if not text.is_empty() { notes.push(text) }
+        hold_indent = none
+      }
+    }
+  }
+
+  (notes, holds)
+}
+
+fn continues_hold(line: Str, hold_indent: Int) -> Bool {
+  printout.indent(line) > hold_indent and values.after_note_label(line) is none
+}
+
+fn holds_in_cells(cells: [Text], columns: [Column], policy: Policy) -> List<Text> {
+  var holds = List<Text>()
+  for at, column in columns {
+    cell = cells[at]
+    is_hold = if column.is_for_holds() { not says_no(cell) } else { policy.mentions_hold(cell) }
+    if is_hold { holds.push("{column.name}: {cell}") }
+  }
+
+  holds
+}
+
+fn says_no(cell: Str) -> Bool {
+  cell.trim_chars("-").upper_ascii() is "" | "N" | "NO" | "NONE"
+}
+
+fn holds_in_notes(lines: [Text], policy: Policy) -> List<Text> {
+  notes = lines.join(" ")
+  var holds = List<Text>()
+  for sentence in notes.split_text(". ") {
+    if policy.mentions_hold(sentence) { holds.push("Note: {sentence}") }
+  }
+
+  // A phrase may span a full stop, and a printer may wrap a line in the middle of a word.
+  if holds.is_empty() and (policy.mentions_hold(notes) or splits_hold_word(lines, policy)) {
+    holds.push("Note: {notes}")
+  }
+
+  holds
+}
+
+fn splits_hold_word(lines: [Text], policy: Policy) -> Bool {
+  for at in 1..lines.size {
+    if policy.mentions_hold("{lines[at - 1].trim_suffix("-")}{lines[at]}") { return true }
+  }
+
+  false
+}

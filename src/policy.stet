@@ -1,0 +1,42 @@
+// The shelter's words for "available" and for "on hold". Case and punctuation don't count.
+import ./wording { plain_words }
+
+const usual_statuses: List<Text> = ["available", "avail", "adoptable", "available for adoption"]
+
+// "Held" alone isn't here, because so many animals like to be.
+const usual_hold_phrases: List<Text> = [
+  "hold", "holds", "held for", "held until", "held pending", "quarantine", "quarantined",
+  "not available", "unavailable", "not adoptable", "not for adoption", "do not adopt",
+  "adoption pending", "pending adoption", "reserved for",
+]
+
+type Phrase = List<Text>
+
+pub type Policy { statuses: List<Phrase>, hold_phrases: List<Phrase> }
+
+// These are added to the usual ones.
+pub fn Policy.new(statuses: [Text] = [], hold_phrases: [Text] = []) -> Policy {
+  Policy {
+    statuses: (usual_statuses + statuses).map(status => plain_words(status)),
+    hold_phrases: (usual_hold_phrases + hold_phrases).map(phrase => plain_words(phrase)),
+  }
+}
+
+pub fn Policy.means_available(self, status: Str) -> Bool { @statuses.has(plain_words(status)) }
+
+pub fn Policy.mentions_hold(self, text: Str) -> Bool {
+  words = plain_words(text)
+  for at in 0..words.size {
+    if @hold_phrases.any(phrase => words[at..].first_items(phrase.size) == phrase) { return true }
+  }
+
+  false
+}
+
+expect Policy().means_available("Avail.")
+expect not Policy().means_available(each("", "NOT AVAILABLE", "AVAILABLE SOON", "READY"))
+expect Policy(["ready"]).means_available("READY")
+
+expect Policy().mentions_hold(each("**HOLD**", "stray-hold", "Not  available yet"))
+expect not Policy().mentions_hold(each("", "quiet household", "likes to be held", "court case"))
+expect Policy([], ["Court case"]).mentions_hold("a court case")
