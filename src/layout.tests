@@ -5,7 +5,7 @@ fn learned(sheet: Str) -> Layout { Layout.learn(marks.parse(sheet)) }
 test "a few marks classify the whole example" {
   classified = learned(example_marks).classify(example_report)
   expect classified.map(line => line.mark().first_bytes(1).pad_end(1, '.')).join("")
-    == "pp.pprannaananpp.pprnhns.ranahanpp.pprns.ranas.tp"
+    == "pp.pprannaanan.pp.pprnhns.ranahan.pp.pprns.ranas.tp"
 }
 
 test "a doubtful line says why" {

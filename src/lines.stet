@@ -40,3 +40,4 @@ pub fn Line.mark(self) -> Text {
 
 pub fn Line.is_unclassified(self) -> Bool { @content is :unclassified(_) }
 pub fn Line.is_animal(self) -> Bool { @content is :animal(_) }
+pub fn Line.is_page_break(self) -> Bool { @content is :page or @printed.is_form_feed }

@@ -15,7 +15,7 @@ test "sheet prints each line beside an empty margin" with scenarios {
   with_tool(() => {
     write_file("short", "ROOM: A\n\u{c}PAGE 2\n")
     expect run_command("sheet short") == CommandResult {
-      stdout: "{marks.instructions}\n            1 |ROOM: A\n            2 |PAGE 2\n",
+      stdout: "{marks.instructions}\n            1 |ROOM: A\n            2 |\n            2 |PAGE 2\n",
     }
   })
 }

@@ -9,7 +9,7 @@ const damage: Char = '\u{fffd}'
 pub data PrintedLine {
   number: Int,  // The line of the file, from 1. A form feed can split one into several.
   text: Text,
-  follows_form_feed: Bool = false,
+  is_form_feed: Bool = false,
 }
 
 pub fn read(bytes: [u8]) -> List<PrintedLine> {
@@ -20,12 +20,12 @@ pub fn read(bytes: [u8]) -> List<PrintedLine> {
   for index, line in decoded.trim_suffix("\u{1a}").lines() {
     parts = line.split(form_feed).list()
     for at, part in parts {
-      if at == 0 and parts.size > 1 and part.is_blank() { continue }
-      lines.push(PrintedLine {
-        number: index + 1,
-        text: as_printed(part),
-        follows_form_feed: at > 0,
-      })
+      if at > 0 {
+        lines.push(PrintedLine { number: index + 1, text: "", is_form_feed: true })
+      }
+
+      if parts.size > 1 and part.is_blank() { continue }
+      lines.push(PrintedLine { number: index + 1, text: as_printed(part) })
     }
   }
 

@@ -6,10 +6,12 @@ expect texts("é\tb\tc") == ["é       b       c"]
 expect texts("a\u{1b}[2J\rb") == ["a\u{fffd}[2J\u{fffd}b"]
 expect texts(['a', 0xff]) == ["a\u{fffd}"]
 
-test "a form feed starts a line, and leaves the file's line numbers alone" {
+test "a form feed is a line of its own, and leaves the file's line numbers alone" {
   expect read("a\u{c}b\n\u{c}c") == [
     PrintedLine { number: 1, text: "a" },
-    PrintedLine { number: 1, text: "b", follows_form_feed: true },
-    PrintedLine { number: 2, text: "c", follows_form_feed: true },
+    PrintedLine { number: 1, text: "", is_form_feed: true },
+    PrintedLine { number: 1, text: "b" },
+    PrintedLine { number: 2, text: "", is_form_feed: true },
+    PrintedLine { number: 2, text: "c" },
   ]
 }

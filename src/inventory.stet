@@ -1,0 +1,88 @@
+// Takes a classified report to a list of animals, with a decision about each.
+import ./animals { Animal }
+import ./audit { Problem }
+import ./availability { Circumstances, Listing }
+import ./columns { Column }
+import ./lines { Line }
+import ./policy { Policy }
+import ./roles { Roles }
+import ./rooms { Room }
+
+pub data Section { room: Room, listings: List<Listing> }
+
+pub data Inventory {
+  columns: List<Column>,
+  roles: Roles,
+  sections: List<Section>,
+  problems: List<Problem>,
+}
+
+// What's known of the whole report, by which each entry is judged.
+data Survey {
+  columns: List<Column>,
+  roles: Roles,
+  times_listed: Map<Text, Int>,
+  may_lack_page: Bool,
+}
+
+pub fn Inventory.extract(report: [Line], columns: [Column], policy: Policy) -> Inventory {
+  // What's proved of the assembled rooms and entries holds for the ones that are listed.
+  claim result.sections.map(section => section.room) == rooms.assemble(report)
+  claim every section in result.sections {
+    section.listings.map(listing => listing.entry) == section.room.entries
+  }
+
+  found = rooms.assemble(report)
+  problems = audit.find_problems(report, found)
+  survey = Survey.of(found, problems, columns, policy)
+  sections = found.map(room => Section { listings: list_room(room, survey, policy), room })
+  Inventory { columns, roles: survey.roles, sections, problems }
+}
+
+fn Survey.of(found: [Room], problems: [Problem], columns: [Column], policy: Policy) -> Survey {
+  var rows = List<[Text]>()
+  for room in found {
+    for entry in room.entries { rows.push(entry.cells()) }
+  }
+
+  roles = Roles.find(columns, rows, policy)
+  var times_listed = Map<Text, Int>()
+  for row in rows { times_listed.increment(roles.identity(row)) }
+
+  may_lack_page = problems.any(problem => problem.fault.suggests_lost_page())
+  Survey { columns, roles, times_listed, may_lack_page }
+}
+
+fn list_room(room: Room, survey: Survey, policy: Policy) -> List<Listing> {
+  claim result.map(listing => listing.entry) == room.entries
+
+  // If a page was lost, a hold may have gone with it.
+  may_lack_page = survey.may_lack_page or room.is_flagged()
+  var listings = List<Listing>()
+  for at, entry in room.entries {
+    animal = Animal.read(entry, room.name, survey.columns, policy)
+    is_left_open = room.subtotal is none and at == room.entries.size - 1
+    status = survey.roles.status.map(column => animal.cells[column])
+    known = Circumstances {
+      has_available_status: if status is some(printed) {
+        policy.means_available(printed)
+      } else {
+        true
+      },
+      may_be_cut_short: is_left_open
+        or may_lack_page and entry.lines.any(line => line.is_page_break()),
+      is_listed_twice: survey.times_listed.get(survey.roles.identity(animal.cells)) != 1,
+    }
+
+    listings.push(Listing(entry, animal, known))
+  }
+
+  listings
+}
+
+// A report with no rooms at all is more likely to be the wrong file than an empty shelter.
+pub fn Inventory.needs_review(self) -> Bool {
+  @sections.is_empty() or not @problems.is_empty() or @sections.any(section => {
+    section.room.is_flagged() or section.listings.any(listing => listing.needs_review())
+  })
+}

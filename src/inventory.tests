@@ -1,0 +1,44 @@
+import ./availability { Obstacle }
+import ./fixtures { small_layout }
+
+const rex = "A100  REX   AVAILABLE"
+const tom = "A200  TOM   AVAILABLE"
+
+fn inventory_of(lines: [Str]) -> Inventory {
+  layout = small_layout()
+  Inventory.extract(layout.classify(lines.join("\n")), layout.columns, Policy())
+}
+
+fn obstacles(lines: [Str]) -> List<List<Obstacle>> {
+  inventory_of(lines).sections.flat_map(section => section.listings.map(each => each.obstacles))
+}
+
+test "a hold or another status withholds a card, and needs no review" {
+  report: List<Str> = ["ROOM: A", rex, tom, "  LEGAL: court", "A300  SAM   ADOPTED", "COUNT: 3"]
+  expect obstacles(report) == [[], [:hold], [:status]]
+  expect not inventory_of(report).needs_review()
+}
+
+test "an unclassified line withholds the card of its own entry alone" {
+  report: List<Str> = ["ROOM: A", rex, "SHELTER LIST PAGE 2", "JAM", tom, "COUNT: 2"]
+  expect obstacles(report) == [[:unclassified_line], []]
+  expect inventory_of(report).needs_review()
+}
+
+test "an entry at a page break is doubted if a page may be lost" {
+  expect obstacles(["ROOM: A", rex, "\u{c}", tom, "COUNT: 2"]) == [[], []]
+  expect obstacles(["ROOM: A", rex, "\u{c}", tom, "COUNT: 5"]) == [[:cut_short], []]
+  expect obstacles(["ROOM: A", rex, "\u{c}{tom}", "COUNT: 5"]) == [[:cut_short], []]
+  expect obstacles(["ROOM: A", rex, "\u{c}", tom, "COUNT: 2", "TOTAL: 9"]) == [[:cut_short], []]
+  expect obstacles(["SHELTER LIST PAGE 1", "ROOM: A", rex, "SHELTER LIST PAGE 3", tom, "COUNT: 2"])
+    == [[:cut_short], []]
+}
+
+expect obstacles(["ROOM: A", rex, tom]) == [[], [:cut_short]]
+expect obstacles(["R??M: A", rex, "COUNT: 1"]) == [[:unknown_room]]
+expect inventory_of([]).needs_review()
+
+test "an animal whose line is reprinted above its hold gets no card" {
+  expect obstacles(["ROOM: A", rex, rex, "  LEGAL: court", "COUNT: 2"])
+    == [[:listed_twice], [:hold, :listed_twice]]
+}

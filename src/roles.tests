@@ -1,0 +1,12 @@
+fn roles_of(titles: [Text], row: [Text]) -> Roles {
+  Roles.find(titles.map(name => Column { name, start: 0, end: 0 }), [row], Policy())
+}
+
+expect roles_of(
+  ["Animal#", "Vaccine Status", "Pet Name", "Status"],
+  ["A1", "DUE", "Rex", "Available"],
+) == Roles { id: 0, name: 2, status: 3 }
+
+expect roles_of(["OUTLOOK"], ["ADOPTABLE"]).status == 0
+expect roles_of(["NAME", "STATUS"], ["AVAIL", "SICK"]).status == 1
+expect roles_of(["BREED"], ["PUG"]) == Roles { id: none, name: none, status: none }
