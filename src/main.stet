@@ -2,9 +2,14 @@
 import cli
 import io
 import system
+import ./inventory { Inventory }
 import ./layout { Layout }
 import ./marks { BadMarks }
+import ./policy { Policy }
 import ./printout
+import ./spreadsheet
+import ./summary
+import ./wording
 
 table Exit     | code: u8 {
   clean        | 0
@@ -19,13 +24,32 @@ type Command =
   | sheet(report: cli.File)               // print a report with a margin to mark sample lines in
   | learn(marks: cli.File)                // show the fixed features of the marked lines
   | classify(report: cli.File, Classify)  // print a report with each line's kind in the margin
+  | extract(report: cli.File, Extract)    // write the table and the cards, and check the counts
 
 data Classify {
   marks: cli.File,  // the sheet with the marked lines
 }
 
+data Extract {
+  marks: cli.File,             // the sheet with the marked lines
+  out: cli.File,               // the folder for animals.csv and cards.html
+  statuses: List<Phrase>,      // another status that means available
+  hold_phrases: List<Phrase>,  // another phrase that means a hold
+}
+
+type Phrase = Text where not wording.plain_words(it).is_empty(), "needs a letter or a digit"
+
+type OutputIsInput {}
+
 Options is cli.Cli { command as "COMMAND" }
 Classify is cli.Cli { marks as "-m --marks FILE" }
+
+Extract is cli.Cli {
+  marks as "-m --marks FILE",
+  out as "-o --out FOLDER",
+  statuses as "--available STATUS",
+  hold_phrases as "--hold PHRASE"
+}
 
 fn read_layout(sheet: cli.File) -> Layout { Layout.learn(marks.parse(io.read(sheet.path()))) }
 
@@ -49,11 +73,30 @@ fn print_classified(report: cli.File, options: Classify) -> Exit {
   if lines.any(line => line.is_unclassified()) { :needs_review } else { :clean }
 }
 
+fn extract(report: cli.File, options: Extract) -> Exit {
+  learned = read_layout(options.marks)
+  lines = learned.classify(io.read(report.path()))
+  found = Inventory.extract(lines, learned.columns, Policy(options.statuses, options.hold_phrases))
+  save(found, options.out.path(), [report.path(), options.marks.path()])
+  Console.print(summary.render(found))
+
+  if found.needs_review() { :needs_review } else { :clean }
+}
+
+fn save(found: Inventory, folder: Path, inputs: [Path]) {
+  table_file: Path = "{folder}/animals.csv"
+  if inputs.any(input => io.is_same_file(input, table_file)) { fail OutputIsInput {} }
+
+  io.make_folders(folder)
+  io.save(table_file, spreadsheet.render(found))
+}
+
 fn run(command: Command) -> Exit {
   match command {
     :sheet(report) => print_sheet(report)
     :learn(sheet) => print_features(sheet)
     :classify(report, options) => print_classified(report, options)
+    :extract(report, options) => extract(report, options)
   }
 }
 
@@ -62,6 +105,7 @@ fn main() -> u8 {
   exit = run(options.command) catch e {
     message = match e {
       BadMarks(bad) => "in the marks, {bad.message}"
+      OutputIsInput(_) => "the output would replace the report or the marks"
       io.Error(error) => "{error}"
     }
 

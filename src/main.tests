@@ -1,5 +1,5 @@
 // These tests run the real main on a simulated machine.
-import server/scenarios { CommandResult, run_command, write_file }
+import server/scenarios { CommandResult, read_file, run_command, write_file }
 import ./fixtures { example_marks, example_report }
 
 fn with_tool(scene: fn()) {
@@ -60,5 +60,85 @@ test "a sheet that nobody has marked is refused" with scenarios {
       exit_code: 2,
       stderr: "kennel: in the marks, no line is marked as 'page'\n",
     }
+  })
+}
+
+const example_table: [u8] = embed "../examples/animals.csv"
+
+test "extract writes the example's table, and checks its counts" with scenarios {
+  with_tool(() => {
+    expect run_command("extract report -m marks -o out") == CommandResult {
+      stdout: """
+        ROOM        EXTRACTED  PRINTED  CARDS  CHECK
+        DOG RUN 1           4        4      2  ok
+        CATTERY             3        3      2  ok
+        SMALL PETS          2        2      2  ok
+
+        9 animals, 6 cards. Nothing needs review.
+
+        """,
+    }
+
+    expect read_file("out/animals.csv") == example_table.utf8_lossy()
+  })
+}
+
+test "a smudged animal line flags its room, and withholds the card above it" with scenarios {
+  with_tool(() => {
+    write_file("report", example_report.replace("A104310", "A1#43?0"))
+    expect run_command("extract report -m marks -o out") == CommandResult {
+      exit_code: 1,
+      stdout: """
+        ROOM        EXTRACTED  PRINTED  CARDS  CHECK
+        DOG RUN 1           3        4      0  FLAGGED
+        CATTERY             3        3      2  ok
+        SMALL PETS          2        2      2  ok
+
+        Line 10 fits none of the samples:
+          |D-02   A1#43?0   JUNO       DOG     GERMAN SHEPHERD  F    5Y 12/11/26 AVAILABLE
+        Line 48 gives a total of 9, but the extracted count is 8:
+          |TOTAL ANIMALS IN SHELTER:   9
+
+        No card for BISCUIT (line 7): its entry has an unclassified line.
+        No card for ROCKET (line 13): on hold; its entry may be cut short.
+
+        8 animals, 4 cards. The report needs review.
+
+        """,
+    }
+  })
+}
+
+test "a shelter can add its own statuses and hold phrases" with scenarios {
+  with_tool(() => {
+    write_file("report", example_report.replace("AVAILABLE", "READY"))
+    command = "extract report -m marks -o out"
+    expect run_command(command).stdout.contains("0 cards")
+    expect run_command("{command} --available ready").stdout.contains("6 cards")
+    expect run_command("{command} --available ready --hold kidney").stdout.contains("5 cards")
+    expect run_command("{command} --available .").exit_code == 2
+  })
+}
+
+test "an empty report needs review" with scenarios {
+  with_tool(() => {
+    write_file("report", "")
+    expect run_command("extract report -m marks -o out") == CommandResult {
+      exit_code: 1,
+      stdout: "No rooms were found.\n\n0 animals, 0 cards. The report needs review.\n",
+    }
+  })
+}
+
+test "an input is never written over" with scenarios {
+  with_tool(() => {
+    name = "animals.csv"
+    write_file(name, example_report)
+    expect run_command("extract {name} -m marks -o .") == CommandResult {
+      exit_code: 2,
+      stderr: "kennel: the output would replace the report or the marks\n",
+    }
+
+    expect read_file(name) == example_report
   })
 }

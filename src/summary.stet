@@ -1,0 +1,70 @@
+// What staff see on the terminal: each room against its subtotal, and whatever needs review.
+import unicode
+import ./inventory { Inventory, Section }
+
+pub fn render(inventory: Inventory) -> Text {
+  parts = [
+    room_counts(inventory),
+    doubtful_lines(inventory),
+    withheld_cards(inventory),
+    totals(inventory),
+  ]
+  parts.filter(part => not part.is_empty()).join("\n")
+}
+
+fn card_count(section: Section) -> Int { section.listings.count(listing => listing.is_available()) }
+
+fn room_counts(inventory: Inventory) -> Text {
+  if inventory.sections.is_empty() { return "No rooms were found.\n" }
+
+  var rows: List<List<Text>> = [["ROOM", "EXTRACTED", "PRINTED", "CARDS", "CHECK"]]
+  for section in inventory.sections {
+    room = section.room
+    rows.push([
+      room.name else "(no heading)",
+      "{room.entries.size}",
+      if room.subtotal is some(count) { "{count}" } else { "none" },
+      "{card_count(section)}",
+      if room.is_flagged() { "FLAGGED" } else { "ok" },
+    ])
+  }
+
+  unicode.format_table(rows, [:left, :right, :right, :right])
+}
+
+fn doubtful_lines(inventory: Inventory) -> Text {
+  inventory.problems
+    .map(problem => "Line {problem.line} {problem.fault.message()}:\n  |{problem.text}\n")
+    .join("")
+}
+
+fn withheld_cards(inventory: Inventory) -> Text {
+  var text = ""
+  for section in inventory.sections {
+    for listing in section.listings {
+      if not listing.needs_review() { continue }
+      title = inventory.roles.title(listing.animal.cells)
+      text.add("No card for {title} (line {listing.line_number()}): {listing.reasons()}.\n")
+    }
+  }
+
+  text
+}
+
+fn totals(inventory: Inventory) -> Text {
+  animals = inventory.sections.sum(section => section.listings.size).with_noun("animal", "animals")
+  cards = inventory.sections.sum(card_count).with_noun("card", "cards")
+  verdict = if inventory.needs_review() {
+    "The report needs review."
+  } else {
+    "Nothing needs review."
+  }
+
+  caution = if inventory.roles.status is none {
+    "No column gives a status, so any animal without a hold counts as available.\n"
+  } else {
+    ""
+  }
+
+  "{caution}{animals}, {cards}. {verdict}"
+}
