@@ -27,3 +27,7 @@ pub fn numbered(contents: [Content]) -> List<Line> {
     Line { printed: PrintedLine { number: at + 1, text: "text" }, content: contents[at] }
   })
 }
+
+pub fn names_on_cards(page: Str) -> List<Text> {
+  page.split_text("<h2>").filter(part => part.contains("</h2>")).map(part => "{part.cut('<').0}")
+}

@@ -2,6 +2,7 @@
 import cli
 import io
 import system
+import ./cards
 import ./inventory { Inventory }
 import ./layout { Layout }
 import ./marks { BadMarks }
@@ -85,10 +86,18 @@ fn extract(report: cli.File, options: Extract) -> Exit {
 
 fn save(found: Inventory, folder: Path, inputs: [Path]) {
   table_file: Path = "{folder}/animals.csv"
-  if inputs.any(input => io.is_same_file(input, table_file)) { fail OutputIsInput {} }
+  cards_file: Path = "{folder}/cards.html"
+  if inputs.any(input => io.is_same_file(input, table_file) or io.is_same_file(input, cards_file)) {
+    fail OutputIsInput {}
+  }
 
   io.make_folders(folder)
+  _lock = io.lock("{folder}/")
+
+  // The old cards go first, so that a run that dies can't leave them beside a newer table.
+  io.remove(cards_file)
   io.save(table_file, spreadsheet.render(found))
+  io.save(cards_file, cards.render(found).text())
 }
 
 fn run(command: Command) -> Exit {

@@ -1,6 +1,6 @@
 // These tests run the real main on a simulated machine.
-import server/scenarios { CommandResult, read_file, run_command, write_file }
-import ./fixtures { example_marks, example_report }
+import server/scenarios { CommandResult, check_concurrent, read_file, run_command, write_file }
+import ./fixtures { example_marks, example_report, names_on_cards }
 
 fn with_tool(scene: fn()) {
   scenarios.run(
@@ -132,7 +132,7 @@ test "an empty report needs review" with scenarios {
 
 test "an input is never written over" with scenarios {
   with_tool(() => {
-    name = "animals.csv"
+    name = each("animals.csv", "cards.html")
     write_file(name, example_report)
     expect run_command("extract {name} -m marks -o .") == CommandResult {
       exit_code: 2,
@@ -140,5 +140,44 @@ test "an input is never written over" with scenarios {
     }
 
     expect read_file(name) == example_report
+  })
+}
+
+fn carded() -> List<Text>? {
+  read_file("out/cards.html").map(page => names_on_cards(page))
+}
+
+fn write_report_of_adoptions() {
+  write_file("later", example_report.replace("AVAILABLE", "ADOPTED"))
+}
+
+test "the available animals get cards, which the next run replaces" with scenarios {
+  with_tool(() => {
+    _ = run_command("extract report -m marks -o out")
+    expect carded()?.join(" ") == "BISCUIT JUNO MOCHI WALTER CLOVER A104391"
+
+    write_report_of_adoptions()
+    _ = run_command("extract later -m marks -o out")
+    expect carded()?.size == 0
+  })
+}
+
+test "two runs at once don't mix their table and cards" with scenarios {
+  with_tool(() => {
+    write_report_of_adoptions()
+    check_concurrent("extract report -m marks -o out", "extract later -m marks -o out")
+  })
+}
+
+test "whatever fails, old cards aren't left beside a new table" with scenarios {
+  with_tool(() => {
+    _ = run_command("extract report -m marks -o out")
+    write_report_of_adoptions()
+    simulate(() => { _ = run_command("extract later -m marks -o out") })
+
+    if carded() is some(names) {
+      has_old_table = read_file("out/animals.csv") == example_table.utf8_lossy()
+      expect names.size == if has_old_table { 6 } else { 0 }
+    }
   })
 }

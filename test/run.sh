@@ -23,6 +23,10 @@ examples=$(dirname "$0")/../examples
 expect_exit 0 "$PROGRAM" sheet "$examples/report.txt"
 expect_text out '  6 |ROOM: DOG RUN 1'
 
+expect_exit 0 "$PROGRAM" extract "$examples/report.txt" --marks "$examples/marks.txt" --out today
+cmp "$examples/animals.csv" today/animals.csv
+[ "$(grep -c '<article>' today/cards.html)" = 6 ]
+
 expect_exit 2 "$PROGRAM" sheet missing
 expect_text err 'no such file or folder'
 
