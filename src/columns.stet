@@ -67,17 +67,21 @@ pub fn learn(samples: [Sample]) -> List<Column> {
 
 // The line marked `columns`, or else the page heading whose words line up best with the details.
 fn find_heading(samples: [Sample], details: [Word]) -> List<Word>? {
-  var best = List<Word>(), most_aligned = 1
+  starts = Set.of(details.map(word => word.start))
+  ends = Set.of(details.map(word => word.end))
+  var best = List<Word>(), best_score = 0
   for sample in samples {
     words = words_of(sample.text)
     if not sample.text.char_list().any(unicode.is_letter) { continue }
     if sample.kind is :columns { return words }
-    if sample.kind is not :page { continue }
-    aligned =
-      words.count(word => details.any(cell => cell.start == word.start or cell.end == word.end))
-    if aligned > most_aligned and aligned * 3 >= words.size * 2 {
+
+    // A title may line up by chance, but its date or page number gives it away.
+    if sample.kind is not :page or words.any(word => word.text[0].is_digit()) { continue }
+    aligned = words.count(word => starts.has(word.start) or ends.has(word.end))
+    score = aligned - (words.size - aligned)
+    if aligned > 1 and aligned * 3 >= words.size * 2 and score > best_score {
       best = words
-      most_aligned = aligned
+      best_score = score
     }
   }
 

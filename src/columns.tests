@@ -38,6 +38,15 @@ test "underlining keeps a name of two words together" {
     == ["ID", "MAIN BREED"]
 }
 
+test "a title that happens to line up isn't taken for the column names" {
+  marked = """
+    page  |{each("Shelter census, Jan 1", "Shelter census, all runs")}
+    page  |Name       Animal#  Status
+    animal|Miss Daisy 00000002 FOSTER
+    """
+  expect names(marked) == ["Name", "Animal#", "Status"]
+}
+
 test "staff can name the columns themselves" {
   expect names("page|SHELTER\nanimal|12 | REX") fails BadMarks { .. }
   expect names("columns|No   Name\nanimal|12 | REX") == ["No", "Name"]
