@@ -36,8 +36,7 @@ pub fn after_note_label(line: Str) -> Str? {
 // A room's name may have numbers too. The count is the number that's labeled as one, or else the
 // first after a colon, the one that begins the line or the last.
 pub fn count(line: Str) -> Int? {
-  plain = without_thousands_commas(line)
-  tokens = wording.tokens(plain)
+  tokens = wording.tokens(line)
   var numbers = List<Int>()
   for at, token in tokens {
     if token.symbol is :number and symbol_at(tokens, at + 1) != Symbol.sign(':') {
@@ -49,7 +48,7 @@ pub fn count(line: Str) -> Int? {
     else numbers.find_where(at => follows_colon(tokens, at))
     else numbers.find(0)
   chosen = if likeliest is some(index) { numbers[index] } else { try numbers.last() }
-  tokens[chosen].text.to_int()
+  tokens[chosen].text.replace(",", "").to_int()
 }
 
 fn symbol_at(tokens: [Token], at: Int) -> Symbol? { tokens.get(at)?.symbol }
@@ -64,13 +63,4 @@ fn is_labeled_as_count(tokens: [Token], at: Int) -> Bool {
   if before is some(:word("TOTAL" | "SUBTOTAL" | "COUNT" | "ANIMALS")) { return true }
   symbol_at(tokens, at + 1) is some(:word("ANIMAL" | "ANIMALS"))
     and not follows_colon(tokens, at + 3)
-}
-
-fn without_thousands_commas(line: Str) -> Text {
-  line.words()
-    .map(word => {
-      is_number = word.bytes.all(byte => byte.is_digit() or byte == ',')
-      if is_number { word.replace(",", "") } else { "{word}" }
-    })
-    .join(" ")
 }

@@ -27,11 +27,19 @@ fn run_of(char: Char) -> Run {
   }
 }
 
+// A number such as 1,204 is one run.
+fn run_size(text: Str, run: Run) -> Int {
+  is_number = run is :digits
+  (whole, _) =
+    unicode.split_prefix_where(text, char => run_of(char) == run or is_number and char == ',')
+  if is_number { whole.trim_suffix(",").size } else { whole.size }
+}
+
 pub fn tokens(line: Str) -> List<Token> {
   var found = List<Token>(), rest = line.trim_start()
   while rest.decode_char(0) is some((first, _)) {
     run = run_of(first)
-    (text, after) = unicode.split_prefix_where(rest, char => run_of(char) == run)
+    text = rest[..run_size(rest, run)]
     symbol: Symbol = match run {
       :digits => :number
       :repeated(char) => :sign(char)
@@ -42,7 +50,7 @@ pub fn tokens(line: Str) -> List<Token> {
     }
 
     found.push(Token { symbol, text })
-    rest = after.trim_start()
+    rest = rest[text.size..].trim_start()
   }
 
   found
