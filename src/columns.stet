@@ -72,12 +72,13 @@ fn find_heading(samples: [Sample], details: [Word]) -> List<Word>? {
   var best = List<Word>(), best_score = 0
   for sample in samples {
     words = words_of(sample.text)
-    if not sample.text.char_list().any(unicode.is_letter) { continue }
+    names = words.filter(word => word.text.char_list().any(unicode.is_letter))
+    if names.is_empty() { continue }
     if sample.kind is :columns { return words }
 
     // A title may line up by chance, but its date or page number gives it away.
     if sample.kind is not :page or words.any(word => word.text[0].is_digit()) { continue }
-    aligned = words.count(word => starts.has(word.start) or ends.has(word.end))
+    aligned = names.count(word => starts.has(word.start) or ends.has(word.end))
     score = aligned - (words.size - aligned)
     if aligned > 1 and aligned * 3 >= words.size * 2 and score > best_score {
       best = words

@@ -47,6 +47,10 @@ test "a title that happens to line up isn't taken for the column names" {
   expect names(marked) == ["Name", "Animal#", "Status"]
 }
 
+test "nor is underlining with a stray letter in it" {
+  expect names("page|a-- ---- ---\npage|ID  NAME AGE\nanimal|101 REX  3Y") == ["ID", "NAME", "AGE"]
+}
+
 test "staff can name the columns themselves" {
   expect names("page|SHELTER\nanimal|12 | REX") fails BadMarks { .. }
   expect names("columns|No   Name\nanimal|12 | REX") == ["No", "Name"]
