@@ -60,7 +60,9 @@ fn follows_colon(tokens: [Token], at: Int) -> Bool {
 // As in "TOTAL: 4" and "4 ANIMALS", but not the first number of "101 ANIMALS: 4".
 fn is_labeled_as_count(tokens: [Token], at: Int) -> Bool {
   before = symbol_at(tokens, if follows_colon(tokens, at) { at - 2 } else { at - 1 })
-  if before is some(:word("TOTAL" | "SUBTOTAL" | "COUNT" | "ANIMALS")) { return true }
-  symbol_at(tokens, at + 1) is some(:word("ANIMAL" | "ANIMALS"))
-    and not follows_colon(tokens, at + 3)
+  if before is some(:word("TOTAL" | "SUBTOTAL" | "COUNT")) or before == wording.animals {
+    return true
+  }
+
+  symbol_at(tokens, at + 1) == wording.animals and not follows_colon(tokens, at + 3)
 }

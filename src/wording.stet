@@ -35,6 +35,14 @@ fn run_size(text: Str, run: Run) -> Int {
   if is_number { whole.trim_suffix(",").size } else { whole.size }
 }
 
+// A subtotal may read "1 ANIMAL" or "2 ANIMALS".
+pub const animals: Symbol = :word("ANIMAL(S)")
+
+fn word_symbol(word: Str) -> Symbol {
+  if word is "ANIMAL" | "ANIMALS" { return animals }
+  if calendar_words.has(word) { :calendar } else { :word(word) }
+}
+
 pub fn tokens(line: Str) -> List<Token> {
   var found = List<Token>(), rest = line.trim_start()
   while rest.decode_char(0) is some((first, _)) {
@@ -43,10 +51,7 @@ pub fn tokens(line: Str) -> List<Token> {
     symbol: Symbol = match run {
       :digits => :number
       :repeated(char) => :sign(char)
-      :letters => {
-        word = unicode.upper(text)
-        if calendar_words.has(word) { :calendar } else { :word(word) }
-      }
+      :letters => word_symbol(unicode.upper(text))
     }
 
     found.push(Token { symbol, text })
