@@ -1,0 +1,205 @@
+// Makes up a shelter, prints it in one of several styles, and expects to get the shelter back.
+import csv
+import ./cards
+import ./fixtures { example_marks, example_report, names_on_cards }
+import ./inventory { Inventory }
+import ./layout { Layout }
+import ./marks { BadMarks }
+import ./policy { Policy }
+import ./spreadsheet
+import ./summary
+
+type Few = Int where 0 <= it <= 3
+type PageLength = Int where 1 <= it <= 9
+
+data Pet { note_lines: Few, has_hold: Bool, is_adopted: Bool, has_noise: Bool }
+data Ward { pets: List<Pet>, is_miscounted: Bool }
+
+type Style = labeled | centered | bare
+
+fn Style.page(self, number: Int) -> List<Text> {
+  match self {
+    :labeled => ["INVENTORY  PAGE {number}", "ID       NAME       STATUS"]
+    :centered => [
+      " Kennel List - {number} -".pad_start(40),
+      "  Tag      Pet        Stage",
+      "=".repeat(40),
+    ]
+    :bare => ["Shelter census, Jan {number}", "Name       Animal#  Status"]
+  }
+}
+
+fn Style.room(self, name: Str) -> Text {
+  match self {
+    :labeled => "LOCATION: {name}"
+    :centered => "*** {name} ***".pad_start(24 + name.size / 2)
+    :bare => name
+  }
+}
+
+fn Style.animal(self, id: Int, name: Str, status: Str) -> Text {
+  match self {
+    :labeled => "A{id.zero_pad(6)}  {name.pad_end(10)} {status}"
+    :centered => "  27-{id.zero_pad(5)} {name.pad_end(10)} {status}"
+    :bare => "{name.pad_end(10)} {id.zero_pad(8)} {status}"
+  }
+}
+
+fn Style.note(self, text: Str, is_first: Bool) -> Text {
+  match self {
+    :labeled => if is_first { "  MEMO: {text}" } else { "        {text}" }
+    :centered => "    > {text}"
+    :bare => "   {text}"
+  }
+}
+
+fn Style.hold(self, reason: Str) -> Text {
+  match self {
+    :labeled => "  HOLD: {reason}"
+    :centered => "    * HOLD: {reason}"
+    :bare => "   HOLD: {reason}"
+  }
+}
+
+fn Style.subtotal(self, name: Str, count: Int) -> Text {
+  match self {
+    :labeled => "{name} TOTAL: {count}"
+    :centered => "{"{count}".pad_start(8)} animals in {name}"
+    :bare => "Count for {name} .... {count}"
+  }
+}
+
+// The few lines that the sheet's instructions ask staff to mark.
+fn Style.marks(self) -> Text {
+  rows = @page(1).map(line => "page|{line}") + [
+    "room|{@room("CATS")}",
+    "room|{@room("PUPPY PLAY YARD")}",
+    "animal|{@animal(1, "Rex", "AVAILABLE")}",
+    "animal|{@animal(2, "Miss Daisy", "FOSTER")}",
+    "note|{@note("Shy", true)}",
+    "note|{@note("at first", false)}",
+    "hold|{@hold("bite")}",
+    "subtotal|{@subtotal("CATS", 2)}",
+    "subtotal|{@subtotal("PUPPY PLAY YARD", 3)}",
+  ]
+  rows.join("\n")
+}
+
+type Printer {
+  style: Style,
+  page_length: PageLength,
+  repeats_room: Bool,
+  body_lines: Int = 0,
+  text: Text = "",
+}
+
+fn Printer.print(edit self, line: Str, open_room: Str?) {
+  if @body_lines % @page_length == 0 {
+    @text.add("\u{c}{@style.page(@body_lines / @page_length + 1).join("\n")}\n\n")
+    if @repeats_room and open_room is some(name) { @text.add("{@style.room("{name} (cont.)")}\n") }
+  }
+
+  @text.add("{line}\n")
+  @body_lines += 1
+}
+
+fn answer(is_so: Bool) -> Text {
+  if is_so { "yes" } else { "no" }
+}
+
+test "a shelter is recovered from its report, wherever the pages break" (
+  wards: List<Ward>,
+  style: Style,
+  page_length: PageLength,
+  repeats_room: Bool,
+) {
+  var printer = Printer { style, page_length, repeats_room }
+  var rows = List<List<Text>>(), carded = List<Text>()
+  for index, ward in wards {
+    room = "RUN {index + 1}"
+    printer.print(style.room(room), none)
+    for pet in ward.pets {
+      name = "Pet {rows.size}"
+      first_page = printer.body_lines / page_length
+      status = if pet.is_adopted { "ADOPTED" } else { "AVAILABLE" }
+      printer.print(style.animal(rows.size, name, status), room)
+      notes = List.filled_by(pet.note_lines, at => "fact {at} of {name}")
+      for at, note in notes { printer.print(style.note(note, at == 0), room) }
+      if pet.has_noise { printer.print("~~%@!~~", room) }
+      if pet.has_hold { printer.print(style.hold(name), room) }
+
+      may_be_cut_short = ward.is_miscounted and printer.body_lines / page_length != first_page
+      is_available = not (pet.is_adopted or pet.has_hold or pet.has_noise or may_be_cut_short)
+      if is_available { carded.push(name) }
+      hold = if pet.has_hold { "HOLD: {name}" } else { "" }
+      rows.push([room, notes.join(" "), hold, answer(is_available), answer(ward.is_miscounted)])
+    }
+
+    printer.print(
+      style.subtotal(room, ward.pets.size + if ward.is_miscounted { 1 } else { 0 }),
+      room,
+    )
+  }
+
+  found = extracted(style.marks(), printer.text)
+  written = csv.rows(spreadsheet.render(found), ',')
+  expect written[1..].map(row => [0, 4, 5, 6, 8].map(at => row[at])) == rows
+  expect names_on_cards(cards.render(found).text()) == carded
+  expect summary.render(found).count("FLAGGED") == wards.count(ward => ward.is_miscounted)
+}
+
+fn extracted(sheet: [u8], report: [u8]) -> Inventory {
+  layout = Layout.learn(marks.parse(sheet))
+  Inventory.extract(layout.classify(report), layout.columns, Policy())
+}
+
+// The example's two animals that are on hold.
+fn expect_no_card_for_rocket_or_pepper(found: Inventory) {
+  page = cards.render(found).text()
+  expect not page.contains("BORDER COLLIE") and not page.contains("DOMESTIC SH")
+}
+
+test "a report that stops anywhere gives no card to an animal on hold" (size: u16) {
+  report = example_report.bytes[..Int(size) % example_report.size]
+  expect_no_card_for_rocket_or_pepper(extracted(example_marks, report))
+}
+
+test "a report that has lost a page gives no card to an animal on hold" {
+  var pages = example_report.split('\u{c}').list()
+  _ = pages.remove(each(0..3))
+  found = extracted(example_marks, pages.join("\u{c}"))
+  expect found.needs_review()
+  expect_no_card_for_rocket_or_pepper(found)
+}
+
+fn damaged(text: Str, changes: [(u16, u8)]) -> List<u8> {
+  var bytes = copy text.bytes
+  for (at, byte) in changes { bytes[Int(at) % bytes.size] = byte }
+  bytes
+}
+
+test "one wrong byte gives no card to an animal on hold" (change: (u16, u8)) {
+  expect_no_card_for_rocket_or_pepper(extracted(example_marks, damaged(example_report, [change])))
+}
+
+test "nor does a blank, a line break or a letter in any position" {
+  set_time_limit(120s)
+  byte: u8 = each(' ', '\n', 'x')
+  for at in 0..example_report.size {
+    report = damaged(example_report, [(u16(at), byte)])
+    expect_no_card_for_rocket_or_pepper(extracted(example_marks, report))
+  }
+}
+
+test "damaged marks and reports cause no panic" (in_marks: (u16, u8), in_report: List<(u16, u8)>) {
+  found = extracted(
+    damaged(example_marks, [in_marks]),
+    damaged(example_report, in_report),
+  ) catch BadMarks(_) {
+    return
+  }
+
+  expect summary.render(found).ends_with("needs review.")
+  expect spreadsheet.render(found).contains("Room,")
+  expect cards.render(found).text().contains("</html>")
+}

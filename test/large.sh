@@ -1,0 +1,24 @@
+#!/bin/sh
+# Extracts 50,000 animals, far more than a shelter has. Every tenth has a hold on the next page.
+set -eu
+
+awk 'BEGIN {
+  for (room = 1; room <= 1000; room++) {
+    print "ROOM: RUN " room
+    for (n = 1; n <= 50; n++) {
+      printf "D-01   A%06d   BISCUIT    DOG     BEAGLE MIX       M    3Y 12/02/26 AVAILABLE\n", ++id
+      print "       NOTE: Loves squeaky toys and long walks, and is"
+      print "             good with children."
+      if (n % 10 == 0) {
+        print "\fALDER CREEK ANIMAL SHELTER   KENNEL INVENTORY   PAGE " ++page
+        print "    ** HOLD: Bite observation."
+      }
+    }
+    print "  SUBTOTAL FOR RUN " room ": 50"
+  }
+  print "TOTAL ANIMALS IN SHELTER: 50,000"
+}' > report.txt
+
+"$PROGRAM" extract report.txt --marks "$(dirname "$0")/../examples/marks.txt" --out today > summary
+[ "$(tail -n 1 summary)" = "50,000 animals, 45,000 cards. Nothing needs review." ]
+[ "$(grep -c '<article>' today/cards.html)" = 45000 ]
