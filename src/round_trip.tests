@@ -200,6 +200,7 @@ test "damaged marks and reports cause no panic" (in_marks: (u16, u8), in_report:
   }
 
   expect summary.render(found).ends_with("needs review.")
-  expect spreadsheet.render(found).contains("Room,")
+  written = csv.rows(spreadsheet.render(found), ',')
+  expect written[0][0] == "Room" and written.all(row => row.size == written[0].size)
   expect cards.render(found).text().contains("</html>")
 }
