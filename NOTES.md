@@ -17,3 +17,36 @@
 4. An animal with a hold never gets an available card.
 5. No animal is lost or invented: each animal line makes one entry, in the room it's printed under.
 6. A line that fits no marked sample is reported, and never guessed at or dropped.
+
+## Other rules
+### Reading the report
+- A report is UTF-8 or ASCII, with tab stops every 8 columns. A line with other bytes, or with a
+  control character other than a tab or a form feed, is unclassified.
+- Case, spacing, numbers and the names of days and months may differ from a sample's.
+- A line that fits two kinds equally is unclassified, and marks that contradict each other are refused.
+- An animal's line has to keep to the columns and fill at least half of them. Its ids and dates have
+  to be shaped like a sample's.
+- A heading that repeats the open room's name, with or without "(continued)", continues that room.
+  After the room's subtotal, it starts a new one.
+- An unclassified line belongs to the entry above it, even among a page's headings.
+- A line marked `page` is left out of the output, so that mark also suits filler such as "HOLDS: NONE".
+
+### Holds and cards
+- A hold is a line like one marked `hold`, anything but a blank, dashes, N, NO or NONE in a HOLD
+  column, or a hold phrase in a note, a cell or the room's name. src/policy.stet lists the phrases.
+- Phrases err on the safe side, so "likes to hold toys" and "no holds" withhold a card. A hold
+  counts for as long as it's printed, whatever date it gives.
+- If no column gives a status, any animal without a hold is available, and the summary says so.
+- An animal gets no card if it comes under no room heading, or if its id is listed twice. Without
+  an id, its whole line is compared.
+- An entry that may be cut short gets no card. That's the last one of a room with no subtotal, or
+  one at a page break when its room is flagged, page numbers skip, or the report's total is more
+  than its subtotals add up to.
+- A card from a flagged room says so in small print. A card with no name shows the animal's id.
+- A card shows all of the animal's notes and columns, apart from its status.
+
+### Running it
+- A report needs review if it has no rooms, a flagged room, an unclassified line, a note or hold with
+  no animal above it, a wrong total, a skipped page, or a card that's withheld out of doubt.
+- A run replaces both files. One that dies partway may leave no cards, but never old cards beside
+  a new table. One that can't read its report or its marks changes nothing.
