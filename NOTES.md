@@ -27,7 +27,8 @@
 - An animal's line has to keep to the columns and fill at least half of them. Its ids and dates have
   to be shaped like a sample's.
 - A heading that repeats the open room's name, with or without "(continued)", continues that room.
-  After the room's subtotal, it starts a new one.
+  Case, spacing and punctuation other than a plus don't count. After the room's subtotal, it starts
+  a new one. A heading with other words is another room's, even if it says "(continued)".
 - An unclassified line belongs to the entry above it, even among a page's headings.
 - A line marked `page` is left out of the output, so that mark also suits filler such as "HOLDS: NONE".
 

@@ -5,7 +5,7 @@ const rex = "A100  REX   AVAILABLE"
 fn first_animal(report: Str) -> Animal {
   layout = small_layout()
   found = rooms.assemble(layout.classify(report))
-  Animal.read(found[0].entries[0], found[0].name, layout.columns, Policy())
+  Animal.read(found[0].entries[0], found[0].name?.text, layout.columns, Policy())
 }
 
 test "wrapped notes and holds are joined across pages" {

@@ -60,7 +60,7 @@ fn list_room(room: Room, survey: Survey, policy: Policy) -> List<Listing> {
   may_lack_page = survey.may_lack_page or room.is_flagged()
   var listings = List<Listing>()
   for at, entry in room.entries {
-    animal = Animal.read(entry, room.name, survey.columns, policy)
+    animal = Animal.read(entry, room.name?.text, survey.columns, policy)
     is_left_open = room.subtotal is none and at == room.entries.size - 1
     status = survey.roles.status.map(column => animal.cells[column])
     known = Circumstances {

@@ -5,6 +5,7 @@ import ./lines { Content, Line, kind_of }
 import ./marks { BadMarks, Kind, Sample }
 import ./patterns { Pattern }
 import ./printout
+import ./room_names { RoomName }
 import ./values
 
 // A short report may have no notes, holds or total to mark.
@@ -60,7 +61,7 @@ fn read_as(pattern: Pattern, text: Str) -> Content? {
     :page | :columns => :page
     :room => {
       name = values.room_name(text, pattern.wording)
-      if name.is_empty() { none } else { :room(name) }
+      if name.is_empty() { none } else { :room(RoomName(name)) }
     }
     :note => :note(values.remark(text))
     :hold => :hold(values.remark(text))

@@ -1,13 +1,14 @@
 // A line of the report, once it has been classified.
 import ./marks { Kind }
 import ./printout { PrintedLine }
+import ./room_names { RoomName }
 
 pub data Line { printed: PrintedLine, content: Content }
 
 pub type Content =
   | blank
   | page
-  | room(Text)
+  | room(RoomName)
   | animal(List<Text>)  // a cell for each column
   | note(Text)
   | hold(Text)

@@ -83,6 +83,15 @@ test "extract writes the example's table, and checks its counts" with scenarios 
   })
 }
 
+test "a repeated heading in other letters keeps an animal with its hold" with scenarios {
+  with_tool(() => {
+    heading = each("Room: Dog Run 1 (continued)", "ROOM: DOG RUN #1, CONT'D")
+    write_file("report", example_report.replace("ROOM: DOG RUN 1 (CONTINUED)", heading))
+    expect run_command("extract report -m marks -o out").exit_code == 0
+    expect read_file("out/animals.csv") == example_table.utf8_lossy()
+  })
+}
+
 test "a smudged animal line flags its room, and withholds the card above it" with scenarios {
   with_tool(() => {
     write_file("report", example_report.replace("A104310", "A1#43?0"))

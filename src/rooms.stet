@@ -1,12 +1,13 @@
 // Reassembles classified lines into rooms, and each room's lines into its animals' entries.
 import ./lines { Line }
+import ./room_names { RoomName }
 
 // An animal's line and all that follows it, page headings included. `start` and `end`, here and in
 // a Room, are indexes into the report's lines.
 pub data Entry { start: Size, lines: List<Line> }
 
 pub data Room {
-  name: Text?,  // This is none for animals that come under no heading.
+  name: RoomName?,  // This is none for animals that come under no heading.
   start: Size,
   end: Size,
   entries: List<Entry>,
@@ -21,16 +22,16 @@ pub fn Entry.cells(self) -> [Text] {
 pub fn Room.is_flagged(self) -> Bool { @subtotal != @entries.size }
 
 // Only these end an entry. Page headings, blank lines and the room's repeated heading don't.
-spec fn ends_entry(line: Line, room: Text?) -> Bool {
+spec fn ends_entry(line: Line, room: RoomName?) -> Bool {
   match line.content {
     :animal(_) | :subtotal(_) | :total(_) => true
-    :room(name) => room != name
+    :room(name) => room?.words != name.words
     :page | :blank | :note(_) | :hold(_) | :unclassified(_) => false
   }
 }
 
 // The entry is an animal's line and every line after it, up to the first that ends it.
-spec fn is_whole(entry: Entry, room: Text?, report: [Line]) -> Bool {
+spec fn is_whole(entry: Entry, room: RoomName?, report: [Line]) -> Bool {
   end = entry.start + entry.lines.size
   entry.start < end <= report.size
     and entry.lines == report[entry.start..end]
@@ -46,7 +47,7 @@ spec fn is_as_printed(room: Room, report: [Line]) -> Bool {
     and (every entry in room.entries { room.start <= entry.start < room.end })
     and (if room.name is not none { report[room.start].content is :room(_) })
     and (every at in room.start..room.end {
-      if report[at].content is :room(name) { room.name == name }
+      if report[at].content is :room(name) { room.name?.words == name.words }
     })
     and room.is_flagged()
       == not (report[room.end - 1].content is :subtotal(count) and count == room.entries.size)
@@ -88,8 +89,9 @@ pub fn assemble(report: [Line]) -> List<Room> {
 // An animal or a subtotal opens a room too, in case the heading couldn't be read.
 fn opens_room(line: Line) -> Bool { line.content is :room(_) | :animal(_) | :subtotal(_) }
 
-fn closes_room(line: Line, name: Text?) -> Bool {
-  line.content is :subtotal(_) | :total(_) or line.content is :room(other) and name != other
+fn closes_room(line: Line, name: RoomName?) -> Bool {
+  line.content is :subtotal(_) | :total(_)
+    or line.content is :room(other) and name?.words != other.words
 }
 
 fn read_room(report: [Line], start: Size) -> Room {
@@ -102,7 +104,7 @@ fn read_room(report: [Line], start: Size) -> Room {
     }
   }
 
-  name: Text? = if report[start].content is :room(heading) { heading } else { none }
+  name: RoomName? = if report[start].content is :room(heading) { heading } else { none }
   var end = start
   while end < report.size and not closes_room(report[end], name) { end += 1 }
 

@@ -15,6 +15,18 @@ type PageLength = Int where 1 <= it <= 9
 data Pet { note_lines: Few, has_hold: Bool, is_adopted: Bool, has_noise: Bool }
 data Ward { pets: List<Pet>, is_miscounted: Bool }
 
+// How the open room's heading is printed at the top of the next page.
+type Repeat = omitted | as_it_was | in_capitals | in_lower_case
+
+fn Repeat.heading(self, name: Str) -> Text? {
+  match self {
+    :omitted => none
+    :as_it_was => name
+    :in_capitals => "{name} (cont.)"
+    :in_lower_case => "{name.lower_ascii()}, continued"
+  }
+}
+
 type Style = labeled | centered | bare
 
 fn Style.page(self, number: Int) -> List<Text> {
@@ -88,7 +100,7 @@ fn Style.marks(self) -> Text {
 type Printer {
   style: Style,
   page_length: PageLength,
-  repeats_room: Bool,
+  repeat: Repeat,
   body_lines: Int = 0,
   text: Text = "",
 }
@@ -96,7 +108,9 @@ type Printer {
 fn Printer.print(edit self, line: Str, open_room: Str?) {
   if @body_lines % @page_length == 0 {
     @text.add("\u{c}{@style.page(@body_lines / @page_length + 1).join("\n")}\n\n")
-    if @repeats_room and open_room is some(name) { @text.add("{@style.room("{name} (cont.)")}\n") }
+    if open_room is some(name) and @repeat.heading(name) is some(heading) {
+      @text.add("{@style.room(heading)}\n")
+    }
   }
 
   @text.add("{line}\n")
@@ -111,9 +125,9 @@ test "a shelter is recovered from its report, wherever the pages break" (
   wards: List<Ward>,
   style: Style,
   page_length: PageLength,
-  repeats_room: Bool,
+  repeat: Repeat,
 ) {
-  var printer = Printer { style, page_length, repeats_room }
+  var printer = Printer { style, page_length, repeat }
   var rows = List<List<Text>>(), carded = List<Text>()
   for index, ward in wards {
     room = "RUN {index + 1}"

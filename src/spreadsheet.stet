@@ -11,7 +11,7 @@ pub fn render(inventory: Inventory) -> Text {
 
   for section in inventory.sections {
     for listing in section.listings {
-      var row: List<Text> = [section.room.name else ""]
+      var row: List<Text> = [section.room.name?.text else ""]
       row += listing.animal.cells
       row += [
         listing.animal.notes,

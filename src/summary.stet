@@ -21,7 +21,7 @@ fn room_counts(inventory: Inventory) -> Text {
   for section in inventory.sections {
     room = section.room
     rows.push([
-      room.name else "(no heading)",
+      room.name?.text else "(no heading)",
       "{room.entries.size}",
       if room.subtotal is some(count) { "{count}" } else { "none" },
       "{card_count(section)}",

@@ -2,6 +2,7 @@
 import ./wording { Symbol, Token, Wording }
 
 const decoration = ascii_set(" *=-#<>[]~_|")
+const separators = ascii_set(" ([,.;:/-")
 const continuation_marks: List<Text> = ["CONT", "CONTD", "CONT'D", "CONTINUED"]
 
 // Any other label, such as "DIET:", is part of what the note says.
@@ -14,9 +15,19 @@ pub fn room_name(line: Str, learned: Wording) -> Text {
   // The label of "WARD 2: CATS" stays, since its number tells one room from another.
   has_label = fixed.has(:sign(':')) and not fixed.has(:number)
   heading = if has_label and line.cut(':') is (_, some(rest)) { rest } else { line }
-  spaced = heading.replace("(", " (")
+  spaced = without_continuation(heading).replace("(", " (")
   name = spaced.words().filter(word => not is_continuation_mark(word)).join(" ")
   name.trim_chars(decoration)
+}
+
+// Drops an ending such as "...CONT'D" or ", continued from page 1".
+fn without_continuation(heading: Str) -> Str {
+  capitals = heading.upper_ascii()
+  at = capitals.bytes.find_last_bytes("CONT") else return heading
+  if at > 0 and heading[at - 1].is_letter() { return heading }
+  ending = wording.plain_words(heading[at..])
+  mark = ending[..ending.find("FROM") else ending.size].join("")
+  if continuation_marks.has(mark) { heading[..at].trim_end_chars(separators) } else { heading }
 }
 
 fn is_continuation_mark(word: Str) -> Bool {

@@ -5,6 +5,16 @@ test "a room's name is the same on every page" {
   expect name("ROOM:", "ROOM:  DOG RUN 1{ending}") == "DOG RUN 1"
 }
 
+test "however its continuation is worded" {
+  ending = each(", continued", "...CONT’D", "-CONT", " (Continued from page 1)", "/cont.")
+  expect name("ROOM:", "ROOM: DOG RUN 1{ending}") == "DOG RUN 1"
+}
+
+test "a word that only looks like a continuation stays in the name" {
+  room = each("CONTAGIOUS", "ANIMAL CONTROL", "INCONT", "CONTACT FROM STAFF ONLY")
+  expect name("ROOM:", "ROOM: {room}{each("", " (CONT)")}") == room
+}
+
 expect name("*", "  *** CATS ***") == "CATS"
 expect name("WARD 1:", "WARD 2: CATS") == "WARD 2: CATS"
 expect name("", "DOGS: NORTH") == "DOGS: NORTH"
