@@ -3,6 +3,8 @@
 ## Open questions
 - **What does the real printout look like?** SPEC.md has no sample. The command assumes one line
   of fixed-width columns for each animal, with its notes and holds on the lines below.
+- **Does a subtotal spell its room's name as the heading does?** It's assumed to, if it names the room
+  at all. A subtotal that abbreviates the name is taken for another room's, and the room is flagged.
 - **How is a hold printed, and what makes an animal available?** An animal is taken to be available
   if its status says so and nothing in its entry mentions a hold.
 - **Should a flagged room get any cards?** For now its sound entries do, since SPEC.md only says
@@ -29,6 +31,9 @@
 - A heading that repeats the open room's name, with or without "(continued)", continues that room.
   Case, spacing and punctuation other than a plus don't count. After the room's subtotal, it starts
   a new one. A heading with other words is another room's, even if it says "(continued)".
+- A subtotal that names another room is reported, and the room above it has no subtotal. If a marked
+  subtotal gives a marked room's whole name, each one worded like it has to give its room's whole
+  name. Otherwise only the words that vary ahead of the count are checked, and have to be in the name.
 - An unclassified line belongs to the entry above it, even among a page's headings.
 - A line marked `page` is left out of the output, so that mark also suits filler such as "HOLDS: NONE".
 

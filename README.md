@@ -36,7 +36,7 @@ use the same marks for each day's report. [examples/marks.txt](examples/marks.tx
 | `room` | the headings of two rooms with unlike names |
 | `animal` | the details of two or three unlike animals |
 | `note` | the first line of a note, and a line that continues one |
-| `subtotal` | the subtotals of two rooms with unlike names |
+| `subtotal` | the subtotals of those two rooms, which show where a subtotal names its room |
 | `hold` | the first line of a hold, if holds have lines of their own |
 | `total` | the count for the whole report, if there is one |
 | `columns` | the column names, if the wrong line was taken for them. You can type this row yourself |

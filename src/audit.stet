@@ -8,6 +8,7 @@ pub data Problem { line: Int, text: Text, fault: Fault }
 pub type Fault =
   | unclassified(Doubt)
   | stray_remark
+  | foreign_subtotal
   | wrong_total(printed: Int, extracted: Int)
   | missing_subtotals  // the report's total is more than its subtotals add up to
   | skipped_page(previous: Int, page: Int)
@@ -16,6 +17,7 @@ pub fn Fault.message(self) -> Text {
   match self {
     :unclassified(doubt) => doubt.message
     :stray_remark => "is a note or a hold with no animal above it"
+    :foreign_subtotal => "is the subtotal of a different room from the one above it"
     :wrong_total(printed, extracted) =>
       "gives a total of {printed}, but the extracted count is {extracted}"
     :missing_subtotals => "gives a total that's more than the subtotals add up to"
@@ -27,7 +29,10 @@ pub fn Fault.suggests_lost_page(self) -> Bool { self is :missing_subtotals | :sk
 
 pub fn find_problems(report: [Line], rooms: [Room]) -> List<Problem> {
   var problems = List<Problem>()
-  faults = loose_lines(report, rooms) + wrong_totals(report, rooms) + skipped_pages(report)
+  faults = loose_lines(report, rooms)
+    + foreign_subtotals(report, rooms)
+    + wrong_totals(report, rooms)
+    + skipped_pages(report)
   for (at, fault) in faults.sorted_by(found => found.0) {
     problems.push(Problem { line: report[at].printed.number, text: report[at].printed.text, fault })
   }
@@ -48,6 +53,18 @@ fn loose_lines(report: [Line], rooms: [Room]) -> List<(Int, Fault)> {
     if line.content is :unclassified(doubt) { faults.push((at, :unclassified(doubt))) }
     if line.content is :note(_) | :hold(_) and not is_in_entry[at] {
       faults.push((at, :stray_remark))
+    }
+  }
+
+  faults
+}
+
+// A room that stops just short of a subtotal does so because the subtotal names another.
+fn foreign_subtotals(report: [Line], rooms: [Room]) -> List<(Int, Fault)> {
+  var faults = List<(Int, Fault)>()
+  for room in rooms {
+    if room.subtotal is none and report.get(room.end)?.content is some(:subtotal(_)) {
+      faults.push((room.end, :foreign_subtotal))
     }
   }
 

@@ -6,12 +6,18 @@ import ./marks { BadMarks, Kind, Sample }
 import ./patterns { Pattern }
 import ./printout
 import ./room_names { RoomName }
+import ./subtotals
 import ./values
+import ./wording { Wording }
 
 // A short report may have no notes, holds or total to mark.
 const required_kinds: List<Kind> = [:page, :room, :animal, :subtotal]
 
-pub type Layout { patterns: List<Pattern>, pub readonly columns: List<Column> }
+pub type Layout {
+  patterns: List<Pattern>,
+  pub readonly columns: List<Column>,
+  subtotal_frames: List<Wording> = [],
+}
 
 pub fn Layout.learn(samples: [Sample]) -> Layout {
   for kind in required_kinds {
@@ -20,10 +26,21 @@ pub fn Layout.learn(samples: [Sample]) -> Layout {
     }
   }
 
-  layout = Layout { patterns: patterns.learn(samples), columns: columns.learn(samples) }
+  var layout = Layout { patterns: patterns.learn(samples), columns: columns.learn(samples) }
   for sample in samples { layout.check_sample(sample) }
+  layout.subtotal_frames = layout.learn_frames(samples)
 
   layout
+}
+
+fn Layout.learn_frames(self, samples: [Sample]) -> List<Wording> {
+  var rooms = List<RoomName>(), lines = List<Text>()
+  for sample in samples {
+    if @content_of(sample.text) is :room(name) { rooms.push(name) }
+    if sample.kind is :subtotal { lines.push(sample.text) }
+  }
+
+  subtotals.learn_frames(lines, rooms)
 }
 
 // Marks that contradict each other are refused, since they'd misread the other lines too.
@@ -53,10 +70,10 @@ fn Layout.content_of(self, text: Str) -> Content {
 
   best = fits.first() else return :unclassified(:no_fit)
   if fits.any(fit => fit.kind != best.kind) { return :unclassified(:ambiguous) }
-  read_as(best, text) else :unclassified(:no_value)
+  @read_as(best, text) else :unclassified(:no_value)
 }
 
-fn read_as(pattern: Pattern, text: Str) -> Content? {
+fn Layout.read_as(self, pattern: Pattern, text: Str) -> Content? {
   match pattern.kind {
     :page | :columns => :page
     :room => {
@@ -65,7 +82,7 @@ fn read_as(pattern: Pattern, text: Str) -> Content? {
     }
     :note => :note(values.remark(text))
     :hold => :hold(values.remark(text))
-    :subtotal => :subtotal(try values.count(text))
+    :subtotal => :subtotal(try subtotals.read(text, pattern.wording, @subtotal_frames))
     :total => :total(try values.count(text))
     :animal => panic("an animal's line has columns, and no pattern")
   }
@@ -74,6 +91,7 @@ fn read_as(pattern: Pattern, text: Str) -> Content? {
 pub fn Layout.describe(self) -> Text {
   var rows: List<List<Text>> = [["KIND", "WHERE", "FIXED FEATURES"]]
   rows += @patterns.sorted_by(pattern => Int(pattern.kind)).map(pattern => pattern.describe())
+  for frame in @subtotal_frames { rows.push(["subtotal", "room's name", frame.describe()]) }
   rows += @columns.map(column => column.describe())
   unicode.format_table(rows, [])
 }

@@ -2,6 +2,7 @@
 import ./marks { Kind }
 import ./printout { PrintedLine }
 import ./room_names { RoomName }
+import ./subtotals { Subtotal }
 
 pub data Line { printed: PrintedLine, content: Content }
 
@@ -12,7 +13,7 @@ pub type Content =
   | animal(List<Text>)  // a cell for each column
   | note(Text)
   | hold(Text)
-  | subtotal(Int)
+  | subtotal(Subtotal)
   | total(Int)
   | unclassified(Doubt)
 

@@ -31,6 +31,7 @@ test "learn shows the fixed features" with scenarios {
   with_tool(() => {
     shown = run_command("learn marks").stdout
     expect shown.contains("\nsubtotal  column 3       SUBTOTAL FOR … : <number>\n")
+    expect shown.contains("\nsubtotal  room's name    SUBTOTAL FOR …\n")
     expect shown.contains("\nanimal    columns 8-16   ANIMAL ID, shaped like A9\n")
   })
 }
@@ -112,6 +113,30 @@ test "a smudged animal line flags its room, and withholds the card above it" wit
         No card for ROCKET (line 13): on hold; its entry may be cut short.
 
         8 animals, 4 cards. The report needs review.
+
+        """,
+    }
+  })
+}
+
+test "a subtotal that names another room flags the room above it" with scenarios {
+  with_tool(() => {
+    write_file("report", example_report.replace("SUBTOTAL FOR CATTERY", "SUBTOTAL FOR BARN"))
+    expect run_command("extract report -m marks -o out") == CommandResult {
+      exit_code: 1,
+      stdout: """
+        ROOM          EXTRACTED  PRINTED  CARDS  CHECK
+        DOG RUN 1             4        4      2  ok
+        CATTERY               3     none      1  FLAGGED
+        (no heading)          0        3      0  FLAGGED
+        SMALL PETS            2        2      2  ok
+
+        Line 40 is the subtotal of a different room from the one above it:
+          |  SUBTOTAL FOR BARN:   3
+
+        No card for WALTER (line 31): its entry may be cut short.
+
+        9 animals, 5 cards. The report needs review.
 
         """,
     }

@@ -23,7 +23,7 @@ pub const instructions = """
   #   room      the headings of two rooms with unlike names
   #   animal    the details of two or three unlike animals
   #   note      the first line of a note, and a line that continues one
-  #   subtotal  the subtotals of two rooms with unlike names
+  #   subtotal  the subtotals of those two rooms
   # If the report has them:
   #   hold      the first line of a hold
   #   total     the count for the whole report

@@ -9,11 +9,13 @@ pub fn RoomName.new(text: Str) -> RoomName {
   RoomName { text, words: significant_words(wording.tokens(text)) }
 }
 
-// Case, spacing and punctuation don't count, but for the plus that tells "FIV+" from "FIV".
+// Punctuation doesn't count, but for the plus that tells "FIV+" from "FIV".
+pub fn is_significant(token: Token) -> Bool {
+  token.symbol is not :sign(_) or token.symbol is :sign('+')
+}
+
 pub fn significant_words(tokens: [Token]) -> List<Text> {
-  tokens
-    .filter(token => token.symbol is not :sign(_) or token.symbol is :sign('+'))
-    .map(token => unicode.upper(token.text))
+  tokens.filter(is_significant).map(token => unicode.upper(token.text))
 }
 
 expect RoomName(each("DOG RUN 1", "Dog Run 1", "dog-run #1", "DOG  RUN1.")).words

@@ -50,7 +50,8 @@ spec fn is_as_printed(room: Room, report: [Line]) -> Bool {
       if report[at].content is :room(name) { room.name?.words == name.words }
     })
     and room.is_flagged()
-      == not (report[room.end - 1].content is :subtotal(count) and count == room.entries.size)
+      == not (report[room.end - 1].content is :subtotal(printed)
+        and printed.count == room.entries.size)
 }
 
 pub fn assemble(report: [Line]) -> List<Room> {
@@ -108,9 +109,10 @@ fn read_room(report: [Line], start: Size) -> Room {
   var end = start
   while end < report.size and not closes_room(report[end], name) { end += 1 }
 
+  // Another room's subtotal is left to open a room of its own, with no heading.
   entries = read_entries(report, start, end)
-  if report.get(end)?.content is some(:subtotal(count)) {
-    return Room { name, start, end: end + 1, entries, subtotal: count }
+  if report.get(end)?.content is some(:subtotal(printed)) and printed.is_for(name) {
+    return Room { name, start, end: end + 1, entries, subtotal: printed.count }
   }
 
   Room { name, start, end, entries, subtotal: none }

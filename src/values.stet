@@ -44,10 +44,14 @@ pub fn after_note_label(line: Str) -> Str? {
   if note_labels.has(label.trim_chars(decoration).upper_ascii()) { rest } else { none }
 }
 
-// A room's name may have numbers too. The count is the number that's labeled as one, or else the
-// first after a colon, the one that begins the line or the last.
 pub fn count(line: Str) -> Int? {
   tokens = wording.tokens(line)
+  tokens[try find_count(tokens)].text.replace(",", "").to_int()
+}
+
+// A room's name may have numbers too. The count is the number that's labeled as one, or else the
+// first after a colon, the one that begins the line or the last.
+pub fn find_count(tokens: [Token]) -> Int? {
   var numbers = List<Int>()
   for at, token in tokens {
     if token.symbol is :number and symbol_at(tokens, at + 1) != Symbol.sign(':') {
@@ -58,8 +62,7 @@ pub fn count(line: Str) -> Int? {
   likeliest = numbers.find_where(at => is_labeled_as_count(tokens, at))
     else numbers.find_where(at => follows_colon(tokens, at))
     else numbers.find(0)
-  chosen = if likeliest is some(index) { numbers[index] } else { try numbers.last() }
-  tokens[chosen].text.replace(",", "").to_int()
+  if likeliest is some(index) { numbers[index] } else { numbers.last() }
 }
 
 fn symbol_at(tokens: [Token], at: Int) -> Symbol? { tokens.get(at)?.symbol }

@@ -1,0 +1,37 @@
+import ./layout { Layout }
+import ./marks
+
+// Whether a subtotal passes for a room's, given the marked headings and subtotals.
+fn is_own(line: Str, room: Str, headings: [Str], subtotals: [Str]) -> Bool {
+  var sheet = "page|ID    NAME\nanimal|A100  REX\n"
+  for heading in headings { sheet.add("room|ROOM: {heading}\n") }
+  for subtotal in subtotals { sheet.add("subtotal|{subtotal}\n") }
+  content = Layout.learn(marks.parse(sheet)).classify(line)[0].content
+  :subtotal(subtotal) = content else panic("the line is a subtotal")
+  subtotal.is_for(RoomName(room))
+}
+
+test "where the marks show the whole name, a subtotal has to give just that" {
+  room = each("CATS", "OLD CATS", "RUN 1", "RUN 2", "RUN 10", "RUN", "2")
+  named = each("CATS", "OLD CATS", "RUN 1", "RUN 2", "RUN", "BARN")
+  form = each("TOTAL FOR @: 2", "@ TOTAL: 2", "2 animals in @", "TOTAL @: 2 (1 on hold)")
+  marked = [form.replace("@", "OLD CATS"), form.replace("@", "RUN 1")]
+  line = form.replace("@", named.lower_ascii())
+  expect is_own(line, room, ["CATS", "OLD CATS"], [marked[0], marked[1]]) == (room == named)
+}
+
+test "a room's number is told from the count" {
+  room = each("1", "2", "3")
+  expect is_own("SUBTOTAL 2: 3", room, ["7"], ["SUBTOTAL 7: 7"]) == (room == "2")
+}
+
+test "otherwise the words that vary have to be in the name" {
+  room = each("WARD 3 - BIRDS", "WARD 2 - CATS")
+  expect is_own("TOTAL BIRDS: 1", room, ["WARD 1 - DOGS"], ["TOTAL DOGS: 1", "TOTAL CATS: 2"])
+    == (room == "WARD 3 - BIRDS")
+}
+
+test "a subtotal that names no room is any room's" {
+  expect is_own("COUNT: 1", "CATS", ["1"], ["COUNT: 1"])
+  expect is_own("COUNT: 2 (2 held)", "CATS", ["DOGS"], ["COUNT: 1", "COUNT: 3 (1 on hold)"])
+}
