@@ -53,6 +53,11 @@
 
 ### Running it
 - A report needs review if it has no rooms, a flagged room, an unclassified line, a note or hold with
-  no animal above it, a wrong total, a skipped page, or a card that's withheld out of doubt.
+  no animal above it, another room's subtotal, a wrong total, a lost page, or a card that's withheld
+  out of doubt.
+- A page is lost if the numbers skip, start after 1 (or 2, under an unnumbered page), or stop short
+  of their "OF 4".
+- A report also needs review if the marks have a total and it has none. If they have no total but a
+  `page` line such as "END OF REPORT", it has to have that line.
 - A run replaces both files. One that dies partway may leave no cards, but never old cards beside
   a new table. One that can't read its report or its marks changes nothing.

@@ -1,7 +1,8 @@
 // Looks for what's wrong with a report beyond its rooms' subtotals.
+import ./layout { Ending }
 import ./lines { Doubt, Line }
+import ./paging { PageNumber }
 import ./rooms { Room }
-import ./wording
 
 pub data Problem { line: Int, text: Text, fault: Fault }
 
@@ -12,6 +13,9 @@ pub type Fault =
   | wrong_total(printed: Int, extracted: Int)
   | missing_subtotals  // the report's total is more than its subtotals add up to
   | skipped_page(previous: Int, page: Int)
+  | late_start(page: Int)
+  | missing_last_pages(page: Int, out_of: Int)
+  | missing_ending
 
 pub fn Fault.message(self) -> Text {
   match self {
@@ -22,17 +26,22 @@ pub fn Fault.message(self) -> Text {
       "gives a total of {printed}, but the extracted count is {extracted}"
     :missing_subtotals => "gives a total that's more than the subtotals add up to"
     :skipped_page(previous, page) => "is on page {page}, but follows page {previous}"
+    :late_start(page) => "is on page {page}, but the pages before it are missing"
+    :missing_last_pages(page, out_of) => "is on page {page} of {out_of}, but no page follows"
+    :missing_ending => "is the last, so the report stops before its total or its closing line"
   }
 }
 
+// Pages that are lost from either end of the report leave the other page breaks sound.
 pub fn Fault.suggests_lost_page(self) -> Bool { self is :missing_subtotals | :skipped_page(_, _) }
 
-pub fn find_problems(report: [Line], rooms: [Room]) -> List<Problem> {
+pub fn find_problems(report: [Line], rooms: [Room], ending: Ending) -> List<Problem> {
   var problems = List<Problem>()
   faults = loose_lines(report, rooms)
     + foreign_subtotals(report, rooms)
     + wrong_totals(report, rooms)
-    + skipped_pages(report)
+    + lost_pages(report)
+    + early_stop(report, ending)
   for (at, fault) in faults.sorted_by(found => found.0) {
     problems.push(Problem { line: report[at].printed.number, text: report[at].printed.text, fault })
   }
@@ -87,26 +96,45 @@ fn wrong_totals(report: [Line], rooms: [Room]) -> List<(Int, Fault)> {
 }
 
 // A page's number may be printed twice, in its heading and in its footer.
-fn skipped_pages(report: [Line]) -> List<(Int, Fault)> {
+fn lost_pages(report: [Line]) -> List<(Int, Fault)> {
   var faults = List<(Int, Fault)>()
-  var latest: Int? = none
+  var latest: (Int, PageNumber)? = none
   for at, line in report {
     if line.content is not :page { continue }
-    page = page_number(line.printed.text) else continue
-    if latest is some(previous) and page != previous and page - 1 != previous {
-      faults.push((at, :skipped_page(previous, page)))
+    number = paging.page_number(line.printed.text) else continue
+    page = number.page
+    if latest is some((_, previous)) {
+      if page != previous.page and page - 1 != previous.page {
+        faults.push((at, :skipped_page(previous.page, page)))
+      }
+    } else if page > 1 + pages_before(report, at) {
+      faults.push((at, :late_start(page)))
     }
 
-    latest = page
+    latest = (at, number)
+  }
+
+  if latest is some((at, last)) and last.out_of is some(out_of) and last.page < out_of {
+    faults.push((at, :missing_last_pages(last.page, out_of)))
   }
 
   faults
 }
 
-// Reads "PAGE 3 OF 9", "Page No. 3" and "- 3 -".
-fn page_number(heading: Str) -> Int? {
-  words = wording.plain_words(heading).filter(word => word != "NO")
-  if words is [only] { return only.to_int() }
-  label = try words.find_where(word => word is "PAGE" | "PG")
-  (try words.get(label + 1)).to_int()
+// A first page may have no number.
+fn pages_before(report: [Line], at: Int) -> Int {
+  if report[..at].any(line => line.content is not :page | :blank) { 1 } else { 0 }
+}
+
+fn early_stop(report: [Line], ending: Ending) -> List<(Int, Fault)> {
+  has_ending = match ending {
+    :total => report.any(line => line.content is :total(_))
+    :closing_line =>
+      report.any(line => line.content is :page and paging.is_closing_line(line.printed.text))
+    :unmarked => true
+  }
+
+  if has_ending { return [] }
+  last = report.find_last_where(line => line.content is not :blank) else return []
+  [(last, :missing_ending)]
 }

@@ -2,9 +2,10 @@ import ./fixtures { small_layout }
 
 const dogs = "ROOM: DOGS\nA100  REX   AVAILABLE\nCOUNT: 1"
 
-fn faults(text: Str) -> List<(Int, Fault)> {
+fn faults(text: Str, ending: Ending = :unmarked) -> List<(Int, Fault)> {
   report = small_layout().classify(text)
-  find_problems(report, rooms.assemble(report)).map(problem => (problem.line, problem.fault))
+  find_problems(report, rooms.assemble(report), ending)
+    .map(problem => (problem.line, problem.fault))
 }
 
 expect faults("SHELTER LIST PAGE 1\n{dogs}\nSHELTER LIST PAGE 2\nTOTAL: 1").is_empty()
@@ -25,5 +26,13 @@ test "pages have to come in order" {
   expect faults(pages) == [(4, :skipped_page(2, 4)), (5, :skipped_page(4, 3))]
 }
 
-expect page_number(each("01/08/27 PAGE 3 OF 9", "Page No. 3", "- 3 -")) == 3
-expect page_number(each("PRINTED 01/08/27", "CONTINUED ON NEXT PAGE")) is none
+test "the first page has to be there, but needs no number" {
+  expect faults("SHELTER LIST PAGE 2\n{dogs}") == [(1, :late_start(2))]
+  expect faults("{dogs}\nSHELTER LIST PAGE 2").is_empty()
+  expect faults("{dogs}\nSHELTER LIST PAGE 3") == [(4, :late_start(3))]
+}
+
+test "a report has to reach its total, if one is marked" {
+  expect faults("{dogs}\n\n", :total) == [(3, :missing_ending)]
+  expect faults("{dogs}\nTOTAL: 1", :total).is_empty()
+}

@@ -3,7 +3,7 @@ import ./policy { Policy }
 
 fn page_for(report: Str) -> Text {
   layout = small_layout()
-  render(Inventory.extract(layout.classify(report), layout.columns, Policy())).text()
+  render(Inventory.extract(layout.classify(report), layout, Policy())).text()
 }
 
 test "a card has the animal's room, name, details and notes, and no markup from the report" {

@@ -3,6 +3,7 @@ import ./animals { Animal }
 import ./audit { Problem }
 import ./availability { Circumstances, Listing }
 import ./columns { Column }
+import ./layout { Layout }
 import ./lines { Line }
 import ./policy { Policy }
 import ./roles { Roles }
@@ -25,7 +26,7 @@ data Survey {
   may_lack_page: Bool,
 }
 
-pub fn Inventory.extract(report: [Line], columns: [Column], policy: Policy) -> Inventory {
+pub fn Inventory.extract(report: [Line], layout: Layout, policy: Policy) -> Inventory {
   // What's proved of the assembled rooms and entries holds for the ones that are listed.
   claim result.sections.map(section => section.room) == rooms.assemble(report)
   claim every section in result.sections {
@@ -33,10 +34,10 @@ pub fn Inventory.extract(report: [Line], columns: [Column], policy: Policy) -> I
   }
 
   found = rooms.assemble(report)
-  problems = audit.find_problems(report, found)
-  survey = Survey.of(found, problems, columns, policy)
+  problems = audit.find_problems(report, found, layout.ending)
+  survey = Survey.of(found, problems, layout.columns, policy)
   sections = found.map(room => Section { listings: list_room(room, survey, policy), room })
-  Inventory { columns, roles: survey.roles, sections, problems }
+  Inventory { columns: layout.columns, roles: survey.roles, sections, problems }
 }
 
 fn Survey.of(found: [Room], problems: [Problem], columns: [Column], policy: Policy) -> Survey {

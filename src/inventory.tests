@@ -6,7 +6,7 @@ const tom = "A200  TOM   AVAILABLE"
 
 fn inventory_of(lines: [Str]) -> Inventory {
   layout = small_layout()
-  Inventory.extract(layout.classify(lines.join("\n")), layout.columns, Policy())
+  Inventory.extract(layout.classify(lines.join("\n")), layout, Policy())
 }
 
 fn obstacles(lines: [Str]) -> List<List<Obstacle>> {
@@ -14,13 +14,21 @@ fn obstacles(lines: [Str]) -> List<List<Obstacle>> {
 }
 
 test "a hold or another status withholds a card, and needs no review" {
-  report: List<Str> = ["ROOM: A", rex, tom, "  LEGAL: court", "A300  SAM   ADOPTED", "COUNT: 3"]
+  report: List<Str> = [
+    "ROOM: A",
+    rex,
+    tom,
+    "  LEGAL: court",
+    "A300  SAM   ADOPTED",
+    "COUNT: 3",
+    "TOTAL: 3",
+  ]
   expect obstacles(report) == [[], [:hold], [:status]]
   expect not inventory_of(report).needs_review()
 }
 
 test "an unclassified line withholds the card of its own entry alone" {
-  report: List<Str> = ["ROOM: A", rex, "SHELTER LIST PAGE 2", "JAM", tom, "COUNT: 2"]
+  report: List<Str> = ["ROOM: A", rex, "SHELTER LIST PAGE 2", "JAM", tom, "COUNT: 2", "TOTAL: 2"]
   expect obstacles(report) == [[:unclassified_line], []]
   expect inventory_of(report).needs_review()
 }

@@ -3,6 +3,7 @@ import unicode
 import ./columns { Column }
 import ./lines { Content, Line, kind_of }
 import ./marks { BadMarks, Kind, Sample }
+import ./paging
 import ./patterns { Pattern }
 import ./printout
 import ./room_names { RoomName }
@@ -13,9 +14,13 @@ import ./wording { Wording }
 // A short report may have no notes, holds or total to mark.
 const required_kinds: List<Kind> = [:page, :room, :animal, :subtotal]
 
+// The line by which a report is known to be complete, if the marks have one.
+pub type Ending = total | closing_line | unmarked
+
 pub type Layout {
   patterns: List<Pattern>,
   pub readonly columns: List<Column>,
+  pub readonly ending: Ending,
   subtotal_frames: List<Wording> = [],
 }
 
@@ -26,11 +31,26 @@ pub fn Layout.learn(samples: [Sample]) -> Layout {
     }
   }
 
-  var layout = Layout { patterns: patterns.learn(samples), columns: columns.learn(samples) }
+  var layout = Layout {
+    patterns: patterns.learn(samples),
+    columns: columns.learn(samples),
+    ending: learn_ending(samples),
+  }
+
   for sample in samples { layout.check_sample(sample) }
   layout.subtotal_frames = layout.learn_frames(samples)
 
   layout
+}
+
+fn learn_ending(samples: [Sample]) -> Ending {
+  if samples.any(sample => sample.kind is :total) {
+    :total
+  } else if samples.any(sample => sample.kind is :page and paging.is_closing_line(sample.text)) {
+    :closing_line
+  } else {
+    :unmarked
+  }
 }
 
 fn Layout.learn_frames(self, samples: [Sample]) -> List<Wording> {

@@ -77,7 +77,7 @@ fn print_classified(report: cli.File, options: Classify) -> Exit {
 fn extract(report: cli.File, options: Extract) -> Exit {
   learned = read_layout(options.marks)
   lines = learned.classify(io.read(report.path()))
-  found = Inventory.extract(lines, learned.columns, Policy(options.statuses, options.hold_phrases))
+  found = Inventory.extract(lines, learned, Policy(options.statuses, options.hold_phrases))
   save(found, options.out.path(), [report.path(), options.marks.path()])
   Console.print(summary.render(found))
 

@@ -164,6 +164,33 @@ test "an empty report needs review" with scenarios {
   })
 }
 
+test "a report that stops between two rooms needs review" with scenarios {
+  with_tool(() => {
+    numbered = example_report
+      .replace("PAGE   1", "PAGE 1 OF 4")
+      .replace("PAGE   2", "PAGE 2 OF 4")
+      .replace("PAGE   3", "PAGE 3 OF 4")
+    write_file("marks", example_marks.replace("PAGE   1", "PAGE 1 OF 4"))
+    write_file("report", numbered.cut_text("ROOM: SMALL PETS").0)
+    expect run_command("extract report -m marks -o out") == CommandResult {
+      exit_code: 1,
+      stdout: """
+        ROOM       EXTRACTED  PRINTED  CARDS  CHECK
+        DOG RUN 1          4        4      2  ok
+        CATTERY            3        3      2  ok
+
+        Line 33 is on page 3 of 4, but no page follows:
+          |ALDER CREEK ANIMAL SHELTER        KENNEL INVENTORY                    PAGE 3 OF 4
+        Line 40 is the last, so the report stops before its total or its closing line:
+          |  SUBTOTAL FOR CATTERY:   3
+
+        7 animals, 4 cards. The report needs review.
+
+        """,
+    }
+  })
+}
+
 test "an input is never written over" with scenarios {
   with_tool(() => {
     name = each("animals.csv", "cards.html")

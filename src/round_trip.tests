@@ -164,7 +164,7 @@ test "a shelter is recovered from its report, wherever the pages break" (
 
 fn extracted(sheet: [u8], report: [u8]) -> Inventory {
   layout = Layout.learn(marks.parse(sheet))
-  Inventory.extract(layout.classify(report), layout.columns, Policy())
+  Inventory.extract(layout.classify(report), layout, Policy())
 }
 
 // The example's two animals that are on hold.
@@ -176,6 +176,16 @@ fn expect_no_card_for_rocket_or_pepper(found: Inventory) {
 test "a report that stops anywhere gives no card to an animal on hold" (size: u16) {
   report = example_report.bytes[..Int(size) % example_report.size]
   expect_no_card_for_rocket_or_pepper(extracted(example_marks, report))
+}
+
+test "a report that stops at any line before its ending needs review" {
+  has_total = each(true, false)
+  sheet = example_marks.lines().filter(row => has_total or not row.starts_with("total"))
+  lines = example_report.lines().filter(line => has_total or not line.starts_with("TOTAL"))
+  ending = lines.size - if has_total { 2 } else { 1 }
+  for size in 0..=lines.size {
+    expect extracted(sheet.join("\n"), lines[..size].join("\n")).needs_review() == (size <= ending)
+  }
 }
 
 test "a report that has lost a page gives no card to an animal on hold" {

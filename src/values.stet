@@ -46,7 +46,7 @@ pub fn after_note_label(line: Str) -> Str? {
 
 pub fn count(line: Str) -> Int? {
   tokens = wording.tokens(line)
-  tokens[try find_count(tokens)].text.replace(",", "").to_int()
+  tokens[try find_count(tokens)].to_int()
 }
 
 // A room's name may have numbers too. The count is the number that's labeled as one, or else the

@@ -61,6 +61,8 @@ pub fn tokens(line: Str) -> List<Token> {
   found
 }
 
+pub fn Token.to_int(self) -> Int? { @text.replace(",", "").to_int() }
+
 pub fn symbols(line: Str) -> List<Symbol> { tokens(line).map(token => token.symbol) }
 
 // The runs of letters and digits, in capitals.
