@@ -40,18 +40,59 @@ spec fn is_whole(entry: Entry, room: RoomName?, report: [Line]) -> Bool {
     and (end == report.size or ends_entry(report[end], room))
 }
 
-// The room has an entry for each of its animal lines, and the name and subtotal that were printed.
+// Each of these has to be in a room.
+spec fn needs_room(line: Line) -> Bool { line.content is :room(_) | :animal(_) | :subtotal(_) }
+
+spec fn ends_room(line: Line, room: RoomName?) -> Bool {
+  ends_entry(line, room) and not line.is_animal()
+}
+
+// The line is a subtotal, and it doesn't name some other room.
+spec fn is_own_subtotal(line: Line, room: RoomName?) -> Bool {
+  :subtotal(printed) = line.content else return false
+  name = room else return true
+  match printed.room {
+    :whole(readings) => any reading in readings { reading == name.words }
+    :part(words) => every word in words { name.words.has(word) }
+  }
+}
+
+// The room begins at its heading, and runs as far as the first line that ends it. It takes that
+// line in if it's the room's own subtotal, and otherwise has no subtotal.
 spec fn is_as_printed(room: Room, report: [Line]) -> Bool {
+  stop = if room.subtotal is none { room.end } else { room.end - 1 }
+  room.start < room.end <= report.size
+    and needs_room(report[room.start])
+    and (if report[room.start].content is :room(name) {
+      room.name == name
+    } else {
+      room.name is none
+    })
+    and (every at in room.start..stop { not ends_room(report[at], room.name) })
+    and if room.subtotal is some(count) {
+      is_own_subtotal(report[stop], room.name)
+        and report[stop].content is :subtotal(printed)
+        and printed.count == count
+    } else {
+      stop == report.size
+        or ends_room(report[stop], room.name) and not is_own_subtotal(report[stop], room.name)
+    }
+}
+
+// The room has an entry for each of its animal lines, in the order that they were printed.
+spec fn has_its_animals(room: Room, report: [Line]) -> Bool {
   room.start < room.end <= report.size
     and room.entries.size == report[room.start..room.end].count(line => line.is_animal())
     and (every entry in room.entries { room.start <= entry.start < room.end })
-    and (if room.name is not none { report[room.start].content is :room(_) })
-    and (every at in room.start..room.end {
-      if report[at].content is :room(name) { room.name?.words == name.words }
-    })
-    and room.is_flagged()
-      == not (report[room.end - 1].content is :subtotal(printed)
-        and printed.count == room.entries.size)
+    and (every at in 1..room.entries.size { room.entries[at - 1].start < room.entries[at].start })
+}
+
+// The room's last line is its own subtotal, which gives the number of its animal lines.
+pub spec fn adds_up(room: Room, report: [Line]) -> Bool {
+  room.start < room.end <= report.size
+    and is_own_subtotal(report[room.end - 1], room.name)
+    and report[room.end - 1].content is :subtotal(printed)
+    and printed.count == report[room.start..room.end].count(line => line.is_animal())
 }
 
 pub fn assemble(report: [Line]) -> List<Room> {
@@ -60,8 +101,21 @@ pub fn assemble(report: [Line]) -> List<Room> {
     every entry in room.entries { is_whole(entry, room.name, report) }
   }
 
-  // A room is flagged exactly when it doesn't end in a subtotal that equals its count.
-  claim every room in result { is_as_printed(room, report) }
+  // The rooms don't overlap, and leave out no heading, animal or subtotal. So the report alone
+  // settles where each begins and ends.
+  claim every room in result {
+    is_as_printed(room, report) and has_its_animals(room, report)
+  }
+
+  claim every at in 1..result.size { result[at - 1].end <= result[at].start }
+  claim every at, line in report {
+    if needs_room(line) {
+      any room in result { room.start <= at < room.end }
+    }
+  }
+
+  // A room is flagged exactly when it doesn't end in its own subtotal, equal to its count.
+  claim every room in result { room.is_flagged() == not adds_up(room, report) }
 
   // No animal is lost or invented.
   claim result.sum(room => room.entries.size) == report.count(line => line.is_animal())
@@ -98,6 +152,8 @@ fn closes_room(line: Line, name: RoomName?) -> Bool {
 fn read_room(report: [Line], start: Size) -> Room {
   require start < report.size and opens_room(report[start])
   claim result.start == start and is_as_printed(result, report)
+  claim has_its_animals(result, report)
+  claim result.is_flagged() == not adds_up(result, report)
   claim every entry in result.entries { is_whole(entry, result.name, report) }
   claim every at in start..result.end {
     if report[at].is_animal() {
