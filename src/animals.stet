@@ -8,21 +8,62 @@ import ./values
 
 pub data Animal { room: Text?, cells: List<Text>, notes: Text, holds: List<Text> }
 
+// The text of each note line that has any.
+pub spec fn note_texts(lines: [Line]) -> List<Text> {
+  lines.flat_map(line => if line.content is :note(text) and text.size > 0 { [text] } else { [] })
+}
+
+// Each hold line begins a hold, and each note line is in the notes or in a hold that wraps onto it.
+pub spec fn has_remarks(notes: [u8], holds: [Text], lines: [Line]) -> Bool {
+  every line in lines {
+    match line.content {
+      :hold(text) => any hold in holds { hold.starts_with(text) }
+      :note(text) => notes.contains(text) or any hold in holds { hold.contains(text) }
+      else => true
+    }
+  }
+}
+
+// The animal has its entry's details, notes and holds. If there's no hold line, its notes are
+// exactly the entry's, in order.
+pub spec fn is_read_from(animal: Animal, entry: Entry) -> Bool {
+  entry.lines.size > 0
+    and entry.lines[0].content is :animal(cells)
+    and animal.cells == cells
+    and has_remarks(animal.notes, animal.holds, entry.lines)
+    and if every line in entry.lines { line.content is not :hold(_) } {
+      animal.notes == note_texts(entry.lines).join(" ")
+    }
+}
+
 pub fn Animal.read(entry: Entry, room: Text?, columns: [Column], policy: Policy) -> Animal {
   // No hold line is overlooked, wherever in the entry it is.
   claim if entry.lines.any(line => line.content is :hold(_)) { not result.holds.is_empty() }
+  claim is_read_from(result, entry) and result.room == room
 
   cells = entry.cells()
   (notes, hold_lines) = remarks(entry.lines)
   var holds = hold_lines + holds_in_cells(cells, columns, policy) + holds_in_notes(notes, policy)
   if room is some(name) and policy.mentions_hold(name) { holds.push("Room: {name}") }
 
+  proof joined_has_each(notes, " ")
   Animal { room, cells, notes: notes.join(" "), holds }
 }
 
 // Returns the lines of the notes, and each hold with the lines that it's wrapped onto.
 fn remarks(lines: [Line]) -> (List<Text>, List<Text>) {
   claim result.1.size == lines.count(line => line.content is :hold(_))
+  claim every line in lines {
+    match line.content {
+      :hold(text) => any hold in result.1 { hold.starts_with(text) }
+      :note(text) => text.size == 0
+        or result.0.has(text)
+        or any hold in result.1 { hold.contains(text) }
+      else => true
+    }
+  }
+
+  claim if result.1.is_empty() { result.0 == note_texts(lines) }
 
   var notes = List<Text>(), holds = List<Text>()
   var hold_indent: Int? = none
@@ -83,4 +124,8 @@ fn splits_hold_word(lines: [Text], policy: Policy) -> Bool {
   }
 
   false
+}
+
+pub proof fn joined_has_each(parts: [Text], separator: Str) {
+  claim every part in parts { parts.join(separator).contains(part) }
 }

@@ -1,5 +1,5 @@
 // Decides which animals may have a card.
-import ./animals { Animal }
+import ./animals { Animal, is_read_from }
 import ./rooms { Entry }
 
 pub table Obstacle  | reason: Str                          | needs_review: Bool {
@@ -21,6 +21,7 @@ pub type Listing {
   pub readonly obstacles: List<Obstacle>,
 }
   claim if @obstacles.is_empty() { is_clear(@entry) and @animal.holds.is_empty() }
+  claim is_read_from(@animal, @entry)
 
 // The entry has no unclassified line, and no hold line.
 pub spec fn is_clear(entry: Entry) -> Bool {
@@ -35,9 +36,7 @@ pub fn Listing.reasons(self) -> Text { @obstacles.map(obstacle => obstacle.reaso
 pub fn Listing.line_number(self) -> Int { @entry.lines[0].printed.number }
 
 pub fn Listing.new(take entry: Entry, take animal: Animal, known: Circumstances) -> Listing {
-  proved require if entry.lines.any(line => line.content is :hold(_)) {
-    not animal.holds.is_empty()
-  }
+  proved require is_read_from(animal, entry)
 
   // Nothing else keeps an animal from getting a card.
   claim result.is_available()
@@ -47,7 +46,7 @@ pub fn Listing.new(take entry: Entry, take animal: Animal, known: Circumstances)
       and known.has_available_status
       and not known.may_be_cut_short
       and not known.is_listed_twice)
-  claim result.entry == old entry
+  claim result.entry == old entry and result.animal == old animal
 
   var obstacles = List<Obstacle>()
   if not animal.holds.is_empty() { obstacles.push(:hold) }

@@ -33,6 +33,10 @@ pub fn Inventory.extract(report: [Line], layout: Layout, policy: Policy) -> Inve
     section.listings.map(listing => listing.entry) == section.room.entries
   }
 
+  claim every section in result.sections {
+    every listing in section.listings { listing.animal.room == section.room.name?.text }
+  }
+
   found = rooms.assemble(report)
   problems = audit.find_problems(report, found, layout.ending)
   survey = Survey.of(found, problems, layout.columns, policy)
@@ -56,6 +60,7 @@ fn Survey.of(found: [Room], problems: [Problem], columns: [Column], policy: Poli
 
 fn list_room(room: Room, survey: Survey, policy: Policy) -> List<Listing> {
   claim result.map(listing => listing.entry) == room.entries
+  claim every listing in result { listing.animal.room == room.name?.text }
 
   // If a page was lost, a hold may have gone with it.
   may_lack_page = survey.may_lack_page or room.is_flagged()
