@@ -1,5 +1,6 @@
 // The kennel cards, as a page to print.
 import markup
+import ./animals { note_texts }
 import ./availability { Listing, is_clear }
 import ./inventory { Inventory }
 import ./rooms { Room }
@@ -7,15 +8,26 @@ import ./rooms { Room }
 const style: Html = embed "cards_style.html"
 
 pub fn render(inventory: Inventory) -> Html {
-  made = all_cards(inventory)
-  body: Html = if made.is_empty() { "<p>No animals are available.</p>" } else { "{made}" }
+  claim every made in all_cards(inventory) { result.text().contains(made.text()) }
+
+  page(style, side_by_side(all_cards(inventory)))
+}
+
+fn side_by_side(cards: [Html]) -> Html {
+  claim every made in cards { result.text().contains(made.text()) }
+
+  if cards.is_empty() { "<p>No animals are available.</p>" } else { "{cards}" }
+}
+
+fn page(styling: Html, body: Html) -> Html {
+  claim result.text().contains(body.text())
 
   """
     <!doctype html>
     <html lang="en">
     <meta charset="utf-8">
     <title>Kennel cards</title>
-    {style}<main>
+    {styling}<main>
     {body}</main>
     </html>
 
@@ -27,6 +39,13 @@ fn all_cards(inventory: Inventory) -> List<Html> {
   claim result.size == inventory.sections.sum(section => {
     section.listings.count(listing => listing.is_available())
   })
+
+  // Each of them has its own.
+  claim every section in inventory.sections {
+    every listing in section.listings {
+      if listing.is_available() { result.has(card(listing, section.room, inventory)) }
+    }
+  }
 
   var made = List<Html>()
   for section in inventory.sections {
@@ -42,6 +61,14 @@ fn card(listing: Listing, room: Room, inventory: Inventory) -> Html {
   // An entry with an unclassified line or a hold never gets a card.
   proved require is_clear(listing.entry) and listing.animal.holds.is_empty()
   proved require listing.is_available()
+
+  // The notes that it's given are all of the entry's, in order.
+  proved require listing.animal.notes == note_texts(listing.entry.lines).join(" ")
+
+  // The card shows the animal's name, room and notes.
+  claim result.text().contains(escaped(inventory.roles.title(listing.animal.cells)).text())
+  claim listing.animal.room is some(name) and result.text().contains(escaped(name).text())
+  claim result.text().contains(escaped(listing.animal.notes).text())
 
   animal = listing.animal
   var details = List<Html>()
@@ -67,3 +94,6 @@ fn card(listing: Listing, room: Room, inventory: Inventory) -> Html {
 
     """
 }
+
+// How a text is written on the page. Only the claims call this.
+fn escaped(text: Str) -> Html { "{text}" }
