@@ -2,7 +2,7 @@
 import ./layout { Ending }
 import ./lines { Doubt, Line }
 import ./paging { PageNumber }
-import ./rooms { Room }
+import ./rooms { Entry, Room }
 
 pub data Problem { line: Int, text: Text, fault: Fault }
 
@@ -35,7 +35,44 @@ pub fn Fault.message(self) -> Text {
 // Pages that are lost from either end of the report leave the other page breaks sound.
 pub fn Fault.suggests_lost_page(self) -> Bool { self is :missing_subtotals | :skipped_page(_, _) }
 
+spec fn is_among(at: Int, entries: [Entry]) -> Bool {
+  any entry in entries { entry.start <= at < entry.start + entry.lines.size }
+}
+
+spec fn is_in_an_entry(at: Int, rooms: [Room]) -> Bool {
+  any room in rooms { is_among(at, room.entries) }
+}
+
+// The line is unclassified, or it's a note or a hold that belongs to no animal.
+pub spec fn is_loose(line: Line, at: Int, rooms: [Room]) -> Bool {
+  line.content is :unclassified(_)
+    or line.content is :note(_) | :hold(_) and not is_in_an_entry(at, rooms)
+}
+
+pub spec fn is_reported(line: Line, problems: [Problem]) -> Bool {
+  any problem in problems {
+    problem.line == line.printed.number and problem.text == line.printed.text
+  }
+}
+
+// The report has a total, and every total that it has gives this number.
+pub spec fn has_total_of(report: [Line], animals: Int) -> Bool {
+  (any line in report { line.content is :total(_) }) and every line in report {
+    if line.content is :total(printed) { printed == animals }
+  }
+}
+
 pub fn find_problems(report: [Line], rooms: [Room], ending: Ending) -> List<Problem> {
+  claim every at, line in report {
+    if is_loose(line, at, rooms) { is_reported(line, result) }
+  }
+
+  claim if result.is_empty()
+      and ending is :total
+      and any line in report { line.content is not :blank } {
+    has_total_of(report, rooms.sum(room => room.entries.size))
+  }
+
   var problems = List<Problem>()
   faults = loose_lines(report, rooms)
     + foreign_subtotals(report, rooms)
@@ -50,13 +87,11 @@ pub fn find_problems(report: [Line], rooms: [Room], ending: Ending) -> List<Prob
 }
 
 fn loose_lines(report: [Line], rooms: [Room]) -> List<(Int, Fault)> {
-  var is_in_entry = List.filled(report.size, false)
-  for room in rooms {
-    for entry in room.entries {
-      for offset in 0..entry.lines.size { is_in_entry[entry.start + offset] = true }
-    }
+  claim every at, line in report {
+    (any found in result { found.0 == at }) == is_loose(line, at, rooms)
   }
 
+  is_in_entry = lines_in_entries(report.size, rooms)
   var faults = List<(Int, Fault)>()
   for at, line in report {
     if line.content is :unclassified(doubt) { faults.push((at, :unclassified(doubt))) }
@@ -66,6 +101,34 @@ fn loose_lines(report: [Line], rooms: [Room]) -> List<(Int, Fault)> {
   }
 
   faults
+}
+
+fn lines_in_entries(size: Size, rooms: [Room]) -> List<Bool> {
+  claim result.size == size and every at in 0..size { result[at] == is_in_an_entry(at, rooms) }
+
+  var is_in_entry = List.filled(size, false)
+  for done, room in rooms {
+    invariant every at in 0..size { is_in_entry[at] == is_in_an_entry(at, rooms[..done]) }
+
+    for next, entry in room.entries {
+      invariant every at in 0..size {
+        is_in_entry[at] == (is_in_an_entry(at, rooms[..done]) or is_among(at, room.entries[..next]))
+      }
+
+      for offset in 0..entry.lines.size {
+        invariant every at in 0..size {
+          is_in_entry[at]
+            == (is_in_an_entry(at, rooms[..done])
+              or is_among(at, room.entries[..next])
+              or entry.start <= at < entry.start + offset)
+        }
+
+        is_in_entry[entry.start + offset] = true
+      }
+    }
+  }
+
+  is_in_entry
 }
 
 // A room that stops just short of a subtotal does so because the subtotal names another.
@@ -81,6 +144,12 @@ fn foreign_subtotals(report: [Line], rooms: [Room]) -> List<(Int, Fault)> {
 }
 
 fn wrong_totals(report: [Line], rooms: [Room]) -> List<(Int, Fault)> {
+  claim if result.is_empty() {
+    every line in report {
+      if line.content is :total(printed) { printed == rooms.sum(room => room.entries.size) }
+    }
+  }
+
   extracted = rooms.sum(room => room.entries.size)
   var subtotals: i128 = 0
   for subtotal in rooms.filter_map(room => room.subtotal) { subtotals += subtotal }

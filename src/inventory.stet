@@ -1,6 +1,6 @@
 // Takes a classified report to a list of animals, with a decision about each.
 import ./animals { Animal }
-import ./audit { Problem }
+import ./audit { Problem, has_total_of, is_loose, is_reported }
 import ./availability { Circumstances, Listing }
 import ./columns { Column }
 import ./layout { Layout }
@@ -35,6 +35,20 @@ pub fn Inventory.extract(report: [Line], layout: Layout, policy: Policy) -> Inve
 
   claim every section in result.sections {
     every listing in section.listings { listing.animal.room == section.room.name?.text }
+  }
+
+  // No line that couldn't be placed goes unreported.
+  claim every at, line in report {
+    if is_loose(line, at, rooms.assemble(report)) { is_reported(line, result.problems) }
+  }
+
+  // Staff are never told that all is well while a line is unread or a printed count is unmet.
+  claim if not result.needs_review() {
+    (every line in report { line.content is not :unclassified(_) })
+      and (every section in result.sections { rooms.adds_up(section.room, report) })
+      and if layout.ending is :total {
+        has_total_of(report, report.count(line => line.is_animal()))
+      }
   }
 
   found = rooms.assemble(report)

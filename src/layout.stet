@@ -72,6 +72,9 @@ fn Layout.check_sample(self, sample: Sample) {
 }
 
 pub fn Layout.classify(self, report: [u8]) -> List<Line> {
+  // No printed line is dropped.
+  claim result.map(line => line.printed) == printout.read(report)
+
   printout.read(report).map(printed => Line { content: @content_of(printed.text), printed })
 }
 
