@@ -36,18 +36,36 @@ pub spec fn is_read_from(animal: Animal, entry: Entry) -> Bool {
     }
 }
 
+// Any HOLD column says no, and no other cell has a hold phrase.
+spec fn has_no_hold_cell(cells: [Text], columns: [Column], policy: Policy) -> Bool {
+  columns.size <= cells.size and every at, column in columns {
+    if column.is_for_holds() { says_no(cells[at]) } else { not policy.mentions_hold(cells[at]) }
+  }
+}
+
+// Nothing in the animal's details, its notes or its room's name speaks of a hold.
+pub spec fn shows_no_hold(animal: Animal, columns: [Column], policy: Policy) -> Bool {
+  opaque
+  has_no_hold_cell(animal.cells, columns, policy)
+    and not policy.mentions_hold(animal.notes)
+    and if animal.room is some(name) { not policy.mentions_hold(name) }
+}
+
 pub fn Animal.read(entry: Entry, room: Text?, columns: [Column], policy: Policy) -> Animal {
   // No hold line is overlooked, wherever in the entry it is.
   claim if entry.lines.any(line => line.content is :hold(_)) { not result.holds.is_empty() }
   claim is_read_from(result, entry) and result.room == room
+  claim if result.holds.is_empty() { shows_no_hold(result, columns, policy) }
 
   cells = entry.cells()
-  (notes, hold_lines) = remarks(entry.lines)
-  var holds = hold_lines + holds_in_cells(cells, columns, policy) + holds_in_notes(notes, policy)
+  (note_lines, hold_lines) = remarks(entry.lines)
+  notes = note_lines.join(" ")
+  var holds =
+    hold_lines + holds_in_cells(cells, columns, policy) + holds_in_notes(notes, note_lines, policy)
   if room is some(name) and policy.mentions_hold(name) { holds.push("Room: {name}") }
 
-  proof joined_has_each(notes, " ")
-  Animal { room, cells, notes: notes.join(" "), holds }
+  proof joined_has_each(note_lines, " ")
+  Animal { room, cells, notes, holds }
 }
 
 // Returns the lines of the notes, and each hold with the lines that it's wrapped onto.
@@ -89,6 +107,8 @@ fn continues_hold(line: Str, hold_indent: Int) -> Bool {
 }
 
 fn holds_in_cells(cells: [Text], columns: [Column], policy: Policy) -> List<Text> {
+  claim if result.is_empty() { has_no_hold_cell(cells, columns, policy) }
+
   var holds = List<Text>()
   for at, column in columns {
     cell = cells[at]
@@ -103,8 +123,10 @@ fn says_no(cell: Str) -> Bool {
   cell.trim_chars("-").upper_ascii() is "" | "N" | "NO" | "NONE"
 }
 
-fn holds_in_notes(lines: [Text], policy: Policy) -> List<Text> {
-  notes = lines.join(" ")
+// `notes` is the lines, joined.
+fn holds_in_notes(notes: Str, lines: [Text], policy: Policy) -> List<Text> {
+  claim if result.is_empty() { not policy.mentions_hold(notes) }
+
   var holds = List<Text>()
   for sentence in notes.split_text(". ") {
     if policy.mentions_hold(sentence) { holds.push("Note: {sentence}") }

@@ -1,5 +1,5 @@
 // Takes a classified report to a list of animals, with a decision about each.
-import ./animals { Animal }
+import ./animals { Animal, shows_no_hold }
 import ./audit { Problem, has_total_of, is_loose, is_reported }
 import ./availability { Circumstances, Listing }
 import ./columns { Column }
@@ -26,6 +26,16 @@ data Survey {
   may_lack_page: Bool,
 }
 
+// The report goes on from the animal's line to another animal or a subtotal, with no hold line or
+// unclassified line on the way. This doesn't depend on where its entry or its room was taken to
+// end.
+spec fn is_seen_clear(start: Int, report: [Line]) -> Bool {
+  0 <= start < report.size and any next in start + 1..report.size {
+    report[next].content is :animal(_) | :subtotal(_)
+      and every at in start + 1..next { report[at].content is not :hold(_) | :unclassified(_) }
+  }
+}
+
 pub fn Inventory.extract(report: [Line], layout: Layout, policy: Policy) -> Inventory {
   // What's proved of the assembled rooms and entries holds for the ones that are listed.
   claim result.sections.map(section => section.room) == rooms.assemble(report)
@@ -35,6 +45,17 @@ pub fn Inventory.extract(report: [Line], layout: Layout, policy: Policy) -> Inve
 
   claim every section in result.sections {
     every listing in section.listings { listing.animal.room == section.room.name?.text }
+  }
+
+  // An animal is never available if a hold may have been parted from it, as by a misread heading or
+  // a report that stops early, or if its entry speaks of one.
+  claim every section in result.sections {
+    every listing in section.listings {
+      if listing.is_available() {
+        is_seen_clear(listing.entry.start, report)
+          and shows_no_hold(listing.animal, layout.columns, policy)
+      }
+    }
   }
 
   // No line that couldn't be placed goes unreported.
@@ -59,6 +80,8 @@ pub fn Inventory.extract(report: [Line], layout: Layout, policy: Policy) -> Inve
 }
 
 fn Survey.of(found: [Room], problems: [Problem], columns: [Column], policy: Policy) -> Survey {
+  claim result.columns == columns
+
   var rows = List<[Text]>()
   for room in found {
     for entry in room.entries { rows.push(entry.cells()) }
@@ -75,6 +98,12 @@ fn Survey.of(found: [Room], problems: [Problem], columns: [Column], policy: Poli
 fn list_room(room: Room, survey: Survey, policy: Policy) -> List<Listing> {
   claim result.map(listing => listing.entry) == room.entries
   claim every listing in result { listing.animal.room == room.name?.text }
+  claim every at, listing in result {
+    if listing.is_available() {
+      (room.subtotal is not none or at < result.size - 1)
+        and shows_no_hold(listing.animal, survey.columns, policy)
+    }
+  }
 
   // If a page was lost, a hold may have gone with it.
   may_lack_page = survey.may_lack_page or room.is_flagged()

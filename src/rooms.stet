@@ -40,6 +40,17 @@ spec fn is_whole(entry: Entry, room: RoomName?, report: [Line]) -> Bool {
     and (end == report.size or ends_entry(report[end], room))
 }
 
+spec fn is_closed(entry: Entry, report: [Line]) -> Bool {
+  end = entry.start + entry.lines.size
+  end < report.size and report[end].content is :animal(_) | :subtotal(_)
+}
+
+spec fn has_closed_entries(room: Room, report: [Line]) -> Bool {
+  every at, entry in room.entries {
+    if room.subtotal is not none or at < room.entries.size - 1 { is_closed(entry, report) }
+  }
+}
+
 // Each of these has to be in a room.
 spec fn needs_room(line: Line) -> Bool { line.content is :room(_) | :animal(_) | :subtotal(_) }
 
@@ -101,6 +112,9 @@ pub fn assemble(report: [Line]) -> List<Room> {
     every entry in room.entries { is_whole(entry, room.name, report) }
   }
 
+  // Only the last entry of a room with no subtotal can end at anything but an animal or a subtotal.
+  claim every room in result { has_closed_entries(room, report) }
+
   // The rooms don't overlap, and leave out no heading, animal or subtotal. So the report alone
   // settles where each begins and ends.
   claim every room in result {
@@ -153,6 +167,7 @@ fn read_room(report: [Line], start: Size) -> Room {
   require start < report.size and opens_room(report[start])
   claim result.start == start and is_as_printed(result, report)
   claim has_its_animals(result, report)
+  claim has_closed_entries(result, report)
   claim result.is_flagged() == not adds_up(result, report)
   claim every entry in result.entries { is_whole(entry, result.name, report) }
   claim every at in start..result.end {
