@@ -12,8 +12,16 @@ import ./summary
 type Few = Int where 0 <= it <= 3
 type PageLength = Int where 1 <= it <= 9
 
-data Pet { note_lines: Few, has_hold: Bool, is_adopted: Bool, has_noise: Bool }
-data Ward { pets: List<Pet>, is_miscounted: Bool }
+data Pet {
+  note_lines: Few,
+  has_hold: Bool,
+  wrapped_hold_lines: Few,
+  is_adopted: Bool,
+  has_noise: Bool,
+}
+
+type Tally = right | miscounted | misnamed
+data Ward { pets: List<Pet>, subtotal: Tally }
 
 // How the open room's heading is printed at the top of the next page.
 type Repeat = omitted | as_it_was | in_capitals | in_lower_case
@@ -91,6 +99,7 @@ fn Style.marks(self) -> Text {
     "note|{@note("Shy", true)}",
     "note|{@note("at first", false)}",
     "hold|{@hold("bite")}",
+    "note|        on Monday",
     "subtotal|{@subtotal("CATS", 2)}",
     "subtotal|{@subtotal("PUPPY PLAY YARD", 3)}",
   ]
@@ -121,6 +130,59 @@ fn answer(is_so: Bool) -> Text {
   if is_so { "yes" } else { "no" }
 }
 
+// What the table and the cards should say of a printed shelter.
+data Expected { rows: List<List<Text>> = [], cards: List<(Text, Text)> = [] }
+
+fn Printer.print_shelter(edit self, wards: [Ward]) -> Expected {
+  var expected = Expected {}
+  for index, ward in wards {
+    room = "RUN {index + 1}"
+    @print(@style.room(room), none)
+    for at, pet in ward.pets {
+      name = "Pet {expected.rows.size}"
+      first_page = @body_lines / @page_length
+      (notes, hold) = @print_pet(pet, expected.rows.size, room)
+
+      is_flagged = ward.subtotal is not :right
+      may_be_cut_short = is_flagged and @body_lines / @page_length != first_page
+        or ward.subtotal is :misnamed and at == ward.pets.size - 1
+      is_available = not (pet.is_adopted or pet.has_hold or pet.has_noise or may_be_cut_short)
+      if is_available { expected.cards.push((name, notes)) }
+      expected.rows.push([room, notes, hold, answer(is_available), answer(is_flagged)])
+    }
+
+    named = if ward.subtotal is :misnamed { "RUN {index + 2}" } else { room }
+    count = ward.pets.size + if ward.subtotal is :miscounted { 1 } else { 0 }
+    @print(@style.subtotal(named, count), room)
+  }
+
+  expected
+}
+
+// Returns its notes and its hold, as they read once their lines are joined.
+fn Printer.print_pet(edit self, pet: Pet, id: Int, room: Str) -> (Text, Text) {
+  name = "Pet {id}"
+  @print(@style.animal(id, name, if pet.is_adopted { "ADOPTED" } else { "AVAILABLE" }), room)
+  notes = List.filled_by(pet.note_lines, at => "fact {at} of {name}")
+  for at, note in notes { @print(@style.note(note, at == 0), room) }
+  if pet.has_noise { @print("~~%@!~~", room) }
+  if not pet.has_hold { return (notes.join(" "), "") }
+
+  @print(@style.hold(name), room)
+  wrapped = List.filled_by(pet.wrapped_hold_lines, at => "reason {at}")
+  for line in wrapped { @print("        {line}", room) }
+  (notes.join(" "), (["HOLD: {name}"] + wrapped).join(" "))
+}
+
+// The name and the notes on each card.
+fn cards_of(found: Inventory) -> List<(Text, Text)> {
+  page = cards.render(found).text()
+  articles = page.split_text("<article>").list()
+  articles[1..].map(
+    card => (names_on_cards(card)[0], "{(card.cut_text("<p>").1 else "").cut('<').0}")
+  )
+}
+
 test "a shelter is recovered from its report, wherever the pages break" (
   wards: List<Ward>,
   style: Style,
@@ -128,38 +190,40 @@ test "a shelter is recovered from its report, wherever the pages break" (
   repeat: Repeat,
 ) {
   var printer = Printer { style, page_length, repeat }
-  var rows = List<List<Text>>(), carded = List<Text>()
-  for index, ward in wards {
-    room = "RUN {index + 1}"
-    printer.print(style.room(room), none)
-    for pet in ward.pets {
-      name = "Pet {rows.size}"
-      first_page = printer.body_lines / page_length
-      status = if pet.is_adopted { "ADOPTED" } else { "AVAILABLE" }
-      printer.print(style.animal(rows.size, name, status), room)
-      notes = List.filled_by(pet.note_lines, at => "fact {at} of {name}")
-      for at, note in notes { printer.print(style.note(note, at == 0), room) }
-      if pet.has_noise { printer.print("~~%@!~~", room) }
-      if pet.has_hold { printer.print(style.hold(name), room) }
-
-      may_be_cut_short = ward.is_miscounted and printer.body_lines / page_length != first_page
-      is_available = not (pet.is_adopted or pet.has_hold or pet.has_noise or may_be_cut_short)
-      if is_available { carded.push(name) }
-      hold = if pet.has_hold { "HOLD: {name}" } else { "" }
-      rows.push([room, notes.join(" "), hold, answer(is_available), answer(ward.is_miscounted)])
-    }
-
-    printer.print(
-      style.subtotal(room, ward.pets.size + if ward.is_miscounted { 1 } else { 0 }),
-      room,
-    )
-  }
+  expected = printer.print_shelter(wards)
 
   found = extracted(style.marks(), printer.text)
   written = csv.rows(spreadsheet.render(found), ',')
-  expect written[1..].map(row => [0, 4, 5, 6, 8].map(at => row[at])) == rows
-  expect names_on_cards(cards.render(found).text()) == carded
-  expect summary.render(found).count("FLAGGED") == wards.count(ward => ward.is_miscounted)
+  expect written[1..].map(row => [0, 4, 5, 6, 8].map(at => row[at])) == expected.rows
+  expect cards_of(found) == expected.cards
+
+  // A misnamed subtotal is listed by itself, and is flagged too unless it counts no animals.
+  expect summary.render(found).count("FLAGGED")
+    == wards.count(ward => ward.subtotal is not :right)
+      + wards.count(ward => ward.subtotal is :misnamed and not ward.pets.is_empty())
+
+  is_sound = wards.all(ward => ward.subtotal is :right and not ward.pets.any(pet => pet.has_noise))
+  expect found.needs_review() == (wards.is_empty() or not is_sound)
+}
+
+test "whichever pages are lost, it's noticed, and each card is still right" (
+  pets: List<List<Pet>>,
+  page_length: PageLength,
+  repeat: Repeat,
+  lost: (u8, List<u8>),
+) {
+  var printer = Printer { style: :labeled, page_length, repeat }
+  expected = printer.print_shelter(pets.map(each => Ward { pets: each, subtotal: :right }))
+  printer.print("IN ALL: {expected.rows.size}", none)
+
+  var pages = printer.text[1..].split('\u{c}').list()
+  for page in [lost.0] + lost.1.first_items(2) {
+    if not pages.is_empty() { _ = pages.remove(Int(page) % pages.size) }
+  }
+
+  found = extracted("{printer.style.marks()}\ntotal|IN ALL: 5", pages.join("\u{c}"))
+  expect found.needs_review()
+  for card in cards_of(found) { expect expected.cards.has(card) }
 }
 
 fn extracted(sheet: [u8], report: [u8]) -> Inventory {
@@ -173,9 +237,16 @@ fn expect_no_card_for_rocket_or_pepper(found: Inventory) {
   expect not page.contains("BORDER COLLIE") and not page.contains("DOMESTIC SH")
 }
 
-test "a report that stops anywhere gives no card to an animal on hold" (size: u16) {
+test "a report that stops anywhere needs review, and gives only cards that the whole one does" (
+  size: u16,
+) {
   report = example_report.bytes[..Int(size) % example_report.size]
-  expect_no_card_for_rocket_or_pepper(extracted(example_marks, report))
+  found = extracted(example_marks, report)
+  expect_no_card_for_rocket_or_pepper(found)
+  expect found.needs_review() or report.contains("TOTAL ANIMALS IN SHELTER:   9")
+
+  whole = cards_of(extracted(example_marks, example_report))
+  expect cards_of(found) == whole.first_items(cards_of(found).size)
 }
 
 test "a report that stops at any line before its ending needs review" {
