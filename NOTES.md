@@ -35,6 +35,7 @@
   subtotal gives a marked room's whole name, each one worded like it has to give its room's whole
   name. Otherwise only the words that vary ahead of the count are checked, and have to be in the name.
 - An unclassified line belongs to the entry above it, even among a page's headings.
+- Signs that begin a note or a hold are dropped as bullets, unless one touches a number, as in "<2".
 - A line marked `page` is left out of the output, so that mark also suits filler such as "HOLDS: NONE".
 
 ### Holds and cards

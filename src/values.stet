@@ -2,6 +2,7 @@
 import ./wording { Symbol, Token, Wording }
 
 const decoration = ascii_set(" *=-#<>[]~_|")
+const number_signs = ascii_set("<>-~#")
 const separators = ascii_set(" ([,.;:/-")
 const continuation_marks: List<Text> = ["CONT", "CONTD", "CONT'D", "CONTINUED"]
 
@@ -35,8 +36,15 @@ fn is_continuation_mark(word: Str) -> Bool {
 }
 
 pub fn remark(line: Str) -> Text {
-  text = after_note_label(line) else line[line.skip(0, decoration)..]
+  text = after_note_label(line) else without_bullet(line)
   text.words().list().join(" ")
+}
+
+// A sign that touches a number isn't a bullet, as in "<2 years".
+fn without_bullet(line: Str) -> Str {
+  start = line.skip(0, decoration)
+  is_signed = 0 < start < line.size and line[start].is_digit() and number_signs.has(line[start - 1])
+  line[if is_signed { start - 1 } else { start }..]
 }
 
 pub fn after_note_label(line: Str) -> Str? {

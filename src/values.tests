@@ -22,6 +22,11 @@ expect name("", "DOGS: NORTH") == "DOGS: NORTH"
 expect remark("   Note:  shy   at first") == "shy at first"
 expect remark(" ** DIET: wet food") == "DIET: wet food"
 
+test "a wrapped line keeps the sign of a number that begins it" {
+  text = each("<2 years old", ">10 kg", "-5 lbs", "~3 cups", "#4 blade")
+  expect remark("    {each("", "> ", "** ")}{text}") == text
+}
+
 test "the count is told from a line's other numbers" {
   line = each(
     "SUBTOTAL FOR RUN 1:  4",
