@@ -54,20 +54,58 @@ adoption", it has no hold, and nothing about its entry is in doubt. Add your she
 
 ## What's proved
 
-Once the lines have been classified, these hold for every report:
-- An animal's entry has every line up to the next animal, count or different room. A page heading
-  or the room's repeated heading never ends it.
-- Every animal line makes exactly one entry.
-- A room is flagged exactly when it doesn't end in a subtotal that equals its extracted count.
-- No card is made for an entry with an unclassified line or a hold line, or for an animal whose
-  hold was found elsewhere.
+The proofs start from the classified lines, with each one's text, room name or count already read.
+From there, these hold for every report, in any run that finishes.
+
+**Rooms and entries**
+- A room runs from its heading to the first subtotal, total or heading of another room. Animals and
+  subtotals under no heading get a room with no name. Rooms never overlap, and none of these
+  headings, animals or subtotals is left out.
+- A room is flagged exactly when it doesn't end in a subtotal that equals its extracted count and
+  names no other room.
+- Every animal line makes exactly one entry, in its room and in order. The entry has every line up to
+  the next animal, count or different room. A page heading or the room's repeated heading never ends it.
+
+**The table and the cards**
+- Each animal has one row, with its room, its details and the text of every note and hold line of its
+  entry. The row says whether it's available and whether its room is flagged. The CSV reads back as
+  those rows, apart from the ' that keeps a cell from being a formula.
+- Each available animal has a card on the page, with its name, its room and all of its notes in
+  order. No other animal has one.
+- An animal is only available if the report goes on from its line to another animal or a subtotal,
+  with no hold line or unclassified line on the way. So a misread heading, or a report that stops
+  early, can't give a card to an animal by cutting off its hold.
+- Nor is it available if a HOLD column is filled in with more than a "no", or a hold phrase is matched
+  in its notes, its other details or its room's name.
+
+**Review**
+- No printed line is dropped in classifying. Every unclassified line, and every note or hold that
+  belongs to no animal, is among the problems found.
+- The verdict is "Nothing needs review" only if every line is classified and no room is flagged. If a
+  total is marked, the report also has to have one, equal to the number of animal lines.
 
 ## What's only tested
 
-- Learning from the marks, classifying lines, and reading their cells, room names and counts.
-- Reading statuses, finding holds in notes and columns, and joining wrapped text.
-- Noticing lost pages, wrong totals and animals that are listed twice.
-- The text of the table, the cards and the summary, and saving the files through a crash.
+- Learning from the marks, splitting the file into lines, classifying them, and reading their cells,
+  text and counts.
+- Reading a room's name from a heading or a subtotal, and setting aside its case and punctuation.
+- Finding the columns of names, ids and statuses, reading statuses, and matching hold phrases.
+- Whether a line under a hold is shown as part of the hold or as a note.
+- Noticing lost pages, a missing closing line and animals that are listed twice, and withholding
+  cards for them. That a sound report gets its cards and needs no review.
+- The table's heading and its other columns, a card's other details, the summary, the exit code,
+  and saving the files through a crash.
 
 The tests print generated shelters in three styles with pages of any length from one to nine lines,
-and expect to get each shelter back. No report from the real shelter system has been tried.
+and expect to get each shelter back. They also lose pages, cut reports short and damage them. No
+report from the real shelter system has been tried.
+
+## What it can't notice
+
+- A report that stops between two rooms, if it has no marked total or closing line and no "OF 4"
+  after its page numbers.
+- A lost page that held only notes and holds, if the pages aren't numbered with "PAGE" or
+  "PG", or on a line by itself.
+- A subtotal for another room, in some wordings, unless a marked subtotal gives a marked room's
+  whole name. `learn` shows a "room's name" row when the
+  whole name is checked.
