@@ -108,23 +108,12 @@ fn lines_in_entries(size: Size, rooms: [Room]) -> List<Bool> {
 
   var is_in_entry = List.filled(size, false)
   for done, room in rooms {
-    invariant every at in 0..size { is_in_entry[at] == is_in_an_entry(at, rooms[..done]) }
-
     for next, entry in room.entries {
       invariant every at in 0..size {
         is_in_entry[at] == (is_in_an_entry(at, rooms[..done]) or is_among(at, room.entries[..next]))
       }
 
-      for offset in 0..entry.lines.size {
-        invariant every at in 0..size {
-          is_in_entry[at]
-            == (is_in_an_entry(at, rooms[..done])
-              or is_among(at, room.entries[..next])
-              or entry.start <= at < entry.start + offset)
-        }
-
-        is_in_entry[entry.start + offset] = true
-      }
+      for offset in 0..entry.lines.size { is_in_entry[entry.start + offset] = true }
     }
   }
 

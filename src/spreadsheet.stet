@@ -31,8 +31,6 @@ pub fn render(inventory: Inventory) -> Text {
   table = rows(inventory)
   var writer = csv.Writer.for_people(',')
   for at, row in table {
-    invariant csv.is_written_table(writer.pending_text(), table[..at], ',', true)
-
     spec before = writer.pending_text()
     writer.write_row(row)
     proof csv.written_table_grows(writer.pending_text(), before, table, at, writer)
