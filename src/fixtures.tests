@@ -1,7 +1,9 @@
 // What several modules' tests share.
+import ./inventory { Inventory }
 import ./layout { Layout }
 import ./lines { Content, Line }
 import ./marks
+import ./policy { Policy }
 import ./printout { PrintedLine }
 
 pub const example_report: Str = embed "../examples/report.txt"
@@ -21,6 +23,11 @@ pub const small_marks = """
   """
 
 pub fn small_layout() -> Layout { Layout.learn(marks.parse(small_marks)) }
+
+pub fn extracted(sheet: [u8], report: [u8]) -> Inventory {
+  layout = Layout.learn(marks.parse(sheet))
+  Inventory.extract(layout.classify(report), layout, Policy())
+}
 
 pub fn numbered(contents: [Content]) -> List<Line> {
   List.filled_by(contents.size, at => {

@@ -1,11 +1,9 @@
 // Makes up a shelter, prints it in one of several styles, and expects to get the shelter back.
 import csv
 import ./cards
-import ./fixtures { example_marks, example_report, names_on_cards }
+import ./fixtures { example_marks, example_report, extracted, names_on_cards }
 import ./inventory { Inventory }
-import ./layout { Layout }
 import ./marks { BadMarks }
-import ./policy { Policy }
 import ./spreadsheet
 import ./summary
 
@@ -224,11 +222,6 @@ test "whichever pages are lost, it's noticed, and each card is still right" (
   found = extracted("{printer.style.marks()}\ntotal|IN ALL: 5", pages.join("\u{c}"))
   expect found.needs_review()
   for card in cards_of(found) { expect expected.cards.has(card) }
-}
-
-fn extracted(sheet: [u8], report: [u8]) -> Inventory {
-  layout = Layout.learn(marks.parse(sheet))
-  Inventory.extract(layout.classify(report), layout, Policy())
 }
 
 // The example's two animals that are on hold.

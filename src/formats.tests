@@ -1,0 +1,45 @@
+// Varies one feature of a report's format at a time, and goes from its marks to its cards.
+import ./cards
+import ./fixtures { extracted, names_on_cards }
+import ./inventory { Inventory }
+
+const rex = "A100  REX   AVAILABLE"
+const tom = "A200  TOM   AVAILABLE"
+
+// The marked lines of each kind.
+data Format {
+  columns: Text = "ID    NAME  STATUS",
+  pages: List<Text> = [],
+  rooms: List<Text> = ["ROOM: DOGS"],
+  animals: List<Text> = [rex],
+  notes: List<Text> = ["   shy"],
+  subtotals: List<Text> = ["COUNT: 1"],
+}
+
+fn Format.extract(self, report: [Text]) -> Inventory {
+  rows = @pages.map(line => "page|{line}")
+    + ["page|{@columns}", "hold|  LEGAL: court case"]
+    + @rooms.map(line => "room|{line}")
+    + @animals.map(line => "animal|{line}")
+    + @notes.map(line => "note|{line}")
+    + @subtotals.map(line => "subtotal|{line}")
+  extracted(rows.join("\n"), report.join("\n"))
+}
+
+fn carded(found: Inventory) -> List<Text> { names_on_cards(cards.render(found).text()) }
+
+// Who gets a card, from a sound room with these animals.
+fn Format.cards_for(self, animals: [Text]) -> List<Text> {
+  found = @extract(["ROOM: A", animals.join("\n"), "COUNT: {animals.size}"])
+  expect not found.needs_review()
+  carded(found)
+}
+
+test "a Y under ON HOLD or QUARANTINE is a hold" {
+  format = Format {
+    columns: "ID    NAME  STATUS     {each("ON HOLD", "QUARANTINE")}",
+    animals: ["{rex}  N", "{tom}  Y"],
+  }
+
+  expect format.cards_for(["{rex}  Y", "{tom}  N"]) == ["TOM"]
+}
