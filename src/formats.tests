@@ -18,7 +18,7 @@ data Format {
 
 fn Format.extract(self, report: [Text]) -> Inventory {
   rows = @pages.map(line => "page|{line}")
-    + ["page|{@columns}", "hold|  LEGAL: court case"]
+    + ["columns|{@columns}", "hold|  LEGAL: court case"]
     + @rooms.map(line => "room|{line}")
     + @animals.map(line => "animal|{line}")
     + @notes.map(line => "note|{line}")
@@ -42,4 +42,26 @@ test "a Y under ON HOLD or QUARANTINE is a hold" {
   }
 
   expect format.cards_for(["{rex}  Y", "{tom}  N"]) == ["TOM"]
+}
+
+test "a column of holds is read whatever its title, and wherever under it the cells are" {
+  title = each("HOLD", "ON HOLD", "HOLD DAYS", "ON VET HLD", "QUARANTINE", "NOT FOR ADOPTION")
+  gap = " ".repeat(each(1, 2))
+  offset = gap + " ".repeat(each(0..title.size))
+  free = "{tom}{offset}{each("", "N", "-")}"
+  held = "{rex}{offset}Y"
+  format = Format {
+    columns: "ID    NAME  STATUS   {gap}{title}",
+    animals: if each(true, false) { [free, held] } else { [free] },
+  }
+
+  expect format.cards_for([held, free]) == ["TOM"]
+}
+
+test "a column beside HOLD stays its own, if it's always filled or a hold is marked" {
+  columns = "ID    NAME  STATUS    FIX HOLD"
+  for marked in [[rex + " S", tom + " S"], [rex + " S   Y", tom + " N"]] {
+    format = Format { columns, animals: copy marked[..] }
+    expect format.cards_for(["{rex} S   Y", "{tom} S"]) == ["TOM"]
+  }
 }
