@@ -39,8 +39,11 @@
 - A line marked `page` is left out of the output, so that mark also suits filler such as "HOLDS: NONE".
 
 ### Holds and cards
-- A hold is a line like one marked `hold`, anything but a blank, dashes, N, NO or NONE in a HOLD
-  column, or a hold phrase in a note, a cell or the room's name. src/policy.stet lists the phrases.
+- A hold is a line like one marked `hold`, anything but a blank, dashes, N, NO or NONE in a column
+  whose title has a hold phrase or HLD, or a hold phrase in a note, a cell or the room's name.
+  src/policy.stet lists the phrases.
+- If no marked animal has anything under a title's hold phrase, the title takes in the words one space
+  away under which one has a blank or a "no", as in "ON HOLD". `learn` shows the columns.
 - Phrases err on the safe side, so "likes to hold toys" and "no holds" withhold a card. A hold
   counts for as long as it's printed, whatever date it gives.
 - If no column gives a status, any animal without a hold is available, and the summary says so.

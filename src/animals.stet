@@ -1,7 +1,7 @@
 // Reads an animal's details, notes and holds from its entry.
 import ./columns { Column }
 import ./lines { Line }
-import ./policy { Policy }
+import ./policy { Policy, says_no }
 import ./printout
 import ./rooms { Entry }
 import ./values
@@ -36,10 +36,14 @@ pub spec fn is_read_from(animal: Animal, entry: Entry) -> Bool {
     }
 }
 
-// Any HOLD column says no, and no other cell has a hold phrase.
+// Any column of holds says no, and no other cell has a hold phrase.
 spec fn has_no_hold_cell(cells: [Text], columns: [Column], policy: Policy) -> Bool {
   columns.size <= cells.size and every at, column in columns {
-    if column.is_for_holds() { says_no(cells[at]) } else { not policy.mentions_hold(cells[at]) }
+    if policy.is_hold_title(column.name) {
+      says_no(cells[at])
+    } else {
+      not policy.mentions_hold(cells[at])
+    }
   }
 }
 
@@ -112,15 +116,16 @@ fn holds_in_cells(cells: [Text], columns: [Column], policy: Policy) -> List<Text
   var holds = List<Text>()
   for at, column in columns {
     cell = cells[at]
-    is_hold = if column.is_for_holds() { not says_no(cell) } else { policy.mentions_hold(cell) }
+    is_hold = if policy.is_hold_title(column.name) {
+      not says_no(cell)
+    } else {
+      policy.mentions_hold(cell)
+    }
+
     if is_hold { holds.push("{column.name}: {cell}") }
   }
 
   holds
-}
-
-fn says_no(cell: Str) -> Bool {
-  cell.trim_chars("-").upper_ascii() is "" | "N" | "NO" | "NONE"
 }
 
 // `notes` is the lines, joined.

@@ -1,7 +1,7 @@
 // Learns the columns of an animal's line, and reads other lines by them.
 import unicode
 import ./marks { BadMarks, Sample }
-import ./wording
+import ./policy { Policy, says_no }
 
 // Ids and dates have this many digits. Ages and weights, whose shapes vary, seldom do.
 const min_code_digits = 3
@@ -49,7 +49,8 @@ pub fn learn(samples: [Sample]) -> List<Column> {
   }
 
   underlines = samples.filter(is_underlining).flat_map(sample => words_of(sample.text))
-  var columns = divide(heading, details + underlines)
+  below = details + underlines
+  var columns = divide(heading, below + hold_titles(heading, below, animals))
   rows = animals.map(sample => cells(columns, sample.text) else panic("a sample fits its columns"))
   for at, edit column in columns {
     if rows.all(row => row[at].bytes.count(byte => byte.is_digit()) >= min_code_digits) {
@@ -96,6 +97,61 @@ fn is_underlining(sample: Sample) -> Bool {
     and sample.text.bytes.all(byte => byte is ' ' | '-' | '=' | '_')
 }
 
+// A column of holds may be empty in every sample, or have only a "Y" under the "ON" of "ON HOLD".
+// So its whole title is found, to show its width as underlining would.
+fn hold_titles(heading: [Word], below: [Word], animals: [Sample]) -> List<Word> {
+  var titles = List<Word>()
+  for first in 0..heading.size {
+    var start = first, end = first + (hold_phrase_size(heading[first..]) else continue)
+    if not has_under(joined(heading[start..end]), below) {
+      while start > 0 and extends_title(heading[start], heading[start - 1], below, animals) {
+        start -= 1
+      }
+
+      while end < heading.size and extends_title(heading[end - 1], heading[end], below, animals) {
+        end += 1
+      }
+    }
+
+    titles.push(joined(heading[start..end]))
+  }
+
+  titles
+}
+
+// How many words there are in the hold phrase that these begin with, if they do.
+fn hold_phrase_size(words: [Word]) -> Int? {
+  usual = Policy()
+  for size in 1..=words.size {
+    if size > 1 and not words[size - 2].adjoins(words[size - 1]) { return none }
+    if usual.is_hold_title(text_of(words[..size])) {
+      return if usual.is_hold_title(text_of(words[1..size])) { none } else { size }
+    }
+  }
+
+  none
+}
+
+// Until it reaches some cells, a title takes in each word under which an animal has a blank or a
+// "no". If that's wrong it withholds cards, where leaving the word out would hide holds.
+fn extends_title(edge: Word, next: Word, below: [Word], animals: [Sample]) -> Bool {
+  edge.adjoins(next) and not has_under(edge, below) and animals.any(animal => {
+    not has_under(next, words_of(animal.text).filter(word => not says_no(word.text)))
+  })
+}
+
+fn has_under(title: Word, below: [Word]) -> Bool {
+  below.any(word => word.start < title.end and title.start < word.end)
+}
+
+fn Word.adjoins(self, other: Word) -> Bool { @end + 1 == other.start or other.end + 1 == @start }
+
+fn text_of(words: [Word]) -> Text { words.map(word => word.text).join(" ") }
+
+fn joined(words: [Word]) -> Word {
+  Word { text: text_of(words), start: words[0].start, end: words[words.size - 1].end }
+}
+
 // Splits the page wherever every sample has a space.
 fn divide(heading: [Word], below: [Word]) -> List<Column> {
   var strips = List<Column>()
@@ -109,12 +165,12 @@ fn divide(heading: [Word], below: [Word]) -> List<Column> {
 
   var columns = List<Column>()
   for strip in strips {
-    name = heading.filter(word => strip.overlaps(word)).map(word => word.text).join(" ")
+    name = text_of(heading.filter(word => strip.overlaps(word)))
     named = Column { name, start: strip.start, end: strip.end }
     is_filled = below.any(word => strip.overlaps(word))
     if columns.last() is some(last) and continues(last, named, is_filled) {
-      joined = "{last.name} {named.name}"
-      columns[columns.size - 1] = Column { name: joined.trim(), start: last.start, end: strip.end }
+      both = "{last.name} {named.name}"
+      columns[columns.size - 1] = Column { name: both.trim(), start: last.start, end: strip.end }
     } else {
       columns.push(named)
     }
@@ -123,15 +179,9 @@ fn divide(heading: [Word], below: [Word]) -> List<Column> {
   columns
 }
 
-// A strip with no name holds a cell's second word, and one with no cells holds a name's. But a
-// column of holds is often empty in every sample.
+// A strip with no name holds a cell's second word, and one with no cells holds a name's.
 fn continues(last: Column, strip: Column, is_filled: Bool) -> Bool {
-  strip.name.is_empty()
-    or not is_filled and strip.start == last.end + 1 and not strip.is_for_holds()
-}
-
-pub fn Column.is_for_holds(self) -> Bool {
-  wording.plain_words(@name).any(word => word is "HOLD" | "HOLDS" | "HLD")
+  strip.name.is_empty() or not is_filled and strip.start == last.end + 1
 }
 
 // Returns none if a word crosses from one column into the next, or is left of them all.

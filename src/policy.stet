@@ -33,6 +33,14 @@ pub fn Policy.mentions_hold(self, text: Str) -> Bool {
   false
 }
 
+pub fn Policy.is_hold_title(self, title: Str) -> Bool {
+  @mentions_hold(title) or plain_words(title).has("HLD")
+}
+
+pub fn says_no(cell: Str) -> Bool {
+  cell.trim_chars("-").upper_ascii() is "" | "N" | "NO" | "NONE"
+}
+
 expect Policy().means_available("Avail.")
 expect not Policy().means_available(each("", "NOT AVAILABLE", "AVAILABLE SOON", "READY"))
 expect Policy(["ready"]).means_available("READY")
@@ -40,3 +48,4 @@ expect Policy(["ready"]).means_available("READY")
 expect Policy().mentions_hold(each("**HOLD**", "stray-hold", "Not  available yet"))
 expect not Policy().mentions_hold(each("", "quiet household", "likes to be held", "court case"))
 expect Policy([], ["Court case"]).mentions_hold("a court case")
+expect Policy([], ["bite"]).is_hold_title(each("Bite?", "HLD", "ON HOLD"))
