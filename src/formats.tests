@@ -65,3 +65,9 @@ test "a column beside HOLD stays its own, if it's always filled or a hold is mar
     expect format.cards_for(["{rex} S   Y", "{tom} S"]) == ["TOM"]
   }
 }
+
+test "NOT AVAILABLE gets no card when it's right-aligned, and wider than the marked statuses" {
+  available = "A200  TOM        AVAILABLE"
+  format = Format { columns: "ID    NAME          STATUS", animals: [available] }
+  expect format.cards_for(["A100  REX    NOT {each("AVAILABLE", "AVAIL.")}", available]) == ["TOM"]
+}
