@@ -40,7 +40,7 @@
 
 ### Holds and cards
 - A hold is a line like one marked `hold`, anything but a blank, dashes, N, NO or NONE in a column
-  whose title has a hold phrase or HLD, or a hold phrase in a note, a cell or the room's name.
+  whose title has a hold phrase or HLD, or a hold phrase in a note, the details or the room's name.
   src/policy.stet lists the phrases.
 - If no marked animal has anything under a title's hold phrase, the title takes in the words one space
   away under which one has a blank or a "no", as in "ON HOLD". `learn` shows the columns.

@@ -113,6 +113,7 @@ fn continues_hold(line: Str, hold_indent: Int) -> Bool {
 
 fn holds_in_cells(cells: [Text], columns: [Column], policy: Policy) -> List<Text> {
   claim if result.is_empty() { has_no_hold_cell(cells, columns, policy) }
+  claim if result.is_empty() { not policy.mentions_hold(cells.join(" ")) }
 
   var holds = List<Text>()
   for at, column in columns {
@@ -125,6 +126,10 @@ fn holds_in_cells(cells: [Text], columns: [Column], policy: Policy) -> List<Text
 
     if is_hold { holds.push("{column.name}: {cell}") }
   }
+
+  // A right-aligned "NOT AVAILABLE" may begin in the column before.
+  details = cells.join(" ")
+  if holds.is_empty() and policy.mentions_hold(details) { holds.push("Details: {details}") }
 
   holds
 }

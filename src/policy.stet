@@ -6,7 +6,7 @@ const usual_statuses: List<Text> = ["available", "avail", "adoptable", "availabl
 // "Held" alone isn't here, because so many animals like to be.
 const usual_hold_phrases: List<Text> = [
   "hold", "holds", "held for", "held until", "held pending", "quarantine", "quarantined",
-  "not available", "unavailable", "not adoptable", "not for adoption", "do not adopt",
+  "not available", "not avail", "unavailable", "not adoptable", "not for adoption", "do not adopt",
   "adoption pending", "pending adoption", "reserved for",
 ]
 
