@@ -71,3 +71,18 @@ test "NOT AVAILABLE gets no card when it's right-aligned, and wider than the mar
   format = Format { columns: "ID    NAME          STATUS", animals: [available] }
   expect format.cards_for(["A100  REX    NOT {each("AVAILABLE", "AVAIL.")}", available]) == ["TOM"]
 }
+
+test "an adopted animal gets no card on a day when none is available" {
+  format = Format { columns: "ID    NAME  OUTLOOK" }
+  expect format.cards_for(["A100  REX   ADOPTED"]).is_empty()
+}
+
+test "nor because it used to be available" {
+  format = Format { columns: "ID    NAME  PREV STATUS  STATUS", animals: ["{rex}    AVAILABLE"] }
+  expect format.cards_for(["{rex}    ADOPTED", "A200  TOM   STRAY        AVAILABLE"]) == ["TOM"]
+}
+
+test "an N under ADOPTABLE gets no card" {
+  format = Format { columns: "ID    NAME  ADOPTABLE", animals: ["A100  REX   Y"] }
+  expect format.cards_for(["A100  REX   N"]).is_empty()
+}
