@@ -86,3 +86,28 @@ test "an N under ADOPTABLE gets no card" {
   format = Format { columns: "ID    NAME  ADOPTABLE", animals: ["A100  REX   Y"] }
   expect format.cards_for(["A100  REX   N"]).is_empty()
 }
+
+fn status(is_available: Bool) -> Str {
+  if is_available { "AVAILABLE" } else { "ADOPTED  " }
+}
+
+test "an animal gets a card just if its own status columns all say so" (pets: List<(Bool, Bool)>) {
+  (titles, first_counts, second_counts) = each(
+    ("PREV STATUS  STATUS", false, true),
+    ("STATUS       PREV STATUS", true, false),
+    ("OUTLOOK      PET STATUS", false, true),
+    ("VET STATUS   PET STATUS", true, true),
+    ("STAGE        STATUS", true, true),
+    ("HEALTH       OUTLOOK", true, true),
+  )
+
+  var animals = List<Text>(), expected = List<Text>()
+  for at, (first, second) in pets {
+    id = at.zero_pad(3)
+    animals.push("A{id}  P{id}  {status(first)}    {status(second)}")
+    if (first or not first_counts) and (second or not second_counts) { expected.push("P{id}") }
+  }
+
+  format = Format { columns: "ID    NAME  {titles}", animals: ["{rex}    AVAILABLE"] }
+  expect format.cards_for(animals) == expected
+}
