@@ -46,6 +46,8 @@
   away under which one has a blank or a "no", as in "ON HOLD". `learn` shows the columns.
 - Phrases err on the safe side, so "likes to hold toys" and "no holds" withhold a card. A hold
   counts for as long as it's printed, whatever date it gives.
+- Statuses are in the column with a title such as STATUS, or else the one in which an animal in the
+  report or the marks is available. If several columns are equally likely, each has to say available.
 - If no column gives a status, any animal without a hold is available, and the summary says so.
 - An animal gets no card if it comes under no room heading, or if its id is listed twice. Without
   an id, its whole line is compared.

@@ -34,7 +34,7 @@ use the same marks for each day's report. [examples/marks.txt](examples/marks.tx
 |-|-|
 | `page` | each different line of a page's heading or footer, including the column names |
 | `room` | the headings of two rooms with unlike names |
-| `animal` | the details of two or three unlike animals, one of them on hold |
+| `animal` | the details of two or three unlike animals, with one available and one on hold |
 | `note` | the first line of a note, and a line that continues one |
 | `subtotal` | the subtotals of those two rooms, which show where a subtotal names its room |
 | `hold` | the first line of a hold, if holds have lines of their own |

@@ -73,7 +73,10 @@ fn card(listing: Listing, room: Room, inventory: Inventory) -> Html {
   animal = listing.animal
   var details = List<Html>()
   for at, cell in animal.cells {
-    if cell.is_empty() or inventory.roles.name == at or inventory.roles.status == at { continue }
+    if cell.is_empty() or inventory.roles.name == at or inventory.roles.statuses.has(at) {
+      continue
+    }
+
     details.push("<div><dt>{inventory.columns[at].name}</dt><dd>{cell}</dd></div>")
   }
 

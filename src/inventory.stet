@@ -74,25 +74,29 @@ pub fn Inventory.extract(report: [Line], layout: Layout, policy: Policy) -> Inve
 
   found = rooms.assemble(report)
   problems = audit.find_problems(report, found, layout.ending)
-  survey = Survey.of(found, problems, layout.columns, policy)
+  survey = Survey.of(found, problems, layout, policy)
   sections = found.map(room => Section { listings: list_room(room, survey, policy), room })
   Inventory { columns: layout.columns, roles: survey.roles, sections, problems }
 }
 
-fn Survey.of(found: [Room], problems: [Problem], columns: [Column], policy: Policy) -> Survey {
-  claim result.columns == columns
+fn Survey.of(found: [Room], problems: [Problem], layout: Layout, policy: Policy) -> Survey {
+  claim result.columns == layout.columns
 
   var rows = List<[Text]>()
   for room in found {
     for entry in room.entries { rows.push(entry.cells()) }
   }
 
-  roles = Roles.find(columns, rows, policy)
+  // The marked animals show where the statuses are on a day when none is available.
+  var known_rows = copy rows
+  for row in layout.marked_animals { known_rows.push(row) }
+
+  roles = Roles.find(layout.columns, known_rows, policy)
   var times_listed = Map<Text, Int>()
   for row in rows { times_listed.increment(roles.identity(row)) }
 
   may_lack_page = problems.any(problem => problem.fault.suggests_lost_page())
-  Survey { columns, roles, times_listed, may_lack_page }
+  Survey { columns: layout.columns, roles, times_listed, may_lack_page }
 }
 
 fn list_room(room: Room, survey: Survey, policy: Policy) -> List<Listing> {
@@ -111,13 +115,8 @@ fn list_room(room: Room, survey: Survey, policy: Policy) -> List<Listing> {
   for at, entry in room.entries {
     animal = Animal.read(entry, room.name?.text, survey.columns, policy)
     is_left_open = room.subtotal is none and at == room.entries.size - 1
-    status = survey.roles.status.map(column => animal.cells[column])
     known = Circumstances {
-      has_available_status: if status is some(printed) {
-        policy.means_available(printed)
-      } else {
-        true
-      },
+      has_available_status: survey.roles.has_available_status(animal.cells, policy),
       may_be_cut_short: is_left_open
         or may_lack_page and entry.lines.any(line => line.is_page_break()),
       is_listed_twice: survey.times_listed.get(survey.roles.identity(animal.cells)) != 1,

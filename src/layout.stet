@@ -21,6 +21,7 @@ pub type Layout {
   patterns: List<Pattern>,
   pub readonly columns: List<Column>,
   pub readonly ending: Ending,
+  pub readonly marked_animals: List<List<Text>> = [],  // the cells of each
   subtotal_frames: List<Wording> = [],
 }
 
@@ -39,6 +40,9 @@ pub fn Layout.learn(samples: [Sample]) -> Layout {
 
   for sample in samples { layout.check_sample(sample) }
   layout.subtotal_frames = layout.learn_frames(samples)
+  for sample in samples {
+    if layout.content_of(sample.text) is :animal(cells) { layout.marked_animals.push(cells) }
+  }
 
   layout
 }

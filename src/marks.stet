@@ -21,7 +21,7 @@ pub const instructions = """
   # Type a mark at the start of a few lines, and leave the rest alone.
   #   page      each different line of a page's heading or footer
   #   room      the headings of two rooms with unlike names
-  #   animal    the details of two or three unlike animals, one of them on hold
+  #   animal    the details of two or three unlike animals, with one available and one on hold
   #   note      the first line of a note, and a line that continues one
   #   subtotal  the subtotals of those two rooms
   # If the report has them:

@@ -11,16 +11,17 @@ const name_titles: List<Text> = ["NAME", "ANIMAL NAME", "PET NAME", "ANIMAL", "P
 
 const status_words: List<Text> = [
   "STATUS", "STAT", "STS", "STAGE", "DISPOSITION", "DISP", "AVAIL", "AVAILABLE", "AVAILABILITY",
+  "ADOPTABLE",
 ]
 
-// Each is the index of a column, if the report has one.
-pub data Roles { id: Int?, name: Int?, status: Int? }
+// These are indexes of columns, where the report has them.
+pub data Roles { id: Int?, name: Int?, statuses: List<Int> }
 
 pub fn Roles.find(columns: [Column], rows: [[Text]], policy: Policy) -> Roles {
   Roles {
     id: titled(columns, id_titles),
     name: titled(columns, name_titles),
-    status: status_column(columns, rows, policy),
+    statuses: status_columns(columns, rows, policy),
   }
 }
 
@@ -31,19 +32,29 @@ fn titled(columns: [Column], titles: [Text]) -> Int? {
 }
 
 // A title counts for more than the cells do, and the cells tell "STATUS" from "VACCINE STATUS".
-fn status_column(columns: [Column], rows: [[Text]], policy: Policy) -> Int? {
-  var best: Int? = none
-  var best_evidence = (false, false)
+// Then a title of one word beats "PREV STATUS". Columns that still tie all count.
+fn status_columns(columns: [Column], rows: [[Text]], policy: Policy) -> List<Int> {
+  var best = List<Int>(), best_evidence = (false, false, false)
   for at, column in columns {
-    has_title = plain_words(column.name).any(word => status_words.has(word))
-    evidence = (has_title, rows.any(row => policy.means_available(row[at])))
+    title = plain_words(column.name)
+    has_title = title.any(word => status_words.has(word))
+    has_available = rows.any(row => policy.means_available(row[at]))
+    if not has_title and not has_available { continue }
+
+    evidence = (has_title, has_available, has_title and title.size == 1)
     if evidence > best_evidence {
-      best = at
+      best.clear()
       best_evidence = evidence
     }
+
+    if evidence == best_evidence { best.push(at) }
   }
 
   best
+}
+
+pub fn Roles.has_available_status(self, row: [Text], policy: Policy) -> Bool {
+  @statuses.all(at => policy.means_available(row[at]))
 }
 
 fn filled_cell(row: [Text], column: Int?) -> Text? {

@@ -5,8 +5,8 @@ fn roles_of(titles: [Text], row: [Text]) -> Roles {
 expect roles_of(
   ["Animal#", "Vaccine Status", "Pet Name", "Status"],
   ["A1", "DUE", "Rex", "Available"],
-) == Roles { id: 0, name: 2, status: 3 }
+) == Roles { id: 0, name: 2, statuses: [3] }
 
-expect roles_of(["OUTLOOK"], ["ADOPTABLE"]).status == 0
-expect roles_of(["NAME", "STATUS"], ["AVAIL", "SICK"]).status == 1
-expect roles_of(["BREED"], ["PUG"]) == Roles { id: none, name: none, status: none }
+expect roles_of(["OUTLOOK"], ["ADOPTABLE"]).statuses == [0]
+expect roles_of(["NAME", "STATUS"], ["AVAIL", "SICK"]).statuses == [1]
+expect roles_of(["BREED"], ["PUG"]) == Roles { id: none, name: none, statuses: [] }

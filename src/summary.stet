@@ -60,7 +60,7 @@ fn totals(inventory: Inventory) -> Text {
     "Nothing needs review."
   }
 
-  caution = if inventory.roles.status is none {
+  caution = if inventory.roles.statuses.is_empty() {
     "No column gives a status, so any animal without a hold counts as available.\n"
   } else {
     ""
