@@ -111,3 +111,21 @@ test "an animal gets a card just if its own status columns all say so" (pets: Li
   format = Format { columns: "ID    NAME  {titles}", animals: ["{rex}    AVAILABLE"] }
   expect format.cards_for(animals) == expected
 }
+
+test "a note that looks like an animal or a subtotal doesn't cut off a hold" {
+  format = Format {
+    columns: "NAME       ID    STATUS",
+    animals: ["REX        A100  AVAILABLE"],
+    subtotals: [" 9 animals", "12 animals"],
+  }
+
+  note = each("Bit dog A200 on Monday", "4 animals")
+  found = format.extract(["ROOM: A", format.animals[0], "   {note}", "  LEGAL: bite", " 1 animal"])
+  expect carded(found).is_empty()
+}
+
+test "a note that looks like a page's date isn't dropped unnoticed" {
+  format = Format { pages: ["           1/8/27", "          12/18/26"] }
+  found = format.extract(["ROOM: A", rex, "   booster due", "   2/14/27", "COUNT: 1"])
+  expect found.needs_review() and carded(found).is_empty()
+}
