@@ -129,3 +129,37 @@ test "a note that looks like a page's date isn't dropped unnoticed" {
   found = format.extract(["ROOM: A", rex, "   booster due", "   2/14/27", "COUNT: 1"])
   expect found.needs_review() and carded(found).is_empty()
 }
+
+test "whatever line a note repeats, it stays in its entry or is reported, and so does the hold" {
+  format = Format {
+    columns: "NAME       ID    STATUS",
+    pages: ["         PAGE 9", "        PAGE 10"],
+    animals: ["REX        A100  AVAILABLE"],
+    notes: ["   shy", "    MEMO: shy"],
+    subtotals: ["  CATS TOTAL: 2", "OLD DOGS TOTAL: 3"],
+  }
+
+  start = each("   ", "    MEMO: ")
+  text = each(
+    "PAGE 2",
+    "TOM     A200  AVAILABLE",
+    " A200 bit",
+    "A TOTAL: 1",
+    "ROOM: B",
+    "NAME ID STATUS",
+  )
+  found =
+    format.extract(["ROOM: A", format.animals[0], start + text, "  LEGAL: bite", "A TOTAL: 1"])
+  expect found.sections.map(section => section.listings.size) == [1]
+
+  animal = found.sections[0].listings[0].animal
+  expect animal.holds == ["LEGAL: bite"]
+  expect animal.notes == text.words().list().join(" ")
+    or found.problems.map(problem => problem.line) == [3]
+}
+
+test "where notes begin in the animals' column, only the count gives such a note away" {
+  format = Format { notes: ["shy"] }
+  found = format.extract(["ROOM: A", rex, "A200  was   bitten", "  LEGAL: bite", "COUNT: 1"])
+  expect carded(found).is_empty()
+}

@@ -58,6 +58,13 @@ pub fn Inventory.extract(report: [Line], layout: Layout, policy: Policy) -> Inve
     }
   }
 
+  // Nor if its room has more animals than were counted, since one of them may be a misread note.
+  claim every section in result.sections {
+    if section.room.subtotal is some(printed) and printed < section.listings.size {
+      every listing in section.listings { not listing.is_available() }
+    }
+  }
+
   // No line that couldn't be placed goes unreported.
   claim every at, line in report {
     if is_loose(line, at, rooms.assemble(report)) { is_reported(line, result.problems) }
