@@ -51,6 +51,7 @@ spec fn has_no_hold_cell(cells: [Text], columns: [Column], policy: Policy) -> Bo
 pub spec fn shows_no_hold(animal: Animal, columns: [Column], policy: Policy) -> Bool {
   opaque
   has_no_hold_cell(animal.cells, columns, policy)
+    and animal.cells.join(" ").size <= Size.max_items()
     and not policy.mentions_hold(animal.cells.join(" "))
     and not policy.mentions_hold(animal.notes)
     and if animal.room is some(name) { not policy.mentions_hold(name) }
