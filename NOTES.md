@@ -8,7 +8,8 @@
 - **How is a hold printed, and what makes an animal available?** An animal is taken to be available
   if its status says so and nothing in its entry mentions a hold.
 - **Should a flagged room get any cards?** For now its sound entries do, since SPEC.md only says
-  that the room is flagged.
+  that the room is flagged. But a room with more animals than its subtotal gets none, since the extra
+  one may be a misread note that took another's hold.
 - **Is the table only for available animals?** For now it lists every animal and says which are
   available, so that staff can see why a card is missing.
 
@@ -25,7 +26,9 @@
 - A report is UTF-8 or ASCII, with tab stops every 8 columns. A line with other bytes, or with a
   control character other than a tab or a form feed, is unclassified.
 - Case, spacing, numbers and the names of days and months may differ from a sample's.
-- A line that fits two kinds equally is unclassified, and marks that contradict each other are refused.
+- Marks that contradict each other are refused, and a line that fits two kinds equally is unclassified.
+- So is a line that fits a note or a hold, at its indent, and also an animal, a count or a page
+  heading, unless a sample of that kind has the same indent.
 - An animal's line has to keep to the columns and fill at least half of them. Its ids and dates have
   to be shaped like a sample's.
 - A heading that repeats the open room's name, with or without "(continued)", continues that room.
@@ -53,7 +56,7 @@
   an id, its whole line is compared.
 - An entry that may be cut short gets no card. That's the last one of a room with no subtotal, or
   one at a page break when its room is flagged, page numbers skip, or the report's total is more
-  than its subtotals add up to.
+  than its subtotals add up to. It's also every entry of a room with more animals than its subtotal.
 - A card from a flagged room says so in small print. A card with no name shows the animal's id.
 - A card shows all of the animal's notes and columns, apart from its status.
 

@@ -116,6 +116,10 @@ fn list_room(room: Room, survey: Survey, policy: Policy) -> List<Listing> {
     }
   }
 
+  claim if room.has_extra_entries() {
+    every listing in result { not listing.is_available() }
+  }
+
   // If a page was lost, a hold may have gone with it.
   may_lack_page = survey.may_lack_page or room.is_flagged()
   var listings = List<Listing>()
@@ -125,6 +129,7 @@ fn list_room(room: Room, survey: Survey, policy: Policy) -> List<Listing> {
     known = Circumstances {
       has_available_status: survey.roles.has_available_status(animal.cells, policy),
       may_be_cut_short: is_left_open
+        or room.has_extra_entries()
         or may_lack_page and entry.lines.any(line => line.is_page_break()),
       is_listed_twice: survey.times_listed.get(survey.roles.identity(animal.cells)) != 1,
     }

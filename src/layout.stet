@@ -19,6 +19,7 @@ pub type Ending = total | closing_line | unmarked
 
 pub type Layout {
   patterns: List<Pattern>,
+  marked_indents: Set<(Kind, Int)>,
   pub readonly columns: List<Column>,
   pub readonly ending: Ending,
   pub readonly marked_animals: List<List<Text>> = [],  // the cells of each
@@ -34,6 +35,9 @@ pub fn Layout.learn(samples: [Sample]) -> Layout {
 
   var layout = Layout {
     patterns: patterns.learn(samples),
+    marked_indents: Set.of(
+      samples.map(sample => (sample.kind.classified_as(), printout.indent(sample.text)))
+    ),
     columns: columns.learn(samples),
     ending: learn_ending(samples),
   }
@@ -86,6 +90,24 @@ fn Layout.content_of(self, text: Str) -> Content {
   if text.is_empty() { return :blank }
   if printout.is_damaged(text) { return :unclassified(:damaged) }
 
+  content = @best_reading(text)
+  if kind_of(content) is some(kind) and @may_be_remark(text, kind) {
+    return :unclassified(:ambiguous)
+  }
+
+  content
+}
+
+// A note can say anything, so a line that's indented like one is only taken for another kind if a
+// sample of that kind begins there too. A centered room heading may begin anywhere, and a note
+// that's mistaken for one flags its room.
+fn Layout.may_be_remark(self, text: Str, kind: Kind) -> Bool {
+  kind is not :note | :hold | :room
+    and not @marked_indents.has((kind, printout.indent(text)))
+    and patterns.fits_remark(@patterns, text)
+}
+
+fn Layout.best_reading(self, text: Str) -> Content {
   fits = patterns.best_fits(@patterns, text)
   is_heading = fits.any(fit => fit.kind is :page)
 

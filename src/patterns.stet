@@ -124,6 +124,15 @@ pub fn best_fits(patterns: [Pattern], text: Str) -> List<Pattern> {
   best
 }
 
+// Whether the line would pass for a note or a hold, at the indent that it has.
+pub fn fits_remark(patterns: [Pattern], text: Str) -> Bool {
+  patterns.any(pattern => {
+    pattern.kind is :note | :hold
+      and pattern.indent == printout.indent(text)
+      and pattern.score(text, wording.symbols(text)) > 0
+  })
+}
+
 pub fn Pattern.describe(self) -> List<Text> {
   place = if @indent is some(indent) { "column {indent + 1}" } else { "any column" }
   [@kind.name, place, @wording.describe()]

@@ -21,6 +21,8 @@ pub fn Entry.cells(self) -> [Text] {
 
 pub fn Room.is_flagged(self) -> Bool { @subtotal != @entries.size }
 
+pub fn Room.has_extra_entries(self) -> Bool { @subtotal is some(count) and count < @entries.size }
+
 // Only these end an entry. Page headings, blank lines and the room's repeated heading don't.
 spec fn ends_entry(line: Line, room: RoomName?) -> Bool {
   match line.content {
