@@ -163,3 +163,9 @@ test "where notes begin in the animals' column, only the count gives such a note
   found = format.extract(["ROOM: A", rex, "A200  was   bitten", "  LEGAL: bite", "COUNT: 1"])
   expect carded(found).is_empty()
 }
+
+test "a room's number isn't taken for its subtotal" {
+  format = Format { subtotals: ["DOGS TOTAL: 2", "OLD CATS TOTAL: 3"] }
+  found = format.extract(["ROOM: SMALL ANIMALS 1", rex, "SMALL ANIMALS 1 TOTAL: 4"])
+  expect found.sections[0].room.is_flagged()
+}
