@@ -37,6 +37,8 @@
 - A subtotal that names another room is reported, and the room above it has no subtotal. If a marked
   subtotal gives a marked room's whole name, each one worded like it has to give its room's whole
   name. Otherwise only the words that vary ahead of the count are checked, and have to be in the name.
+- A marked subtotal that gives a whole name also shows where the count is. Without one, the count is the
+  number next to TOTAL, SUBTOTAL, COUNT or ANIMALS, or else after a colon, at the start, or last.
 - An unclassified line belongs to the entry above it, even among a page's headings.
 - Signs that begin a note or a hold are dropped as bullets, unless one touches a number, as in "<2".
 - A line marked `page` is left out of the output, so that mark also suits filler such as "HOLDS: NONE".

@@ -7,9 +7,8 @@ import ./paging
 import ./patterns { Pattern }
 import ./printout
 import ./room_names { RoomName }
-import ./subtotals
+import ./subtotals { Frame }
 import ./values
-import ./wording { Wording }
 
 // A short report may have no notes, holds or total to mark.
 const required_kinds: List<Kind> = [:page, :room, :animal, :subtotal]
@@ -23,7 +22,7 @@ pub type Layout {
   pub readonly columns: List<Column>,
   pub readonly ending: Ending,
   pub readonly marked_animals: List<List<Text>> = [],  // the cells of each
-  subtotal_frames: List<Wording> = [],
+  subtotal_frames: List<Frame> = [],
 }
 
 pub fn Layout.learn(samples: [Sample]) -> Layout {
@@ -61,7 +60,7 @@ fn learn_ending(samples: [Sample]) -> Ending {
   }
 }
 
-fn Layout.learn_frames(self, samples: [Sample]) -> List<Wording> {
+fn Layout.learn_frames(self, samples: [Sample]) -> List<Frame> {
   var rooms = List<RoomName>(), lines = List<Text>()
   for sample in samples {
     if @content_of(sample.text) is :room(name) { rooms.push(name) }
@@ -140,7 +139,10 @@ fn Layout.read_as(self, pattern: Pattern, text: Str) -> Content? {
 pub fn Layout.describe(self) -> Text {
   var rows: List<List<Text>> = [["KIND", "WHERE", "FIXED FEATURES"]]
   rows += @patterns.sorted_by(pattern => Int(pattern.kind)).map(pattern => pattern.describe())
-  for frame in @subtotal_frames { rows.push(["subtotal", "room's name", frame.describe()]) }
+  for frame in @subtotal_frames {
+    rows.push(["subtotal", "room's name", frame.wording().describe()])
+  }
+
   rows += @columns.map(column => column.describe())
   unicode.format_table(rows, [])
 }

@@ -31,7 +31,7 @@ test "learn shows the fixed features" with scenarios {
   with_tool(() => {
     shown = run_command("learn marks").stdout
     expect shown.contains("\nsubtotal  column 3       SUBTOTAL FOR … : <number>\n")
-    expect shown.contains("\nsubtotal  room's name    SUBTOTAL FOR …\n")
+    expect shown.contains("\nsubtotal  room's name    SUBTOTAL FOR … <number>\n")
     expect shown.contains("\nanimal    columns 8-16   ANIMAL ID, shaped like A9\n")
   })
 }

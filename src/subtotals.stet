@@ -1,7 +1,7 @@
 // Reads a subtotal: its count, and what it says of the room that it's for.
-import ./room_names { RoomName, significant_words }
+import ./room_names { RoomName, is_significant, significant_words }
 import ./values
-import ./wording { Token, Wording }
+import ./wording { Symbol, Token, Wording }
 
 pub data Subtotal { count: Int, room: Mention = :part([]) }
 
@@ -19,59 +19,108 @@ pub fn Subtotal.is_for(self, room: RoomName?) -> Bool {
   }
 }
 
-// A frame is the wording around a room's name, as in "SUBTOTAL FOR …". It's learned from a marked
-// subtotal that gives the name of a marked room.
-pub fn learn_frames(subtotals: [Text], rooms: [RoomName]) -> List<Wording> {
+// A frame is the wording around a room's name, as in "SUBTOTAL FOR … <number>", without
+// punctuation. It's learned from a marked subtotal that gives the name of a marked room. `count_at`
+// is an index into the head and the tail together.
+pub type Frame { head: List<Symbol>, tail: List<Symbol>, count_at: Int }
+
+pub fn Frame.wording(self) -> Wording { :around(@head, @tail) }
+
+// What a frame finds in a line. `count_at` is an index into the line's tokens.
+data Reading { name: List<Text>, count_at: Int }
+
+pub fn learn_frames(subtotals: [Text], rooms: [RoomName]) -> List<Frame> {
   names = Set.of(rooms.map(room => room.words))
-  var frames = List<Wording>()
+  var frames = List<Frame>()
   for line in subtotals {
-    if frame_of(line, names) is some(frame) { frames.push_unique(frame) }
+    if frame_of(line, subtotals, names) is some(frame) { frames.push_unique(frame) }
   }
 
   frames
 }
 
-// The longest name wins, so that "OLD CATS" isn't taken for "CATS".
-fn frame_of(line: Str, names: Set<List<Text>>) -> Wording? {
+// In "COUNT: 1 (0 held)", the count may equal a room's name by chance. So what looks like the count
+// is only taken for a whole name if the other marked subtotals bear that out.
+fn frame_of(line: Str, subtotals: [Text], names: Set<List<Text>>) -> Frame? {
   tokens = wording.tokens(line)
-  label = label_of(tokens, try values.find_count(tokens))
-  words = significant_words(label)
-  symbols = label.map(token => token.symbol)
+  guess = try values.find_count(tokens)
+  spans = name_spans(tokens, names)
+  if spans.first_where(span => span != (guess, guess + 1)) is some((start, end)) {
+    return frame_around(tokens, start, end)
+  }
+
+  (start, end) = try spans.first()
+  frame = try frame_around(tokens, start, end)
+  is_borne_out = subtotals.size > 1 and subtotals.all(other => {
+    frame.read(wording.tokens(other)) is some(reading) and names.has(reading.name)
+  })
+
+  if is_borne_out { frame } else { none }
+}
+
+fn significant_positions(tokens: [Token]) -> List<Int> {
+  List.filled_by(tokens.size, at => at).filter(at => is_significant(tokens[at]))
+}
+
+// Where each name starts and ends. The longest come first, so that "OLD CATS" isn't taken for
+// "CATS".
+fn name_spans(tokens: [Token], names: Set<List<Text>>) -> List<(Int, Int)> {
+  positions = significant_positions(tokens)
+  words = significant_words(tokens)
+  var spans = List<(Int, Int)>()
   for size in reverse 1..=words.size {
     for start in 0..=words.size - size {
       if names.has(words[start..start + size]) {
-        return :around(copy symbols[..start], copy symbols[start + size..])
+        spans.push((positions[start], positions[start + size - 1] + 1))
       }
     }
   }
 
-  none
+  spans
 }
 
-// The line without its count or its punctuation.
-fn label_of(tokens: [Token], count_at: Int) -> List<Token> {
-  (tokens[..count_at] + tokens[count_at + 1..]).filter(room_names.is_significant)
+// The name is replaced by a plain word, so that nothing in it can be taken for the count. Nor is an
+// aside such as "(1 on hold)", if a number comes before it.
+fn frame_around(tokens: [Token], start: Int, end: Int) -> Frame? {
+  masked = tokens[..start] + wording.tokens("NAME") + tokens[end..]
+  aside = masked.find_where(token => token.symbol is :sign('(')) else masked.size
+  at = try (values.find_count(masked[..aside]) else values.find_count(masked))
+  Frame {
+    head: significant_symbols(tokens[..start]),
+    tail: significant_symbols(tokens[end..]),
+    count_at: masked[..at].count(is_significant) - if at > start { 1 } else { 0 },
+  }
+}
+
+fn significant_symbols(tokens: [Token]) -> List<Symbol> {
+  tokens.filter(is_significant).map(token => token.symbol)
+}
+
+fn Frame.read(self, tokens: [Token]) -> Reading? {
+  if not @wording().matches(significant_symbols(tokens)) { return none }
+  words = significant_words(tokens)
+  name = words[@head.size..words.size - @tail.size]
+  if name.is_empty() { return none }
+  skipped = if @count_at < @head.size { 0 } else { name.size }
+  Reading { name, count_at: significant_positions(tokens)[@count_at + skipped] }
 }
 
 // `learned` is the wording of the pattern that the line fits.
-pub fn read(line: Str, learned: Wording, frames: [Wording]) -> Subtotal? {
-  count = try values.count(line)
+pub fn read(line: Str, learned: Wording, frames: [Frame]) -> Subtotal? {
   tokens = wording.tokens(line)
-  count_at = try values.find_count(tokens)
-  label = label_of(tokens, count_at)
-  readings = frames.filter_map(frame => name_within(frame, label))
-  if not readings.is_empty() { return Subtotal { count, room: :whole(readings) } }
+  guess = try values.find_count(tokens)
+  readings = frames.filter_map(frame => frame.read(tokens))
+
+  // The frames say where the count is, and the guess only settles it if none fits or they differ.
+  choices = readings.map(reading => reading.count_at)
+  count_at = if choices.is_empty() or choices.has(guess) { guess } else { choices[0] }
+  count = try tokens[count_at].to_int()
+  names = readings.filter(reading => reading.count_at == count_at).map(reading => reading.name)
+  if not names.is_empty() { return Subtotal { count, room: :whole(names) } }
 
   // Failing a frame, the words that vary ahead of the count are taken to come from the name.
   :around(head, tail) = learned else return Subtotal { count }
   end = min(count_at, tokens.size - tail.size)
   if end <= head.size { return Subtotal { count } }
   Subtotal { count, room: :part(significant_words(tokens[head.size..end])) }
-}
-
-fn name_within(frame: Wording, label: [Token]) -> List<Text>? {
-  :around(head, tail) = frame else return none
-  if not frame.matches(label.map(token => token.symbol)) { return none }
-  name = significant_words(label[head.size..label.size - tail.size])
-  if name.is_empty() { none } else { name }
 }
