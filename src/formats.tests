@@ -195,3 +195,25 @@ test "a subtotal gives its printed count, whatever the room is called" {
 fn subtotal(form: Str, room: Str, count: Int) -> Text {
   form.replace("@", room).replace("#", "{count}")
 }
+
+test "a lost page is noticed at the Page County shelter" {
+  heading = "PAGE COUNTY SHELTER  PAGE"
+  format = Format { pages: ["{heading} 1"] }
+  expect carded(format.extract(["{heading} 1", "ROOM: A", rex, "{heading} 3", "COUNT: 1"]))
+    .is_empty()
+}
+
+test "a footer that points to a lost page doesn't stand in for it" {
+  format = Format { pages: ["PAGE 1", "CONTINUED ON PAGE 2"] }
+  found = format.extract(["PAGE 1", "ROOM: A", rex, "CONTINUED ON PAGE 2", "PAGE 3", "COUNT: 1"])
+  expect carded(found).is_empty()
+}
+
+test "a lost first page is noticed when the numbers are in the footers" {
+  expect Format { pages: ["PAGE 1"] }.extract(["ROOM: A", rex, "COUNT: 1", "PAGE 2"]).needs_review()
+}
+
+test "the end of a room isn't the end of the report" {
+  format = Format { pages: ["END OF ROOM", "END OF REPORT"] }
+  expect format.extract(["ROOM: A", rex, "COUNT: 1", "END OF ROOM"]).needs_review()
+}
