@@ -217,3 +217,46 @@ test "the end of a room isn't the end of the report" {
   format = Format { pages: ["END OF ROOM", "END OF REPORT"] }
   expect format.extract(["ROOM: A", rex, "COUNT: 1", "END OF ROOM"]).needs_review()
 }
+
+// In these, # is the page's number, and < and > are its neighbors'.
+table Numbering | top: Str                             | bottom: Str {
+  heading       | "PAGE #"                             | ""
+  footer        | ""                                   | "PG. #"
+  both          | "PAGE #"                             | "END OF PAGE #"
+  bare          | ""                                   | "- # -"
+  out_of        | "# of 4"                             | ""
+  place_name    | "PAGE COUNTY SHELTER  PAGE #"        | ""
+  province      | "ANIMAL CONTROL, BARRIE, ON  PAGE #" | ""
+  points_on     | "PAGE #"                             | "(CONT'D ON PAGE >)"
+  points_back   | "CONTINUED FROM PAGE <   PAGE #"     | "SEE PAGE >"
+}
+
+fn with_numbers(line: Str, page: Int) -> Text {
+  line.replace("#", "{page}").replace("<", "{page - 1}").replace(">", "{page + 1}")
+}
+
+test "however it's numbered, a report needs review just if it has lost a page" {
+  style = each(Numbering.all)
+  margins = [style.top, style.bottom].filter(line => not line.is_empty())
+  format = Format {
+    pages: margins.map(line => with_numbers(line, 1)) + ["END OF ROOM", "END OF REPORT"],
+  }
+
+  bodies: List<Text> = [
+    "ROOM: A\nCOUNT: 0\nEND OF ROOM",
+    "ROOM: B\n{rex}",
+    "  LEGAL: bite",
+    "{tom}\nCOUNT: 2\nEND OF ROOM\nEND OF REPORT",
+  ]
+
+  var pages = List<Text>()
+  for at, body in bodies {
+    if each(true, false) {
+      pages.push(with_numbers("{style.top}\n{body}\n{style.bottom}", at + 1))
+    }
+  }
+
+  found = format.extract(pages)
+  expect found.needs_review() == (pages.size < bodies.size)
+  expect not carded(found).has("REX")
+}
