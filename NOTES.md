@@ -66,9 +66,9 @@
 - A report needs review if it has no rooms, a flagged room, an unclassified line, a note or hold with
   no animal above it, another room's subtotal, a wrong total, a lost page, or a card that's withheld
   out of doubt.
-- A page is lost if the numbers skip, start after 1 (or 2, under an unnumbered page), or stop short
-  of their "OF 4".
-- A report also needs review if the marks have a total and it has none. If they have no total but a
-  `page` line such as "END OF REPORT", it has to have that line.
+- A page is lost if the numbers skip, start after 1 or stop short of their "OF 4". They may start at 2
+  under an unnumbered page, if no page 1 is marked. "CONTINUED ON PAGE 3" isn't a page's own number.
+- A report also needs review if the marks have a total and it has none. If they have no total but
+  `page` lines such as "END OF REPORT", it has to have each of them.
 - A run replaces both files. One that dies partway may leave no cards, but never old cards beside
   a new table. One that can't read its report or its marks changes nothing.

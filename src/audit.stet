@@ -62,7 +62,12 @@ pub spec fn has_total_of(report: [Line], animals: Int) -> Bool {
   }
 }
 
-pub fn find_problems(report: [Line], rooms: [Room], ending: Ending) -> List<Problem> {
+pub fn find_problems(
+  report: [Line],
+  rooms: [Room],
+  ending: Ending,
+  numbers_first_page: Bool,
+) -> List<Problem> {
   claim every at, line in report {
     if is_loose(line, at, rooms) { is_reported(line, result) }
   }
@@ -77,7 +82,7 @@ pub fn find_problems(report: [Line], rooms: [Room], ending: Ending) -> List<Prob
   faults = loose_lines(report, rooms)
     + foreign_subtotals(report, rooms)
     + wrong_totals(report, rooms)
-    + lost_pages(report)
+    + lost_pages(report, numbers_first_page)
     + early_stop(report, ending)
   for (at, fault) in faults.sorted_by(found => found.0) {
     problems.push(Problem { line: report[at].printed.number, text: report[at].printed.text, fault })
@@ -154,7 +159,7 @@ fn wrong_totals(report: [Line], rooms: [Room]) -> List<(Int, Fault)> {
 }
 
 // A page's number may be printed twice, in its heading and in its footer.
-fn lost_pages(report: [Line]) -> List<(Int, Fault)> {
+fn lost_pages(report: [Line], numbers_first_page: Bool) -> List<(Int, Fault)> {
   var faults = List<(Int, Fault)>()
   var latest: (Int, PageNumber)? = none
   for at, line in report {
@@ -165,7 +170,7 @@ fn lost_pages(report: [Line]) -> List<(Int, Fault)> {
       if page != previous.page and page - 1 != previous.page {
         faults.push((at, :skipped_page(previous.page, page)))
       }
-    } else if page > 1 + pages_before(report, at) {
+    } else if page > 1 + unnumbered_pages(report[..at], numbers_first_page) {
       faults.push((at, :late_start(page)))
     }
 
@@ -179,16 +184,21 @@ fn lost_pages(report: [Line]) -> List<(Int, Fault)> {
   faults
 }
 
-// A first page may have no number.
-fn pages_before(report: [Line], at: Int) -> Int {
-  if report[..at].any(line => line.content is not :page | :blank) { 1 } else { 0 }
+// A first page may have no number, unless the marks show one.
+fn unnumbered_pages(before: [Line], numbers_first_page: Bool) -> Int {
+  if not numbers_first_page and before.any(line => line.content is not :page | :blank) {
+    1
+  } else {
+    0
+  }
 }
 
 fn early_stop(report: [Line], ending: Ending) -> List<(Int, Fault)> {
   has_ending = match ending {
     :total => report.any(line => line.content is :total(_))
-    :closing_line =>
-      report.any(line => line.content is :page and paging.is_closing_line(line.printed.text))
+    :closing_lines(subjects) => subjects.all(subject => {
+      report.any(line => line.content is :page and paging.closed_by(line.printed.text) == subject)
+    })
     :unmarked => true
   }
 

@@ -9,17 +9,22 @@ import ./printout
 import ./room_names { RoomName }
 import ./subtotals { Frame }
 import ./values
+import ./wording { Symbol }
 
 // A short report may have no notes, holds or total to mark.
 const required_kinds: List<Kind> = [:page, :room, :animal, :subtotal]
 
-// The line by which a report is known to be complete, if the marks have one.
-pub type Ending = total | closing_line | unmarked
+// The lines by which a report is known to be complete, if the marks have any.
+pub type Ending =
+  | total
+  | closing_lines(List<Symbol>)  // what each is the end of
+  | unmarked
 
 pub type Layout {
   patterns: List<Pattern>,
   marked_indents: Set<(Kind, Int)>,
   pub readonly columns: List<Column>,
+  pub readonly numbers_first_page: Bool,
   pub readonly ending: Ending,
   pub readonly marked_animals: List<List<Text>> = [],  // the cells of each
   subtotal_frames: List<Frame> = [],
@@ -38,6 +43,9 @@ pub fn Layout.learn(samples: [Sample]) -> Layout {
       samples.map(sample => (sample.kind.classified_as(), printout.indent(sample.text)))
     ),
     columns: columns.learn(samples),
+    numbers_first_page: samples.any(sample => {
+      sample.kind is :page and paging.page_number(sample.text)?.page == 1
+    }),
     ending: learn_ending(samples),
   }
 
@@ -51,13 +59,10 @@ pub fn Layout.learn(samples: [Sample]) -> Layout {
 }
 
 fn learn_ending(samples: [Sample]) -> Ending {
-  if samples.any(sample => sample.kind is :total) {
-    :total
-  } else if samples.any(sample => sample.kind is :page and paging.is_closing_line(sample.text)) {
-    :closing_line
-  } else {
-    :unmarked
-  }
+  if samples.any(sample => sample.kind is :total) { return :total }
+  pages = samples.filter(sample => sample.kind is :page)
+  closed = pages.filter_map(sample => paging.closed_by(sample.text))
+  if closed.is_empty() { :unmarked } else { :closing_lines(closed) }
 }
 
 fn Layout.learn_frames(self, samples: [Sample]) -> List<Frame> {
