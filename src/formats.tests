@@ -260,3 +260,9 @@ test "however it's numbered, a report needs review just if it has lost a page" {
   expect found.needs_review() == (pages.size < bodies.size)
   expect not carded(found).has("REX")
 }
+
+fn Format.notes_from(self, lines: Str) -> Text {
+  @extract(["ROOM: A", rex, lines, "COUNT: 1"]).sections[0].listings[0].animal.notes
+}
+
+expect Format {}.notes_from("   No children\n   < 12 years") == "No children < 12 years"
