@@ -266,3 +266,26 @@ fn Format.notes_from(self, lines: Str) -> Text {
 }
 
 expect Format {}.notes_from("   No children\n   < 12 years") == "No children < 12 years"
+
+table NoteWord | text: Str {
+  plain        | "kids"
+  under        | "< 12 years"
+  over         | "> 2 cups"
+  at_least     | ">=10 kg"
+  negative     | "-ve"
+  bracketed    | "[staff]"
+  stressed     | "*very*"
+  label        | "note: shy"
+}
+
+test "a note reads the same wherever it's wrapped" (words: List<(NoteWord, Bool)>) {
+  (first, next) =
+    each(("   ", "   "), ("   NOTE: ", "      "), ("   > ", "   > "), ("   > ", "     "))
+  var printed = "{first}Says", expected = "Says"
+  for (word, is_wrapped) in words {
+    printed.add(if is_wrapped { "\n{next}{word.text}" } else { " {word.text}" })
+    expected.add(" {word.text}")
+  }
+
+  expect Format { notes: ["{first}shy", "{next}at first"] }.notes_from(printed) == expected
+}
