@@ -40,7 +40,8 @@
 - A marked subtotal that gives a whole name also shows where the count is. Without one, the count is the
   number next to TOTAL, SUBTOTAL, COUNT or ANIMALS, or else after a colon, at the start, or last.
 - An unclassified line belongs to the entry above it, even among a page's headings.
-- Signs that begin a note or a hold are dropped as bullets, unless one touches a number, as in "<2".
+- Signs that begin a note or a hold are dropped as a bullet if its sample began with them, unless one
+  touches a number, as in "<2". So is a label such as "NOTE:".
 - A line marked `page` is left out of the output, so that mark also suits filler such as "HOLDS: NONE".
 
 ### Holds and cards

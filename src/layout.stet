@@ -121,7 +121,7 @@ fn Layout.best_reading(self, text: Str) -> Content {
     return if is_contested { :unclassified(:ambiguous) } else { :animal(cells) }
   }
 
-  best = fits.first() else return :unclassified(:no_fit)
+  best = fits.min_by(fit => fit.indent != printout.indent(text)) else return :unclassified(:no_fit)
   if fits.any(fit => fit.kind != best.kind) { return :unclassified(:ambiguous) }
   @read_as(best, text) else :unclassified(:no_value)
 }
@@ -133,8 +133,8 @@ fn Layout.read_as(self, pattern: Pattern, text: Str) -> Content? {
       name = values.room_name(text, pattern.wording)
       if name.is_empty() { none } else { :room(RoomName(name)) }
     }
-    :note => :note(values.remark(text))
-    :hold => :hold(values.remark(text))
+    :note => :note(values.remark(text, pattern.wording))
+    :hold => :hold(values.remark(text, pattern.wording))
     :subtotal => :subtotal(try subtotals.read(text, pattern.wording, @subtotal_frames))
     :total => :total(try values.count(text))
     :animal => panic("an animal's line has columns, and no pattern")

@@ -35,14 +35,24 @@ fn is_continuation_mark(word: Str) -> Bool {
   continuation_marks.has(word.trim_chars(ascii_set("()[].-*")).upper_ascii())
 }
 
-pub fn remark(line: Str) -> Text {
-  text = after_note_label(line) else without_bullet(line)
+// Only a label or a bullet that the sample had is dropped, since a wrapped line may begin with
+// anything.
+pub fn remark(line: Str, learned: Wording) -> Text {
+  fixed = learned.fixed()
+  unlabeled = if fixed.has(:sign(':')) { after_note_label(line) } else { none }
+  text = unlabeled else without_bullet(line, fixed)
   text.words().list().join(" ")
 }
 
 // A sign that touches a number isn't a bullet, as in "<2 years".
-fn without_bullet(line: Str) -> Str {
-  start = line.skip(0, decoration)
+fn without_bullet(line: Str, fixed: [Symbol]) -> Str {
+  var start = 0
+  for symbol in fixed {
+    at = line.skip(start, " ")
+    if symbol is not :sign(_) or not decoration.has(line[at]) { break }
+    start = at + wording.tokens(line[at..])[0].text.size
+  }
+
   is_signed = 0 < start < line.size and line[start].is_digit() and number_signs.has(line[start - 1])
   line[if is_signed { start - 1 } else { start }..]
 }

@@ -19,12 +19,15 @@ expect name("*", "  *** CATS ***") == "CATS"
 expect name("WARD 1:", "WARD 2: CATS") == "WARD 2: CATS"
 expect name("", "DOGS: NORTH") == "DOGS: NORTH"
 
-expect remark("   Note:  shy   at first") == "shy at first"
-expect remark(" ** DIET: wet food") == "DIET: wet food"
+fn note(label: Str, line: Str) -> Text { remark(line, :around(wording.symbols(label), [])) }
+
+expect note("NOTE:", "   Note:  shy   at first") == "shy at first"
+expect note("* DIET:", " ** DIET: wet food") == "DIET: wet food"
 
 test "a wrapped line keeps the sign of a number that begins it" {
   text = each("<2 years old", ">10 kg", "-5 lbs", "~3 cups", "#4 blade")
-  expect remark("    {each("", "> ", "** ")}{text}") == text
+  bullet = each("", "> ", "** ")
+  expect note(bullet, "    {bullet}{text}") == text
 }
 
 test "the count is told from a line's other numbers" {
