@@ -289,3 +289,8 @@ test "a note reads the same wherever it's wrapped" (words: List<(NoteWord, Bool)
 
   expect Format { notes: ["{first}shy", "{next}at first"] }.notes_from(printed) == expected
 }
+
+test "a heading that ends in (CON'T) keeps an animal with its hold" {
+  found = Format {}.extract(["ROOM: A", rex, "\u{c}ROOM: A (CON'T)", "  LEGAL: bite", "COUNT: 1"])
+  expect found.sections[0].listings[0].animal.holds == ["LEGAL: bite"]
+}
