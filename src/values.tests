@@ -1,3 +1,5 @@
+import ./room_names { RoomName }
+
 fn name(label: Str, line: Str) -> Text { room_name(line, :around(wording.symbols(label), [])) }
 
 test "a room's name is the same on every page" {
@@ -8,6 +10,13 @@ test "a room's name is the same on every page" {
 test "however its continuation is worded" {
   ending = each(", continued", "...CONT’D", "-CONT", " (Continued from page 1)", "/cont.")
   expect name("ROOM:", "ROOM: DOG RUN 1{ending}") == "DOG RUN 1"
+}
+
+test "in any spelling, with any punctuation, before the name or after it" {
+  mark =
+    each("CONT", "Cont.", "CONT'D", "cont’d", "CON'T", "CONTINUED", "Continuation", "CONTINUES")
+  heading = each("RUN 1 (@)", "RUN 1, @", "RUN 1 **@**", "RUN 1 — @", "(@) RUN 1", "@: RUN 1")
+  expect RoomName(name("ROOM:", "ROOM: {heading.replace("@", mark)}")).words == ["RUN", "1"]
 }
 
 test "a word that only looks like a continuation stays in the name" {
