@@ -4,7 +4,7 @@ import ./wording { Symbol, Token, Wording }
 const decoration = ascii_set(" *=-#<>[]~_|")
 const number_signs = ascii_set("<>-~#")
 const separators = ascii_set(" ([,.;:/-")
-const continuation_marks: List<Text> = ["CONT", "CONTD", "CONT'D", "CONTINUED"]
+const continuation_marks: List<Text> = ["CONT", "CONTD", "CONTINUED", "CONTINUES", "CONTINUATION"]
 
 // Any other label, such as "DIET:", is part of what the note says.
 const note_labels: List<Text> = ["NOTE", "NOTES", "MEMO", "COMMENT", "COMMENTS", "REMARKS"]
@@ -24,7 +24,7 @@ pub fn room_name(line: Str, learned: Wording) -> Text {
 // Drops an ending such as "...CONT'D" or ", continued from page 1".
 fn without_continuation(heading: Str) -> Str {
   capitals = heading.upper_ascii()
-  at = capitals.bytes.find_last_bytes("CONT") else return heading
+  at = capitals.bytes.find_last_bytes("CON") else return heading
   if at > 0 and heading[at - 1].is_letter() { return heading }
   ending = wording.plain_words(heading[at..])
   mark = ending[..ending.find("FROM") else ending.size].join("")
@@ -32,7 +32,7 @@ fn without_continuation(heading: Str) -> Str {
 }
 
 fn is_continuation_mark(word: Str) -> Bool {
-  continuation_marks.has(word.trim_chars(ascii_set("()[].-*")).upper_ascii())
+  continuation_marks.has(wording.plain_words(word).join(""))
 }
 
 // Only a label or a bullet that the sample had is dropped, since a wrapped line may begin with
