@@ -120,24 +120,35 @@ fn list_room(room: Room, survey: Survey, policy: Policy) -> List<Listing> {
     every listing in result { not listing.is_available() }
   }
 
-  // If a page was lost, a hold may have gone with it.
-  may_lack_page = survey.may_lack_page or room.is_flagged()
   var listings = List<Listing>()
-  for at, entry in room.entries {
-    animal = Animal.read(entry, room.name?.text, survey.columns, policy)
-    is_left_open = room.subtotal is none and at == room.entries.size - 1
-    known = Circumstances {
-      has_available_status: survey.roles.has_available_status(animal.cells, policy),
-      may_be_cut_short: is_left_open
-        or room.has_extra_entries()
-        or may_lack_page and entry.lines.any(line => line.is_page_break()),
-      is_listed_twice: survey.times_listed.get(survey.roles.identity(animal.cells)) != 1,
-    }
+  for at in 0..room.entries.size { listings.push(list_entry(room, at, survey, policy)) }
+  listings
+}
 
-    listings.push(Listing(entry, animal, known))
+fn list_entry(room: Room, at: Size, survey: Survey, policy: Policy) -> Listing {
+  require at < room.entries.size
+  claim result.entry == room.entries[at] and result.animal.room == room.name?.text
+  claim if result.is_available() {
+    (room.subtotal is not none or at < room.entries.size - 1)
+      and not room.has_extra_entries()
+      and shows_no_hold(result.animal, survey.columns, policy)
   }
 
-  listings
+  entry = room.entries[at]
+  animal = Animal.read(entry, room.name?.text, survey.columns, policy)
+  is_left_open = room.subtotal is none and at == room.entries.size - 1
+
+  // If a page was lost, a hold may have gone with it.
+  may_lack_page = survey.may_lack_page or room.is_flagged()
+  known = Circumstances {
+    has_available_status: survey.roles.has_available_status(animal.cells, policy),
+    may_be_cut_short: is_left_open
+      or room.has_extra_entries()
+      or may_lack_page and entry.lines.any(line => line.is_page_break()),
+    is_listed_twice: survey.times_listed.get(survey.roles.identity(animal.cells)) != 1,
+  }
+
+  Listing(entry, animal, known)
 }
 
 // A report with no rooms at all is more likely to be the wrong file than an empty shelter.
