@@ -36,6 +36,12 @@ spec fn is_seen_clear(start: Int, report: [Line]) -> Bool {
   }
 }
 
+spec fn says_available(animal: Animal, statuses: [Int], policy: Policy) -> Bool {
+  every at in statuses {
+    0 <= at < animal.cells.size and policy.means_available(animal.cells[at])
+  }
+}
+
 pub fn Inventory.extract(report: [Line], layout: Layout, policy: Policy) -> Inventory {
   // What's proved of the assembled rooms and entries holds for the ones that are listed.
   claim result.sections.map(section => section.room) == rooms.assemble(report)
@@ -62,6 +68,15 @@ pub fn Inventory.extract(report: [Line], layout: Layout, policy: Policy) -> Inve
   claim every section in result.sections {
     if section.room.subtotal is some(printed) and printed < section.listings.size {
       every listing in section.listings { not listing.is_available() }
+    }
+  }
+
+  // Nor if any of its statuses is another, such as "adopted".
+  claim every section in result.sections {
+    every listing in section.listings {
+      if listing.is_available() {
+        says_available(listing.animal, result.roles.statuses, policy)
+      }
     }
   }
 
@@ -113,6 +128,7 @@ fn list_room(room: Room, survey: Survey, policy: Policy) -> List<Listing> {
     if listing.is_available() {
       (room.subtotal is not none or at < result.size - 1)
         and shows_no_hold(listing.animal, survey.columns, policy)
+        and says_available(listing.animal, survey.roles.statuses, policy)
     }
   }
 
@@ -132,6 +148,7 @@ fn list_entry(room: Room, at: Size, survey: Survey, policy: Policy) -> Listing {
     (room.subtotal is not none or at < room.entries.size - 1)
       and not room.has_extra_entries()
       and shows_no_hold(result.animal, survey.columns, policy)
+      and says_available(result.animal, survey.roles.statuses, policy)
   }
 
   entry = room.entries[at]
