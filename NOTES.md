@@ -7,6 +7,10 @@
   at all. A subtotal that abbreviates the name is taken for another room's, and the room is flagged.
 - **How is a hold printed, and what makes an animal available?** An animal is taken to be available
   if its status says so and nothing in its entry mentions a hold.
+- **Can a hold be for a whole room?** A hold line between a heading and its first animal is reported,
+  but the room's animals still get cards. It could withhold them all instead.
+- **Can a repeated heading shorten its room's name?** It's assumed not to. If it does, the room is
+  flagged, and the notes and holds below it are reported and left out of the table.
 - **Should a flagged room get any cards?** For now its sound entries do, since SPEC.md only says
   that the room is flagged. But a room with more animals than its subtotal gets none, since the extra
   one may be a misread note that took another's hold.

@@ -21,7 +21,7 @@ That writes `animals.csv` and `cards.html`, which you can print from a browser, 
     9 animals, 6 cards. Nothing needs review.
 
 It exits with 0 if all is well, 1 if it wrote the files but something needs review, and 2 if it
-couldn't do the job.
+couldn't do the job. If its own printing is lost, it exits with 101, or with 141 for a closed pipe.
 
 ## Mark your own report
 
@@ -36,10 +36,10 @@ use the same marks for each day's report. [examples/marks.txt](examples/marks.tx
 | `room` | the headings of two rooms with unlike names |
 | `animal` | the details of two or three unlike animals, with one available and one on hold |
 | `note` | the first line of a note, and a line that continues one |
-| `subtotal` | the subtotals of those two rooms, which show where a subtotal names its room |
+| `subtotal` | the subtotals of those two rooms, which show where a subtotal has its room's name and its count |
 | `hold` | the first line of a hold, if holds have lines of their own |
 | `total` | the count for the whole report, if there is one |
-| `columns` | the column names, if the wrong line was taken for them. You can type this row yourself |
+| `columns` | the column names, if the wrong line was taken for them. If they take two lines, type them on one row yourself |
 
 To see what was learned, and what each line was taken for:
 
@@ -75,13 +75,14 @@ From there, these hold for every report, in any run that finishes.
 - An animal is only available if the report goes on from its line to another animal or a subtotal,
   with no hold line or unclassified line on the way. So a misread heading, or a report that stops
   early, can't give a card to an animal by cutting off its hold.
-- Nor is it available if a HOLD column is filled in with more than a "no", or a hold phrase is matched
-  in its notes, its other details or its room's name.
+- Nor is it available if a column of holds is filled in with more than a "no", or a hold phrase is
+  matched in its notes, its details or its room's name.
+- Nor if a status column says anything but available, or its room has more animals than its subtotal.
 
 **Review**
 - No printed line is dropped in classifying. Every unclassified line, and every note or hold that
   belongs to no animal, is among the problems found.
-- The verdict is "Nothing needs review" only if every line is classified and no room is flagged. If a
+- A report is found to need no review only if every line is classified and no room is flagged. If a
   total is marked, the report also has to have one, equal to the number of animal lines.
 
 ## What's only tested
@@ -89,23 +90,26 @@ From there, these hold for every report, in any run that finishes.
 - Learning from the marks, splitting the file into lines, classifying them, and reading their cells,
   text and counts.
 - Reading a room's name from a heading or a subtotal, and setting aside its case and punctuation.
-- Finding the columns of names, ids and statuses, reading statuses, and matching hold phrases.
+- Finding the columns of names, ids, statuses and holds, reading statuses, and matching hold phrases.
 - Whether a line under a hold is shown as part of the hold or as a note.
 - Noticing lost pages, a missing closing line and animals that are listed twice, and withholding
   cards for them. That a sound report gets its cards and needs no review.
-- The table's heading and its other columns, a card's other details, the summary, the exit code,
-  and saving the files through a crash.
+- The table's heading and its other columns, a card's other details, the summary with its verdict,
+  the exit code, and saving the files through a crash.
 
 The tests print generated shelters in three styles with pages of any length from one to nine lines,
-and expect to get each shelter back. They also lose pages, cut reports short and damage them. No
-report from the real shelter system has been tried.
+and expect to get each shelter back. They also lose pages, cut reports short and damage them, and they
+vary the column titles, the subtotals' wording and the page numbering. No report from the real shelter
+system has been tried.
 
 ## What it can't notice
 
 - A report that stops between two rooms, if it has no marked total or closing line and no "OF 4"
   after its page numbers.
 - A lost page that held only notes and holds, if the pages aren't numbered with "PAGE" or
-  "PG", or on a line by itself.
-- A subtotal for another room, in some wordings, unless a marked subtotal gives a marked room's
-  whole name. `learn` shows a "room's name" row when the
-  whole name is checked.
+  "PG", or on a line by itself. The animal above it may then get a card.
+- A column of holds whose title says so only on a second line, until you type a `columns` row.
+- A note that reads just like an animal or a subtotal, where they have the same indent, unless it
+  upsets a count. Even then, an animal above such a "subtotal" may get a card.
+- In some wordings, a subtotal for another room, or a room's number that's taken for the count, unless
+  a marked subtotal gives a marked room's whole name. `learn` then shows a "room's name" row.
