@@ -114,6 +114,7 @@ fn lines_in_entries(size: Size, rooms: [Room]) -> List<Bool> {
   var is_in_entry = List.filled(size, false)
   for done, room in rooms {
     for next, entry in room.entries {
+      // The lines marked so far are those of the earlier rooms and this room's earlier entries.
       invariant every at in 0..size {
         is_in_entry[at] == (is_in_an_entry(at, rooms[..done]) or is_among(at, room.entries[..next]))
       }
