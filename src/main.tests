@@ -242,3 +242,44 @@ test "whatever fails, old cards aren't left beside a new table" with scenarios {
     }
   })
 }
+
+const two_line_titles = """
+  ELM SHELTER     PAGE 1
+  ANIMAL                         HOLD
+  ID     NAME    SEX  STATUS     UNTIL
+  ROOM: DOGS
+  A1001  REX     M    AVAILABLE
+  A1002  LUNA    F    AVAILABLE  01/15/27
+   SUBTOTAL FOR DOGS: 2
+  """
+
+test "HOLD over UNTIL is refused until the column names are on one row" with scenarios {
+  with_tool(() => {
+    kinds = ["page", "page", "page", "room", "animal", "animal", "subtotal"]
+    var sheet = "# Elm Shelter\n"
+    for at, line in two_line_titles.lines() { sheet.add("{kinds[at]}|{line}\n") }
+    write_file("report", two_line_titles)
+    write_file("marks", sheet)
+    command = each("extract report -m marks -o out", "classify report -m marks", "learn marks")
+    expect run_command(command) == CommandResult {
+      exit_code: 2,
+      stderr: "kennel: in the marks, line 3 may be part of the title of a column of holds: "
+        + "put the whole column names on one row marked 'columns'\n",
+    }
+
+    expect read_file("out/animals.csv") is none and carded() is none
+
+    write_file("marks", "{sheet}columns|ID     NAME    SEX  STATUS     HOLD UNTIL\n")
+    expect run_command("extract report -m marks -o out") == CommandResult {
+      stdout: """
+        ROOM  EXTRACTED  PRINTED  CARDS  CHECK
+        DOGS          2        2      1  ok
+
+        2 animals, 1 card. Nothing needs review.
+
+        """,
+    }
+
+    expect carded()?.join(" ") == "REX"
+  })
+}
