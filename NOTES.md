@@ -54,6 +54,9 @@
   src/policy.stet lists the phrases.
 - If no marked animal has anything under a title's hold phrase, the title takes in the words one space
   away under which one has a blank or a "no", as in "ON HOLD". `learn` shows the columns.
+- If no row is marked `columns`, marks are refused if the marked row just before or just after the
+  column names is a `page` row with a usual hold phrase, HLD or HELD. The message gives that row's
+  line. If the names are marked on several pages, this goes for each.
 - Phrases err on the safe side, so "likes to hold toys" and "no holds" withhold a card. A hold
   counts for as long as it's printed, whatever date it gives.
 - Statuses are in the column with a title such as STATUS, or else the one in which an animal in the

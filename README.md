@@ -91,6 +91,7 @@ From there, these hold for every report, in any run that finishes.
   text and counts.
 - Reading a room's name from a heading or a subtotal, and setting aside its case and punctuation.
 - Finding the columns of names, ids, statuses and holds, reading statuses, and matching hold phrases.
+  Refusing marks in which a column of holds may be titled on two lines.
 - Whether a line under a hold is shown as part of the hold or as a note.
 - Noticing lost pages, a missing closing line and animals that are listed twice, and withholding
   cards for them. That a sound report gets its cards and needs no review.
@@ -108,7 +109,11 @@ system has been tried.
   after its page numbers.
 - A lost page that held only notes and holds, if the pages aren't numbered with "PAGE" or
   "PG", or on a line by itself. The animal above it may then get a card.
-- A column of holds whose title says so only on a second line, until you type a `columns` row.
+- A column of holds titled on two lines, unless a usual hold phrase, HLD or HELD is on the marked
+  `page` row just before or after the column names. Those marks are refused until you type a `columns`
+  row. The check misses NOT over AVAILABLE, a phrase from `--hold`, and a title with another marked
+  row in between. A `columns` row is trusted, so its title needs a hold phrase or HLD: HELD UNTIL
+  will do, but HELD BY won't.
 - A note that reads just like an animal or a subtotal, where they have the same indent, unless it
   upsets a count. Even then, an animal above such a "subtotal" may get a card.
 - In some wordings, a subtotal for another room, or a room's number that's taken for the count, unless

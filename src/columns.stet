@@ -2,6 +2,7 @@
 import unicode
 import ./marks { BadMarks, Sample }
 import ./policy { Policy, says_no }
+import ./wording { plain_words }
 
 // Ids and dates have this many digits. Ages and weights, whose shapes vary, seldom do.
 const min_code_digits = 3
@@ -44,10 +45,12 @@ fn shape(cell: Str) -> Text {
 pub fn learn(samples: [Sample]) -> List<Column> {
   animals = samples.filter(sample => sample.kind is :animal)
   details = animals.flat_map(sample => words_of(sample.text))
-  heading = find_heading(samples, details) else fail BadMarks {
+  names = find_heading(samples, details) else fail BadMarks {
     message: "no page heading lines up with the animals' details: mark their column names as 'columns'",
   }
 
+  check_for_split_title(samples, names)
+  heading = words_of(names.text)
   underlines = samples.filter(is_underlining).flat_map(sample => words_of(sample.text))
   below = details + underlines
   var columns = divide(heading, below + hold_titles(heading, below, animals))
@@ -67,27 +70,47 @@ pub fn learn(samples: [Sample]) -> List<Column> {
 }
 
 // The line marked `columns`, or else the page heading whose words line up best with the details.
-fn find_heading(samples: [Sample], details: [Word]) -> List<Word>? {
+fn find_heading(samples: [Sample], details: [Word]) -> Sample? {
   starts = Set.of(details.map(word => word.start))
   ends = Set.of(details.map(word => word.end))
-  var best = List<Word>(), best_score = 0
+  var best: Sample? = none, best_score = 0
   for sample in samples {
     words = words_of(sample.text)
     names = words.filter(word => word.text.char_list().any(unicode.is_letter))
     if names.is_empty() { continue }
-    if sample.kind is :columns { return words }
+    if sample.kind is :columns { return sample }
 
     // A title may line up by chance, but its date or page number gives it away.
     if sample.kind is not :page or words.any(word => word.text[0].is_digit()) { continue }
     aligned = names.count(word => starts.has(word.start) or ends.has(word.end))
     score = aligned - (words.size - aligned)
     if aligned > 1 and aligned * 3 >= words.size * 2 and score > best_score {
-      best = words
+      best = sample
       best_score = score
     }
   }
 
-  if best.is_empty() { none } else { best }
+  best
+}
+
+// Only one row gives the column names, so the HOLD of "HOLD" over "UNTIL" would be missed.
+fn check_for_split_title(samples: [Sample], names: Sample) {
+  if samples.any(sample => sample.kind is :columns) { return }
+  for at, sample in samples {
+    // The names may be marked on several pages.
+    is_beside_names = [at - 1, at + 1].any(next => samples.get(next)?.text == names.text)
+    if is_beside_names and sample.kind is :page and may_title_holds(sample.text) {
+      fail BadMarks {
+        message: "line {sample.row} may be part of the title of a column of holds: "
+          + "put the whole column names on one row marked 'columns'",
+      }
+    }
+  }
+}
+
+// "HELD" is no hold phrase by itself, but the rest of one may be on the other line.
+fn may_title_holds(line: Str) -> Bool {
+  Policy().is_hold_title(line) or plain_words(line).has("HELD")
 }
 
 // A line such as "---- ------ ---" shows each column's full width.
