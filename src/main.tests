@@ -283,3 +283,153 @@ test "HOLD over UNTIL is refused until the column names are on one row" with sce
     expect carded()?.join(" ") == "REX"
   })
 }
+
+const elm_heading = "ELM SHELTER     PAGE 1"
+const elm_columns = "ID     NAME    SEX  STATUS"
+const elm_rex = "A1001  REX     M    AVAILABLE"
+const elm_luna = "A1002  LUNA    F    AVAILABLE"
+const elm_tom = "A1003  TOM     M    AVAILABLE"
+
+// `heading` is the marked lines above the column names.
+fn extract_at_elm(heading: [Str], report: Str, options: Str = "") -> CommandResult {
+  write_file("report", report)
+  write_file(
+    "marks",
+    heading.map(line => "page|{line}\n").join("") + """
+      page    |{elm_columns}
+      room    |ROOM: DOGS
+      animal  |{elm_rex}
+      note    |    NOTE: Likes long
+      note    |          walks.
+      animal  |{elm_luna}
+      hold    |  ** HOLD: Owner is coming.
+      subtotal| SUBTOTAL FOR DOGS: 2
+      room    |ROOM: CATS
+      animal  |{elm_tom}
+      subtotal| SUBTOTAL FOR CATS: 1
+      """,
+  )
+  run_command("extract report -m marks -o out {options}")
+}
+
+test "a hold under a room's heading withholds the room's cards" with scenarios {
+  with_tool(() => {
+    report = """
+      {elm_heading}
+      {elm_columns}
+      ROOM: DOGS
+        ** HOLD: Parvo exposure, whole room.
+      {elm_rex}
+      {elm_luna}
+       SUBTOTAL FOR DOGS: 2
+      ROOM: CATS
+      {elm_tom}
+       SUBTOTAL FOR CATS: 1
+      """
+
+    expect extract_at_elm([elm_heading], report) == CommandResult {
+      exit_code: 1,
+      stdout: """
+        ROOM  EXTRACTED  PRINTED  CARDS  CHECK
+        DOGS          2        2      0  ok
+        CATS          1        1      1  ok
+
+        Line 4 is a note or a hold with no animal above it:
+          |  ** HOLD: Parvo exposure, whole room.
+
+        No card for REX (line 5): its room may be on hold.
+        No card for LUNA (line 6): its room may be on hold.
+
+        3 animals, 1 card. The report needs review.
+
+        """,
+    }
+
+    expect carded()?.join(" ") == "TOM"
+    expect read_file("out/animals.csv")?.lines().get(1)
+      == "DOGS,A1001,REX,M,AVAILABLE,,,no,its room may be on hold,no,5"
+  })
+}
+
+test "so does a hold after its subtotal" with scenarios {
+  with_tool(() => {
+    report = """
+      {elm_heading}
+      {elm_columns}
+      ROOM: DOGS
+      {elm_rex}
+      {elm_luna}
+        ** HOLD: Owner is coming.
+       SUBTOTAL FOR DOGS: 2
+        ** HOLD: Bite case.
+      ROOM: CATS
+      {elm_tom}
+       SUBTOTAL FOR CATS: 1
+      """
+
+    expect extract_at_elm([elm_heading], report) == CommandResult {
+      exit_code: 1,
+      stdout: """
+        ROOM  EXTRACTED  PRINTED  CARDS  CHECK
+        DOGS          2        2      0  ok
+        CATS          1        1      1  ok
+
+        Line 8 is a note or a hold with no animal above it:
+          |  ** HOLD: Bite case.
+
+        No card for REX (line 4): its room may be on hold.
+        No card for LUNA (line 5): on hold; its room may be on hold.
+
+        3 animals, 1 card. The report needs review.
+
+        """,
+    }
+  })
+}
+
+test "so does a note with no animal above it, if it has a hold phrase" with scenarios {
+  with_tool(() => {
+    report = """
+      {elm_heading}
+      {elm_columns}
+      ROOM: DOGS
+          NOTE: These dogs are not
+      ELM SHELTER     PAGE 2
+      {elm_columns}
+      ROOM: DOGS (CONTINUED)
+                available until Monday.
+      {elm_rex}
+      {elm_luna}
+       SUBTOTAL FOR DOGS: 2
+      ROOM: CATS
+          NOTE: Mop at noon.
+      {elm_tom}
+       SUBTOTAL FOR CATS: 1
+      """
+
+    expect extract_at_elm([elm_heading], report) == CommandResult {
+      exit_code: 1,
+      stdout: """
+        ROOM  EXTRACTED  PRINTED  CARDS  CHECK
+        DOGS          2        2      0  ok
+        CATS          1        1      1  ok
+
+        Line 4 is a note or a hold with no animal above it:
+          |    NOTE: These dogs are not
+        Line 8 is a note or a hold with no animal above it:
+          |          available until Monday.
+        Line 13 is a note or a hold with no animal above it:
+          |    NOTE: Mop at noon.
+
+        No card for REX (line 9): its room may be on hold.
+        No card for LUNA (line 10): its room may be on hold.
+
+        3 animals, 1 card. The report needs review.
+
+        """,
+    }
+
+    expect extract_at_elm([elm_heading], report, "--hold mop").exit_code == 1
+    expect carded()?.size == 0
+  })
+}
