@@ -49,6 +49,15 @@ pub spec fn is_loose(line: Line, at: Int, rooms: [Room]) -> Bool {
     or line.content is :note(_) | :hold(_) and not is_in_an_entry(at, rooms)
 }
 
+// A hold line is in no entry, and this is the last room to begin above it.
+pub spec fn has_stray_hold_line(room: Room, rooms: [Room], report: [Line]) -> Bool {
+  any at in room.start..report.size {
+    report[at].content is :hold(_)
+      and not is_in_an_entry(at, rooms)
+      and every other in rooms { not (room.start < other.start <= at) }
+  }
+}
+
 pub spec fn is_reported(line: Line, problems: [Problem]) -> Bool {
   any problem in problems {
     problem.line == line.printed.number and problem.text == line.printed.text

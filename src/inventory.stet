@@ -1,6 +1,6 @@
 // Takes a classified report to a list of animals, with a decision about each.
 import ./animals { Animal, shows_no_hold }
-import ./audit { Problem, has_total_of, is_loose, is_reported }
+import ./audit { Problem, has_stray_hold_line, has_total_of, is_loose, is_reported }
 import ./availability { Circumstances, Listing }
 import ./columns { Column }
 import ./layout { Layout }
@@ -67,6 +67,13 @@ pub fn Inventory.extract(report: [Line], layout: Layout, policy: Policy) -> Inve
   // Nor if its room has more animals than were counted, since one of them may be a misread note.
   claim every section in result.sections {
     if section.room.subtotal is some(printed) and printed < section.listings.size {
+      every listing in section.listings { not listing.is_available() }
+    }
+  }
+
+  // Nor if a hold line that belongs to no animal counts against its room.
+  claim every section in result.sections {
+    if has_stray_hold_line(section.room, rooms.assemble(report), report) {
       every listing in section.listings { not listing.is_available() }
     }
   }

@@ -19,7 +19,30 @@ data Pet {
 }
 
 type Tally = right | miscounted | misnamed
-data Ward { pets: List<Pet>, subtotal: Tally }
+data Ward { pets: List<Pet>, subtotal: Tally, above: Stray = :absent, below: Stray = :absent }
+
+// What's printed under a room's heading or its subtotal. Two harmless notes would make a hold
+// phrase if they were joined.
+table Stray      | note: Str                         | is_hold: Bool {
+  absent         | ""                                | false
+  harmless       | "Available toys/are clean/or not" | false
+  hold_line      | ""                                | true
+  phrase         | "Mop up/On hold/since Monday"     | true
+  wrapped_phrase | "Do/not/adopt"                    | true
+  wrapped_word   | "All in quaran-/tine"             | true
+}
+
+// A misnamed subtotal is a room by itself, so it's the last one above what follows.
+fn Ward.may_be_on_hold(self) -> Bool {
+  @above.is_hold or @below.is_hold and @subtotal is not :misnamed
+}
+
+fn Ward.is_sound(self) -> Bool {
+  @subtotal is :right
+    and @above is :absent
+    and @below is :absent
+    and not @pets.any(pet => pet.has_noise)
+}
 
 // How the open room's heading is printed at the top of the next page.
 type Repeat = omitted | as_it_was | in_capitals | in_lower_case
@@ -136,6 +159,7 @@ fn Printer.print_shelter(edit self, wards: [Ward]) -> Expected {
   for index, ward in wards {
     room = "RUN {index + 1}"
     @print(@style.room(room), none)
+    @print_stray(ward.above, room)
     for at, pet in ward.pets {
       name = "Pet {expected.rows.size}"
       first_page = @body_lines / @page_length
@@ -144,7 +168,8 @@ fn Printer.print_shelter(edit self, wards: [Ward]) -> Expected {
       is_flagged = ward.subtotal is not :right
       may_be_cut_short = is_flagged and @body_lines / @page_length != first_page
         or ward.subtotal is :misnamed and at == ward.pets.size - 1
-      is_available = not (pet.is_adopted or pet.has_hold or pet.has_noise or may_be_cut_short)
+      is_held = pet.has_hold or ward.may_be_on_hold()
+      is_available = not (pet.is_adopted or is_held or pet.has_noise or may_be_cut_short)
       if is_available { expected.cards.push((name, notes)) }
       expected.rows.push([room, notes, hold, answer(is_available), answer(is_flagged)])
     }
@@ -152,9 +177,16 @@ fn Printer.print_shelter(edit self, wards: [Ward]) -> Expected {
     named = if ward.subtotal is :misnamed { "RUN {index + 2}" } else { room }
     count = ward.pets.size + if ward.subtotal is :miscounted { 1 } else { 0 }
     @print(@style.subtotal(named, count), room)
+    @print_stray(ward.below, none)
   }
 
   expected
+}
+
+fn Printer.print_stray(edit self, stray: Stray, open_room: Str?) {
+  if stray is :hold_line { @print(@style.hold("parvo"), open_room) }
+  if stray.note.is_empty() { return }
+  for at, line in stray.note.split('/').list() { @print(@style.note(line, at == 0), open_room) }
 }
 
 // Returns its notes and its hold, as they read once their lines are joined.
@@ -200,7 +232,7 @@ test "a shelter is recovered from its report, wherever the pages break" (
     == wards.count(ward => ward.subtotal is not :right)
       + wards.count(ward => ward.subtotal is :misnamed and not ward.pets.is_empty())
 
-  is_sound = wards.all(ward => ward.subtotal is :right and not ward.pets.any(pet => pet.has_noise))
+  is_sound = wards.all(ward => ward.is_sound())
   expect found.needs_review() == (wards.is_empty() or not is_sound)
 }
 
