@@ -7,8 +7,6 @@
   at all. A subtotal that abbreviates the name is taken for another room's, and the room is flagged.
 - **How is a hold printed, and what makes an animal available?** An animal is taken to be available
   if its status says so and nothing in its entry mentions a hold.
-- **Can a hold be for a whole room?** A hold line between a heading and its first animal is reported,
-  but the room's animals still get cards. It could withhold them all instead.
 - **Can a repeated heading shorten its room's name?** It's assumed not to. If it does, the room is
   flagged, and the notes and holds below it are reported and left out of the table.
 - **Should a flagged room get any cards?** For now its sound entries do, since SPEC.md only says
@@ -24,6 +22,7 @@
 4. An animal with a hold never gets an available card.
 5. No animal is lost or invented: each animal line makes one entry, in the room it's printed under.
 6. A line that fits no marked sample is reported, and never guessed at or dropped.
+7. No animal gets a card while a hold that belongs to no animal counts against its room.
 
 ## Other rules
 ### Reading the report
@@ -59,6 +58,11 @@
   line. If the names are marked on several pages, this goes for each.
 - Phrases err on the safe side, so "likes to hold toys" and "no holds" withhold a card. A hold
   counts for as long as it's printed, whatever date it gives.
+- A hold with no animal above it withholds every card of the room that it's in, or else of the last
+  room above it. So does a note with no animal above it, if it has a hold phrase. Such notes are read
+  together as an animal's are, up to the next animal, count or other room's heading.
+- Each animal of that room has "its room may be on hold" as its last reason. Its Holds cell stays as
+  it was, and the room isn't flagged for it. With no room above, the lines are only reported.
 - Statuses are in the column with a title such as STATUS, or else the one in which an animal in the
   report or the marks is available. If several columns are equally likely, each has to say available.
 - If no column gives a status, any animal without a hold is available, and the summary says so.

@@ -49,8 +49,9 @@ To see what was learned, and what each line was taken for:
 An unclassified line has a `?`. If it's a good line, copy its row into your marks and mark it.
 
 An animal gets a card if its status is "available", "avail", "adoptable" or "available for
-adoption", it has no hold, and nothing about its entry is in doubt. Add your shelter's own words to
-`extract` with `--available READY` or `--hold "court case"`. [NOTES.md](NOTES.md) has the details.
+adoption", it has no hold, and nothing about its entry is in doubt. A hold with no animal above it
+withholds every card of its room. Add your shelter's own words to `extract` with `--available READY`
+or `--hold "court case"`. [NOTES.md](NOTES.md) has the details.
 
 ## What's proved
 
@@ -78,6 +79,7 @@ From there, these hold for every report, in any run that finishes.
 - Nor is it available if a column of holds is filled in with more than a "no", or a hold phrase is
   matched in its notes, its details or its room's name.
 - Nor if a status column says anything but available, or its room has more animals than its subtotal.
+- Nor if a hold line that belongs to no animal is in its room, or between that room and the next.
 
 **Review**
 - No printed line is dropped in classifying. Every unclassified line, and every note or hold that
@@ -92,6 +94,7 @@ From there, these hold for every report, in any run that finishes.
 - Reading a room's name from a heading or a subtotal, and setting aside its case and punctuation.
 - Finding the columns of names, ids, statuses and holds, reading statuses, and matching hold phrases.
   Refusing marks in which a column of holds may be titled on two lines.
+- Withholding a room's cards for a note that has a hold phrase and no animal above it.
 - Whether a line under a hold is shown as part of the hold or as a note.
 - Noticing lost pages, a missing closing line and animals that are listed twice, and withholding
   cards for them. That a sound report gets its cards and needs no review.
@@ -114,6 +117,11 @@ system has been tried.
   row. The check misses NOT over AVAILABLE, a phrase from `--hold`, and a title with another marked
   row in between. A `columns` row is trusted, so its title needs a hold phrase or HLD: HELD UNTIL
   will do, but HELD BY won't.
+- Whom a hold with no animal above it is for. It counts against one room: the one that it's in, or
+  else the last above it, even if that's the empty "(no heading)" room of a misnamed subtotal. So a
+  hold that's meant for the room below it, or for the whole shelter, is reported, but those animals get
+  cards. So do a room's animals if its hold is unclassified, or is a note with no hold phrase. A hold
+  under an animal is that animal's alone, even if it says "whole room".
 - A note that reads just like an animal or a subtotal, where they have the same indent, unless it
   upsets a count. Even then, an animal above such a "subtotal" may get a card.
 - In some wordings, a subtotal for another room, or a room's number that's taken for the count, unless

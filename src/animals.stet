@@ -152,6 +152,12 @@ fn holds_in_notes(notes: Str, lines: [Text], policy: Policy) -> List<Text> {
   holds
 }
 
+// Whether these lines' notes would put an animal on hold, if they were its own.
+pub fn notes_mention_hold(lines: [Line], policy: Policy) -> Bool {
+  (note_lines, _) = remarks(lines)
+  not holds_in_notes(note_lines.join(" "), note_lines, policy).is_empty()
+}
+
 fn splits_hold_word(lines: [Text], policy: Policy) -> Bool {
   for at in 1..lines.size {
     if policy.mentions_hold("{lines[at - 1].trim_suffix("-")}{lines[at]}") { return true }

@@ -1,7 +1,9 @@
 // Looks for what's wrong with a report beyond its rooms' subtotals.
+import ./animals
 import ./layout { Ending }
 import ./lines { Doubt, Line }
 import ./paging { PageNumber }
+import ./policy { Policy }
 import ./rooms { Entry, Room }
 
 pub data Problem { line: Int, text: Text, fault: Fault }
@@ -133,6 +135,51 @@ fn lines_in_entries(size: Size, rooms: [Room]) -> List<Bool> {
   }
 
   is_in_entry
+}
+
+// Nobody can tell whom a hold with no animal above it is for, so it counts against the last room to
+// begin above it. Returns the start of each such room.
+pub fn held_rooms(report: [Line], rooms: [Room], policy: Policy) -> Set<Int> {
+  proved require every at in 1..rooms.size { rooms[at - 1].start < rooms[at].start }
+  claim every room in rooms {
+    if has_stray_hold_line(room, rooms, report) { result.has(room.start) }
+  }
+
+  is_in_entry = lines_in_entries(report.size, rooms)
+  var starts = Set<Int>()
+  for at, room in rooms {
+    end = rooms.get(at + 1)?.start else report.size
+    if has_stray_hold(room, end, report, is_in_entry, policy) { starts.add(room.start) }
+  }
+
+  starts
+}
+
+// A note that begins before `end` is read whole, even if a repeated heading has opened another
+// room.
+fn has_stray_hold(
+  room: Room,
+  end: Size,
+  report: [Line],
+  is_in_entry: [Bool],
+  policy: Policy,
+) -> Bool {
+  require end <= report.size and is_in_entry.size == report.size
+  claim if not result {
+    every at in room.start..end { is_in_entry[at] or report[at].content is not :hold(_) }
+  }
+
+  var notes_end = room.start
+  for at in room.start..end {
+    if is_in_entry[at] { continue }
+    if report[at].content is :hold(_) { return true }
+    if report[at].content is :note(_) and at >= notes_end {
+      notes_end = at + room.passage_size(report[at..])
+      if animals.notes_mention_hold(report[at..notes_end], policy) { return true }
+    }
+  }
+
+  false
 }
 
 // A room that stops just short of a subtotal does so because the subtotal names another.

@@ -9,10 +9,16 @@ pub table Obstacle  | reason: Str                          | needs_review: Bool 
   cut_short         | "its entry may be cut short"         | true
   unknown_room      | "its room is unknown"                | true
   listed_twice      | "it's listed more than once"         | true
+  room_hold         | "its room may be on hold"            | true
 }
 
 // What the rest of the report says about an entry.
-pub data Circumstances { has_available_status: Bool, may_be_cut_short: Bool, is_listed_twice: Bool }
+pub data Circumstances {
+  has_available_status: Bool,
+  may_be_cut_short: Bool,
+  is_listed_twice: Bool,
+  room_may_be_on_hold: Bool,
+}
 
 // Only this module can make one, so no other code can call an animal available.
 pub type Listing {
@@ -45,7 +51,8 @@ pub fn Listing.new(take entry: Entry, take animal: Animal, known: Circumstances)
       and result.animal.room is not none
       and known.has_available_status
       and not known.may_be_cut_short
-      and not known.is_listed_twice)
+      and not known.is_listed_twice
+      and not known.room_may_be_on_hold)
   claim result.entry == old entry and result.animal == old animal
 
   var obstacles = List<Obstacle>()
@@ -55,6 +62,7 @@ pub fn Listing.new(take entry: Entry, take animal: Animal, known: Circumstances)
   if known.may_be_cut_short { obstacles.push(:cut_short) }
   if animal.room is none { obstacles.push(:unknown_room) }
   if known.is_listed_twice { obstacles.push(:listed_twice) }
+  if known.room_may_be_on_hold { obstacles.push(:room_hold) }
 
   Listing { entry, animal, obstacles }
 }

@@ -24,6 +24,7 @@ data Survey {
   roles: Roles,
   times_listed: Map<Text, Int>,
   may_lack_page: Bool,
+  held_rooms: Set<Int>,  // the start of each
 }
 
 // The report goes on from the animal's line to another animal or a subtotal, with no hold line or
@@ -103,13 +104,23 @@ pub fn Inventory.extract(report: [Line], layout: Layout, policy: Policy) -> Inve
 
   found = rooms.assemble(report)
   problems = audit.find_problems(report, found, layout.ending, layout.numbers_first_page)
-  survey = Survey.of(found, problems, layout, policy)
+  survey = Survey.of(report, found, problems, layout, policy)
   sections = found.map(room => Section { listings: list_room(room, survey, policy), room })
   Inventory { columns: layout.columns, roles: survey.roles, sections, problems }
 }
 
-fn Survey.of(found: [Room], problems: [Problem], layout: Layout, policy: Policy) -> Survey {
+fn Survey.of(
+  report: [Line],
+  found: [Room],
+  problems: [Problem],
+  layout: Layout,
+  policy: Policy,
+) -> Survey {
+  proved require found == rooms.assemble(report)
   claim result.columns == layout.columns
+  claim every room in found {
+    if has_stray_hold_line(room, found, report) { result.held_rooms.has(room.start) }
+  }
 
   var rows = List<[Text]>()
   for room in found {
@@ -125,7 +136,8 @@ fn Survey.of(found: [Room], problems: [Problem], layout: Layout, policy: Policy)
   for row in rows { times_listed.increment(roles.identity(row)) }
 
   may_lack_page = problems.any(problem => problem.fault.suggests_lost_page())
-  Survey { columns: layout.columns, roles, times_listed, may_lack_page }
+  held_rooms = audit.held_rooms(report, found, policy)
+  Survey { columns: layout.columns, roles, times_listed, may_lack_page, held_rooms }
 }
 
 fn list_room(room: Room, survey: Survey, policy: Policy) -> List<Listing> {
@@ -139,7 +151,7 @@ fn list_room(room: Room, survey: Survey, policy: Policy) -> List<Listing> {
     }
   }
 
-  claim if room.has_extra_entries() {
+  claim if room.has_extra_entries() or survey.held_rooms.has(room.start) {
     every listing in result { not listing.is_available() }
   }
 
@@ -154,6 +166,7 @@ fn list_entry(room: Room, at: Size, survey: Survey, policy: Policy) -> Listing {
   claim if result.is_available() {
     (room.subtotal is not none or at < room.entries.size - 1)
       and not room.has_extra_entries()
+      and not survey.held_rooms.has(room.start)
       and shows_no_hold(result.animal, survey.columns, policy)
       and says_available(result.animal, survey.roles.statuses, policy)
   }
@@ -170,6 +183,7 @@ fn list_entry(room: Room, at: Size, survey: Survey, policy: Policy) -> Listing {
       or room.has_extra_entries()
       or may_lack_page and entry.lines.any(line => line.is_page_break()),
     is_listed_twice: survey.times_listed.get(survey.roles.identity(animal.cells)) != 1,
+    room_may_be_on_hold: survey.held_rooms.has(room.start),
   }
 
   Listing(entry, animal, known)

@@ -50,3 +50,36 @@ test "an animal whose line is reprinted above its hold gets no card" {
   expect obstacles(["ROOM: A", rex, rex, "  LEGAL: court", "COUNT: 2"])
     == [[:listed_twice], [:hold, :listed_twice]]
 }
+
+const stray = "  LEGAL: court"
+
+test "a hold with no animal is its room's last obstacle, and no other room's" {
+  expect obstacles(["ROOM: A", stray, rex, "A300  SAM   ADOPTED", "ROOM: B", tom, "COUNT: 1"])
+    == [[:room_hold], [:status, :cut_short, :room_hold], []]
+  expect obstacles(["ROOM: A", rex, "COUNT: 1", "ROOM: {each("A", "B")}", stray, tom, "COUNT: 1"])
+    == [[], [:room_hold]]
+}
+
+test "a hold that's in no room counts against the last one above it, if there is one" {
+  expect obstacles([stray, "ROOM: A", rex, "COUNT: 1"]) == [[]]
+  expect obstacles(["ROOM: A", rex, "COUNT: 1", "ROOM: B", tom, "COUNT: 1", "TOTAL: 2", stray])
+    == [[], [:room_hold]]
+  expect obstacles([rex, "COUNT: 1", stray]) == [[:unknown_room, :room_hold]]
+}
+
+test "a note with no animal runs on just as far as an entry would" {
+  (between, is_joined) = each(
+    ("SHELTER LIST PAGE 1\nROOM: A (CONT)", true),
+    ("JAM", true),
+    ("ROOM: B", false),
+    ("TOTAL: 1", false),
+  )
+
+  expect obstacles(["ROOM: A", rex, "COUNT: 1", "   NOTE: Do not", between, "      adopt"])
+    == if is_joined { [[:room_hold]] } else { [[]] }
+}
+
+test "a harmless note doesn't hide a later one" {
+  report: List<Str> = ["ROOM: A", "   NOTE: Mop", rex, "COUNT: 1", "   NOTE: On hold"]
+  expect obstacles(report) == [[:room_hold]]
+}

@@ -165,6 +165,11 @@ fn closes_room(line: Line, name: RoomName?) -> Bool {
     or line.content is :room(other) and name?.words != other.words
 }
 
+// How many of these lines come before one that would end an entry in this room.
+pub fn Room.passage_size(self, lines: [Line]) -> Int {
+  lines.find_where(line => line.is_animal() or closes_room(line, @name)) else lines.size
+}
+
 fn read_room(report: [Line], start: Size) -> Room {
   require start < report.size and opens_room(report[start])
   claim result.start == start and is_as_printed(result, report)
