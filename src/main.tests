@@ -433,3 +433,98 @@ test "so does a note with no animal above it, if it has a hold phrase" with scen
     expect carded()?.size == 0
   })
 }
+
+test "a lost page is noticed under ELM SHELTER 1 OF 3" with scenarios {
+  with_tool(() => {
+    report = """
+      ELM SHELTER 1 OF 3
+      {elm_columns}
+      ROOM: DOGS
+      {elm_rex}
+      ELM SHELTER 3 OF 3
+      {elm_columns}
+      {elm_luna}
+       SUBTOTAL FOR DOGS: 2
+      """
+
+    expect extract_at_elm(["ELM SHELTER 1 OF 3"], report) == CommandResult {
+      exit_code: 1,
+      stdout: """
+        ROOM  EXTRACTED  PRINTED  CARDS  CHECK
+        DOGS          2        2      1  ok
+
+        Line 5 is on page 3, but follows page 1:
+          |ELM SHELTER 3 OF 3
+
+        No card for REX (line 4): its entry may be cut short.
+
+        2 animals, 1 card. The report needs review.
+
+        """,
+    }
+  })
+}
+
+test "so is a lost last page" with scenarios {
+  with_tool(() => {
+    report = """
+      ELM SHELTER 1 OF 3
+      {elm_columns}
+      ROOM: DOGS
+      {elm_rex}
+      {elm_luna}
+       SUBTOTAL FOR DOGS: 2
+      ELM SHELTER 2 OF 3
+      {elm_columns}
+      ROOM: CATS
+      {elm_tom}
+       SUBTOTAL FOR CATS: 1
+      """
+
+    expect extract_at_elm(["ELM SHELTER 1 OF 3"], report) == CommandResult {
+      exit_code: 1,
+      stdout: """
+        ROOM  EXTRACTED  PRINTED  CARDS  CHECK
+        DOGS          2        2      2  ok
+        CATS          1        1      1  ok
+
+        Line 7 is on page 2 of 3, but no page follows:
+          |ELM SHELTER 2 OF 3
+
+        3 animals, 3 cards. The report needs review.
+
+        """,
+    }
+  })
+}
+
+test "COPY 1 OF 2 counts for nothing where the marks give a page number" with scenarios {
+  with_tool(() => {
+    report = """
+      {elm_heading}
+      OFFICE COPY 1 OF 2
+      {elm_columns}
+      ROOM: DOGS
+      {elm_rex}
+      ELM SHELTER     PAGE 2
+      OFFICE COPY 1 OF 2
+      {elm_columns}
+        ** HOLD: Bite case.
+      ELM SHELTER     PAGE 3
+      OFFICE COPY 1 OF 2
+      {elm_columns}
+      {elm_luna}
+       SUBTOTAL FOR DOGS: 2
+      """
+
+    expect extract_at_elm([elm_heading, "OFFICE COPY 1 OF 2"], report) == CommandResult {
+      stdout: """
+        ROOM  EXTRACTED  PRINTED  CARDS  CHECK
+        DOGS          2        2      1  ok
+
+        2 animals, 1 card. Nothing needs review.
+
+        """,
+    }
+  })
+}
