@@ -1,4 +1,5 @@
 // Varies one feature of a report's format at a time, and goes from its marks to its cards.
+import ./audit { Fault }
 import ./cards
 import ./fixtures { extracted, names_on_cards }
 import ./inventory { Inventory }
@@ -271,6 +272,12 @@ table Numbering | top: Str                             | bottom: Str {
   province      | "ANIMAL CONTROL, BARRIE, ON  PAGE #" | ""
   points_on     | "PAGE #"                             | "(CONT'D ON PAGE >)"
   points_back   | "CONTINUED FROM PAGE <   PAGE #"     | "SEE PAGE >"
+  no_label      | "ELM SHELTER # OF 4"                 | ""
+  sheet         | ""                                   | "Sheet # of 4, as of 1/8/27"
+  first_pair    | "DISTRICT 9  (# OF 4)  COPY 1 OF 2"  | ""
+  beside_copy   | "COPY 1 OF 2"                        | "PAGE #"
+  pair_points   | "ELM SHELTER # OF 4"                 | "CONTINUED ON PAGE > OF 4"
+  pair_refers   | "CONTINUED FROM < OF 4   # OF 4"     | "SEE SHEET > OF 4"
 }
 
 fn with_numbers(line: Str, page: Int) -> Text {
@@ -301,6 +308,36 @@ test "however it's numbered, a report needs review just if it has lost a page" {
   found = format.extract(pages)
   expect found.needs_review() == (pages.size < bodies.size)
   expect not carded(found).has("REX")
+}
+
+// The faults and the obstacles of a report whose pages have these numbers, out of 3.
+fn findings(
+  label: Str,
+  marked: Int,
+  pages: [Int],
+  is_footer: Bool,
+) -> (List<(Int, Fault)>, List<Text>) {
+  var report: List<Text> = ["ROOM: A"]
+  for at, page in pages {
+    animal = "A{at.zero_pad(3)}  REX   AVAILABLE"
+    margin = "{label} {page} OF 3"
+    report += if is_footer { [animal, margin] } else { [margin, animal] }
+  }
+
+  found = Format { pages: ["{label} {marked} OF 3"] }.extract(report + ["COUNT: {pages.size}"])
+  (
+    found.problems.map(problem => (problem.line, problem.fault)),
+    found.sections[0].listings.map(listing => listing.reasons()),
+  )
+}
+
+type PageOfThree = Int where 0 <= it <= 4  // with one too low and one too high
+
+test "numbers joined by OF mean the same with or without PAGE" (pages: List<PageOfThree>) {
+  marked = each(1, 2)
+  is_footer = each(true, false)
+  expect findings("ELM SHELTER", marked, pages, is_footer)
+    == findings("ELM SHELTER PAGE", marked, pages, is_footer)
 }
 
 fn Format.notes_from(self, lines: Str) -> Text {
