@@ -80,6 +80,9 @@
   out of doubt.
 - A page is lost if the numbers skip, start after 1 or stop short of their "OF 4". They may start at 2
   under an unnumbered page, if no page 1 is marked. "CONTINUED ON PAGE 3" isn't a page's own number.
+- If no marked `page` or `columns` line has a number after PAGE or PG, or on a line by itself, the first
+  two numbers joined by OF in each page line count as "PAGE 1 OF 3" does. Those of another page, as in
+  "CONTINUED ON 2 OF 3" or "SEE SHEET 2 OF 3", are passed over, since they'd hide its loss.
 - A report also needs review if the marks have a total and it has none. If they have no total but
   `page` lines such as "END OF REPORT", it has to have each of them.
 - A run replaces both files. One that dies partway may leave no cards, but never old cards beside

@@ -110,8 +110,12 @@ system has been tried.
 
 - A report that stops between two rooms, if it has no marked total or closing line and no "OF 4"
   after its page numbers.
-- A lost page that held only notes and holds, if the pages aren't numbered with "PAGE" or
-  "PG", or on a line by itself. The animal above it may then get a card.
+- A lost page that held only notes and holds, unless the pages are numbered with "PAGE" or "PG", on a
+  line by itself, or as in "SHELTER 1 OF 3". "SHEET 2" and "SHELTER 2/3" aren't read. The animal above
+  the lost page may then get a card.
+- That two numbers joined by OF aren't a page's. They only count if the marks have no other page number,
+  but then the first two in every page line do. So "COPY 1 OF 2" can make a sound report need review,
+  and ahead of the page's own numbers on the same line, it hides them.
 - A column of holds titled on two lines, unless a usual hold phrase, HLD or HELD is on the marked
   `page` row just before or after the column names. Those marks are refused until you type a `columns`
   row. The check misses NOT over AVAILABLE, a phrase from `--hold`, and a title with another marked

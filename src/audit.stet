@@ -2,7 +2,7 @@
 import ./animals
 import ./layout { Ending }
 import ./lines { Doubt, Line }
-import ./paging { PageNumber }
+import ./paging { Numbering, PageNumber }
 import ./policy { Policy }
 import ./rooms { Entry, Room }
 
@@ -77,7 +77,7 @@ pub fn find_problems(
   report: [Line],
   rooms: [Room],
   ending: Ending,
-  numbers_first_page: Bool,
+  numbering: Numbering,
 ) -> List<Problem> {
   claim every at, line in report {
     if is_loose(line, at, rooms) { is_reported(line, result) }
@@ -93,7 +93,7 @@ pub fn find_problems(
   faults = loose_lines(report, rooms)
     + foreign_subtotals(report, rooms)
     + wrong_totals(report, rooms)
-    + lost_pages(report, numbers_first_page)
+    + lost_pages(report, numbering)
     + early_stop(report, ending)
   for (at, fault) in faults.sorted_by(found => found.0) {
     problems.push(Problem { line: report[at].printed.number, text: report[at].printed.text, fault })
@@ -216,18 +216,18 @@ fn wrong_totals(report: [Line], rooms: [Room]) -> List<(Int, Fault)> {
 }
 
 // A page's number may be printed twice, in its heading and in its footer.
-fn lost_pages(report: [Line], numbers_first_page: Bool) -> List<(Int, Fault)> {
+fn lost_pages(report: [Line], numbering: Numbering) -> List<(Int, Fault)> {
   var faults = List<(Int, Fault)>()
   var latest: (Int, PageNumber)? = none
   for at, line in report {
     if line.content is not :page { continue }
-    number = paging.page_number(line.printed.text) else continue
+    number = numbering.read(line.printed.text) else continue
     page = number.page
     if latest is some((_, previous)) {
       if page != previous.page and page - 1 != previous.page {
         faults.push((at, :skipped_page(previous.page, page)))
       }
-    } else if page > 1 + unnumbered_pages(report[..at], numbers_first_page) {
+    } else if page > 1 + unnumbered_pages(report[..at], numbering.numbers_first_page) {
       faults.push((at, :late_start(page)))
     }
 

@@ -4,7 +4,7 @@ const dogs = "ROOM: DOGS\nA100  REX   AVAILABLE\nCOUNT: 1"
 
 fn faults(text: Str, ending: Ending = :unmarked) -> List<(Int, Fault)> {
   report = small_layout().classify(text)
-  find_problems(report, rooms.assemble(report), ending, numbers_first_page: false)
+  find_problems(report, rooms.assemble(report), ending, Numbering {})
     .map(problem => (problem.line, problem.fault))
 }
 

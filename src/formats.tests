@@ -310,6 +310,12 @@ test "however it's numbered, a report needs review just if it has lost a page" {
   expect not carded(found).has("REX")
 }
 
+test "a page number among the column names keeps COPY 1 OF 2 from counting" {
+  columns = "ID    NAME  STATUS     PAGE 1"
+  format = Format { columns, pages: ["COPY 1 OF 2"] }
+  expect format.cards_for(["{columns}\nCOPY 1 OF 2\n{rex}"]) == ["REX"]
+}
+
 // The faults and the obstacles of a report whose pages have these numbers, out of 3.
 fn findings(
   label: Str,

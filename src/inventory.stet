@@ -103,7 +103,7 @@ pub fn Inventory.extract(report: [Line], layout: Layout, policy: Policy) -> Inve
   }
 
   found = rooms.assemble(report)
-  problems = audit.find_problems(report, found, layout.ending, layout.numbers_first_page)
+  problems = audit.find_problems(report, found, layout.ending, layout.numbering)
   survey = Survey.of(report, found, problems, layout, policy)
   sections = found.map(room => Section { listings: list_room(room, survey, policy), room })
   Inventory { columns: layout.columns, roles: survey.roles, sections, problems }

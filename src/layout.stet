@@ -3,7 +3,7 @@ import unicode
 import ./columns { Column }
 import ./lines { Content, Line, kind_of }
 import ./marks { BadMarks, Kind, Sample }
-import ./paging
+import ./paging { Numbering }
 import ./patterns { Pattern }
 import ./printout
 import ./room_names { RoomName }
@@ -24,7 +24,7 @@ pub type Layout {
   patterns: List<Pattern>,
   marked_indents: Set<(Kind, Int)>,
   pub readonly columns: List<Column>,
-  pub readonly numbers_first_page: Bool,
+  pub readonly numbering: Numbering,
   pub readonly ending: Ending,
   pub readonly marked_animals: List<List<Text>> = [],  // the cells of each
   subtotal_frames: List<Frame> = [],
@@ -43,9 +43,7 @@ pub fn Layout.learn(samples: [Sample]) -> Layout {
       samples.map(sample => (sample.kind.classified_as(), printout.indent(sample.text)))
     ),
     columns: columns.learn(samples),
-    numbers_first_page: samples.any(sample => {
-      sample.kind is :page and paging.page_number(sample.text)?.page == 1
-    }),
+    numbering: Numbering.learn(samples),
     ending: learn_ending(samples),
   }
 
