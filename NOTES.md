@@ -1,19 +1,9 @@
 # Notes
 
 ## Open questions
-- **What does the real printout look like?** SPEC.md has no sample. The command assumes one line
-  of fixed-width columns for each animal, with its notes and holds on the lines below.
-- **Does a subtotal spell its room's name as the heading does?** It's assumed to, if it names the room
-  at all. A subtotal that abbreviates the name is taken for another room's, and the room is flagged.
-- **How is a hold printed, and what makes an animal available?** An animal is taken to be available
-  if its status says so and nothing in its entry mentions a hold.
-- **Can a repeated heading shorten its room's name?** It's assumed not to. If it does, the room is
-  flagged, and the notes and holds below it are reported and left out of the table.
-- **Should a flagged room get any cards?** For now its sound entries do, since SPEC.md only says
-  that the room is flagged. But a room with more animals than its subtotal gets none, since the extra
-  one may be a misread note that took another's hold.
-- **Is the table only for available animals?** For now it lists every animal and says which are
-  available, so that staff can see why a card is missing.
+- **Should a hold just below a misnamed subtotal count against the animals above?** That subtotal is
+  listed as an empty room, "(no heading)", which is then the last room above the hold. So the hold is
+  reported and withholds nothing.
 
 ## Rules that must always hold
 1. A page break never separates an animal from its notes or its hold.
@@ -32,8 +22,8 @@
 - Marks that contradict each other are refused, and a line that fits two kinds equally is unclassified.
 - So is a line that fits a note or a hold, at its indent, and also an animal, a count or a page
   heading, unless a sample of that kind has the same indent.
-- An animal's line has to keep to the columns and fill at least half of them. Its ids and dates have
-  to be shaped like a sample's.
+- An animal's details are one line of fixed-width columns, with its notes and holds on the lines below.
+  It has to keep to the columns and fill at least half. Its ids and dates have to be shaped like a sample's.
 - A heading that repeats the open room's name, with or without "(continued)", continues that room.
   Case, spacing and punctuation other than a plus don't count. After the room's subtotal, it starts
   a new one. A heading with other words is another room's, even if it says "(continued)".
@@ -42,12 +32,19 @@
   name. Otherwise only the words that vary ahead of the count are checked, and have to be in the name.
 - A marked subtotal that gives a whole name also shows where the count is. Without one, the count is the
   number next to TOTAL, SUBTOTAL, COUNT or ANIMALS, or else after a colon, at the start, or last.
+- A subtotal or a repeated heading that shortens its room's name flags the room, if the name is
+  checked as above. The notes and holds just below such a heading have no animal above them.
+- Marks with no total, no closing line, or no subtotal that names its room are accepted, with the
+  limits that README.md gives.
 - An unclassified line belongs to the entry above it, even among a page's headings.
 - Signs that begin a note or a hold are dropped as a bullet if its sample began with them, unless one
   touches a number, as in "<2". So is a label such as "NOTE:".
 - A line marked `page` is left out of the output, so that mark also suits filler such as "HOLDS: NONE".
 
 ### Holds and cards
+- An animal is available if its status says so and it has no hold.
+- The table lists every animal, and says why each one that has no card has none.
+- The sound entries of a flagged room get cards, unless it has more animals than its subtotal.
 - A hold is a line like one marked `hold`, anything but a blank, dashes, N, NO or NONE in a column
   whose title has a hold phrase or HLD, or a hold phrase in a note, the details or the room's name.
   src/policy.stet lists the phrases.

@@ -102,9 +102,9 @@ From there, these hold for every report, in any run that finishes.
   the exit code, and saving the files through a crash.
 
 The tests print generated shelters in three styles with pages of any length from one to nine lines,
-and expect to get each shelter back. They also lose pages, cut reports short and damage them, and they
-vary the column titles, the subtotals' wording and the page numbering. No report from the real shelter
-system has been tried.
+and expect to get each shelter back. They also lose pages, cut reports short and damage them, print
+holds and notes under no animal, and vary the column titles, the subtotals' wording and the page
+numbering. No report from the real shelter system has been tried.
 
 ## What it can't notice
 
