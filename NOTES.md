@@ -23,7 +23,8 @@
 - So is a line that fits a note or a hold, at its indent, and also an animal, a count or a page
   heading, unless a sample of that kind has the same indent.
 - An animal's details are one line of fixed-width columns, with its notes and holds on the lines below.
-  It has to keep to the columns and fill at least half. Its ids and dates have to be shaped like a sample's.
+  The line has to keep to the columns and fill at least half of them. Its ids and dates have to be
+  shaped like a sample's.
 - A heading that repeats the open room's name, with or without "(continued)", continues that room.
   Case, spacing and punctuation other than a plus don't count. After the room's subtotal, it starts
   a new one. A heading with other words is another room's, even if it says "(continued)".
@@ -40,6 +41,7 @@
 - Signs that begin a note or a hold are dropped as a bullet if its sample began with them, unless one
   touches a number, as in "<2". So is a label such as "NOTE:".
 - A line marked `page` is left out of the output, so that mark also suits filler such as "HOLDS: NONE".
+  If that's marked next to the column names, they have to be marked `columns`.
 
 ### Holds and cards
 - An animal is available if its status says so and it has no hold.
