@@ -1,9 +1,9 @@
 # Notes
 
 ## Open questions
-- **Should a hold just below a misnamed subtotal count against the animals above?** That subtotal is
-  listed as an empty room, "(no heading)", which is then the last room above the hold. So the hold is
-  reported and withholds nothing.
+- **Should a status help to tell apart animals with no id?** They're matched by all their details, so one
+  that goes from AVAILABLE to ADOPTED is taken down as "not found in the report". Going from AVAILABLE
+  to AVAIL would take its card down and put the same one up, which rule 9 forbids, so that card stays.
 
 ## Rules that must always hold
 1. A page break never separates an animal from its notes or its hold.
@@ -13,6 +13,11 @@
 5. No animal is lost or invented: each animal line makes one entry, in the room it's printed under.
 6. A line that fits no marked sample is reported, and never guessed at or dropped.
 7. No animal gets a card while a hold that belongs to no animal counts against its room.
+8. Staff who start from the earlier table's cards and follow the list of changes end with exactly
+   today's cards, each in its place. No card is left on an animal that has none today.
+9. A card that's the same, in the same place, is never listed or reprinted.
+10. `--since` never changes who gets a card.
+11. No run replaces or removes its report, its marks or its earlier table.
 
 ## Other rules
 ### Reading the report
@@ -58,7 +63,8 @@
 - Phrases err on the safe side, so "likes to hold toys" and "no holds" withhold a card. A hold
   counts for as long as it's printed, whatever date it gives.
 - A hold with no animal above it withholds every card of the room that it's in, or else of the last
-  room above it. So does a note with no animal above it, if it has a hold phrase. Such notes are read
+  room above it. A room with neither a heading nor animals, as a misnamed subtotal makes, is passed
+  over. A note with no animal above it does the same, if it has a hold phrase. Such notes are read
   together as an animal's are, up to the next animal, count or other room's heading.
 - Each animal of that room has "its room may be on hold" as its last reason. Its Holds cell stays as
   it was, and the room isn't flagged for it. With no room above, the lines are only reported.
@@ -73,6 +79,27 @@
 - A card from a flagged room says so in small print. A card with no name shows the animal's id.
 - A card shows all of the animal's notes and columns, apart from its status.
 
+### Changes since an earlier table
+- The earlier table's rows with Available "yes" are the cards now hanging. Animals are matched as for
+  being listed twice: by id, or else by all their details.
+- A card's place is its room, and its cell in the leftmost column titled KENNEL, CAGE, RUN or PEN. The
+  title's case and punctuation don't count, so "Cage #" will do, but KENNEL NO won't. Rooms are matched
+  as repeated headings are, and the cells exactly.
+- A card is taken down if its animal has none today, with the "Why not" of its first row, or "not found
+  in the report". One that has moved is taken down and put up, and counts as both.
+- A card is put up as "now available" if the earlier table lists its animal without one, or else as "new".
+- A card in the same place is replaced if it reads differently. "Changed" gives the headings that
+  differ, in the table's order, among Room, the details other than statuses, Notes and Room flagged.
+  The ' that guards a formula is no change, and nor is a name that the card already had as its title.
+- If an animal with no id is gone from the report, and one that had no card gets the very same card in
+  the same place, that card is unchanged.
+- Take-downs come first, as the earlier table has them and in its order. The rest follow in the report's
+  order, as new-cards.html does. The list never affects the verdict or the exit code.
+- An earlier table is refused if it isn't CSV in UTF-8, if its heading isn't today's, or if the run would
+  write over it. So is one with a row of the wrong length, an Available other than yes or no, or two
+  cards for one animal. The message numbers that row as a spreadsheet does, with the heading as row 1.
+- Its quoting, line endings, blank lines and byte-order mark don't matter.
+
 ### Running it
 - A report needs review if it has no rooms, a flagged room, an unclassified line, a note or hold with
   no animal above it, another room's subtotal, a wrong total, a lost page, or a card that's withheld
@@ -84,5 +111,7 @@
   "CONTINUED ON 2 OF 3" or "SEE SHEET 2 OF 3", are passed over, since they'd hide its loss.
 - A report also needs review if the marks have a total and it has none. If they have no total but
   `page` lines such as "END OF REPORT", it has to have each of them.
-- A run replaces both files. One that dies partway may leave no cards, but never old cards beside
-  a new table. One that can't read its report or its marks changes nothing.
+- A run replaces animals.csv and cards.html. With `--since` it writes card-changes.txt and
+  new-cards.html too, and without it, it removes them.
+- A run that dies partway may leave no cards or list, but never old ones beside a new table. One that
+  can't read its report, its marks or its earlier table changes nothing.
