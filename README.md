@@ -79,7 +79,8 @@ From there, these hold for every report, in any run that finishes.
 - Nor is it available if a column of holds is filled in with more than a "no", or a hold phrase is
   matched in its notes, its details or its room's name.
 - Nor if a status column says anything but available, or its room has more animals than its subtotal.
-- Nor if a hold line that belongs to no animal is in its room, or between that room and the next.
+- Nor if a hold line that belongs to no animal is in its room, or between that room and the next
+  one that has a heading or animals.
 
 **Review**
 - No printed line is dropped in classifying. Every unclassified line, and every note or hold that
@@ -122,7 +123,7 @@ numbering. No report from the real shelter system has been tried.
   row in between. A `columns` row is trusted, so its title needs a hold phrase or HLD: HELD UNTIL
   will do, but HELD BY won't.
 - Whom a hold with no animal above it is for. It counts against one room: the one that it's in, or
-  else the last above it, even if that's the empty "(no heading)" room of a misnamed subtotal. So a
+  else the last above it, passing over the empty "(no heading)" room of a misnamed subtotal. So a
   hold that's meant for the room below it, or for the whole shelter, is reported, but those animals get
   cards. So do a room's animals if its hold is unclassified, or is a note with no hold phrase. A hold
   under an animal is that animal's alone, even if it says "whole room".

@@ -51,12 +51,17 @@ pub spec fn is_loose(line: Line, at: Int, rooms: [Room]) -> Bool {
     or line.content is :note(_) | :hold(_) and not is_in_an_entry(at, rooms)
 }
 
-// A hold line is in no entry, and this is the last room to begin above it.
+spec fn has_heading_or_animals(room: Room) -> Bool {
+  room.name is not none or room.entries.size > 0
+}
+
+// A hold line is in no entry, and of the rooms with a heading or animals, this is the last to begin
+// above it.
 pub spec fn has_stray_hold_line(room: Room, rooms: [Room], report: [Line]) -> Bool {
-  any at in room.start..report.size {
-    report[at].content is :hold(_)
-      and not is_in_an_entry(at, rooms)
-      and every other in rooms { not (room.start < other.start <= at) }
+  has_heading_or_animals(room) and any at in room.start..report.size {
+    report[at].content is :hold(_) and not is_in_an_entry(at, rooms) and every other in rooms {
+      if has_heading_or_animals(other) { not (room.start < other.start <= at) }
+    }
   }
 }
 
@@ -146,10 +151,19 @@ pub fn held_rooms(report: [Line], rooms: [Room], policy: Policy) -> Set<Int> {
   }
 
   is_in_entry = lines_in_entries(report.size, rooms)
-  var starts = Set<Int>()
-  for at, room in rooms {
-    end = rooms.get(at + 1)?.start else report.size
+  var starts = Set<Int>(), end = report.size
+  for at, room in reverse rooms {
+    // `end` is where the next room that isn't passed over begins.
+    invariant end == report.size
+      or any next in rooms[at..] { has_heading_or_animals(next) and next.start == end }
+    invariant every done in rooms[at..] {
+      if has_stray_hold_line(done, rooms, report) { starts.has(done.start) }
+    }
+
+    // A misnamed subtotal makes such a room, which mustn't shield the animals above it.
+    if room.name is none and room.entries.is_empty() { continue }
     if has_stray_hold(room, end, report, is_in_entry, policy) { starts.add(room.start) }
+    end = room.start
   }
 
   starts

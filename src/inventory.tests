@@ -67,6 +67,15 @@ test "a hold that's in no room counts against the last one above it, if there is
   expect obstacles([rex, "COUNT: 1", stray]) == [[:unknown_room, :room_hold]]
 }
 
+test "only a room with neither a heading nor animals is passed over" {
+  hold = each(stray, "   NOTE: On hold")
+  expect obstacles(["ROOM: A", rex, "COUNT: 1", "COUNT: 0", "COUNT: 2", hold]) == [[:room_hold]]
+  expect obstacles(["ROOM: A", rex, "COUNT: 1", "ROOM: B", "COUNT: 0", hold]) == [[]]
+  expect obstacles(["ROOM: A", rex, "COUNT: 1", tom, "COUNT: 1", hold])
+    == [[], [:unknown_room, :room_hold]]
+  expect obstacles(["COUNT: 1", hold, "ROOM: A", rex, "COUNT: 1"]) == [[]]
+}
+
 test "a note with no animal runs on just as far as an entry would" {
   (between, is_joined) = each(
     ("SHELTER LIST PAGE 1\nROOM: A (CONT)", true),

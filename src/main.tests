@@ -387,6 +387,44 @@ test "so does a hold after its subtotal" with scenarios {
   })
 }
 
+test "so does a hold after a misnamed subtotal" with scenarios {
+  with_tool(() => {
+    report = """
+      {elm_heading}
+      {elm_columns}
+      ROOM: DOGS
+      {elm_rex}
+      {elm_luna}
+       SUBTOTAL FOR BARN: 2
+        ** HOLD: Parvo exposure.
+      ROOM: CATS
+      {elm_tom}
+       SUBTOTAL FOR CATS: 1
+      """
+
+    expect extract_at_elm([elm_heading], report) == CommandResult {
+      exit_code: 1,
+      stdout: """
+        ROOM          EXTRACTED  PRINTED  CARDS  CHECK
+        DOGS                  2     none      0  FLAGGED
+        (no heading)          0        2      0  FLAGGED
+        CATS                  1        1      1  ok
+
+        Line 6 is the subtotal of a different room from the one above it:
+          | SUBTOTAL FOR BARN: 2
+        Line 7 is a note or a hold with no animal above it:
+          |  ** HOLD: Parvo exposure.
+
+        No card for REX (line 4): its room may be on hold.
+        No card for LUNA (line 5): its entry may be cut short; its room may be on hold.
+
+        3 animals, 1 card. The report needs review.
+
+        """,
+    }
+  })
+}
+
 test "so does a note with no animal above it, if it has a hold phrase" with scenarios {
   with_tool(() => {
     report = """

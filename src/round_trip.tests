@@ -32,10 +32,7 @@ table Stray      | note: Str                         | is_hold: Bool {
   wrapped_word   | "All in quaran-/tine"             | true
 }
 
-// A misnamed subtotal is a room by itself, so it's the last one above what follows.
-fn Ward.may_be_on_hold(self) -> Bool {
-  @above.is_hold or @below.is_hold and @subtotal is not :misnamed
-}
+fn Ward.may_be_on_hold(self) -> Bool { @above.is_hold or @below.is_hold }
 
 fn Ward.is_sound(self) -> Bool {
   @subtotal is :right
