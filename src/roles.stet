@@ -1,4 +1,4 @@
-// Works out which columns hold an animal's id, its name and its status.
+// Works out which columns hold an animal's id, its name, its kennel and its status.
 import ./columns { Column }
 import ./policy { Policy }
 import ./wording { plain_words }
@@ -9,18 +9,21 @@ const id_titles: List<Text> = [
 
 const name_titles: List<Text> = ["NAME", "ANIMAL NAME", "PET NAME", "ANIMAL", "PET"]
 
+const kennel_titles: List<Text> = ["KENNEL", "CAGE", "RUN", "PEN"]
+
 const status_words: List<Text> = [
   "STATUS", "STAT", "STS", "STAGE", "DISPOSITION", "DISP", "AVAIL", "AVAILABLE", "AVAILABILITY",
   "ADOPTABLE",
 ]
 
 // These are indexes of columns, where the report has them.
-pub data Roles { id: Int?, name: Int?, statuses: List<Int> }
+pub data Roles { id: Int?, name: Int?, kennel: Int?, statuses: List<Int> }
 
 pub fn Roles.find(columns: [Column], rows: [[Text]], policy: Policy) -> Roles {
   Roles {
     id: titled(columns, id_titles),
     name: titled(columns, name_titles),
+    kennel: columns.find_where(column => kennel_titles.has(plain_words(column.name).join(" "))),
     statuses: status_columns(columns, rows, policy),
   }
 }
@@ -57,7 +60,7 @@ pub fn Roles.has_available_status(self, row: [Text], policy: Policy) -> Bool {
   @statuses.all(at => policy.means_available(row[at]))
 }
 
-fn filled_cell(row: [Text], column: Int?) -> Text? {
+pub fn filled_cell(row: [Text], column: Int?) -> Text? {
   cell = row[try column]
   if cell.is_empty() { none } else { cell }
 }

@@ -40,7 +40,13 @@ pub fn render(inventory: Inventory) -> Text {
   "\u{feff}{writer.take_text()}"
 }
 
-fn rows(inventory: Inventory) -> List<List<Text>> {
+pub fn heading(inventory: Inventory) -> List<Text> {
+  var titles: List<Text> = ["Room"]
+  titles += inventory.columns.map(column => column.name)
+  titles + ["Notes", "Holds", "Available", "Why not", "Room flagged", "Report line"]
+}
+
+pub fn rows(inventory: Inventory) -> List<List<Text>> {
   // Below the heading there's one row for each animal.
   claim result.size == 1 + inventory.sections.sum(section => section.listings.size)
   claim every section in inventory.sections {
@@ -51,11 +57,7 @@ fn rows(inventory: Inventory) -> List<List<Text>> {
 
   claim every row in result { row.size > 0 }
 
-  var heading: List<Text> = ["Room"]
-  heading += inventory.columns.map(column => column.name)
-  heading += ["Notes", "Holds", "Available", "Why not", "Room flagged", "Report line"]
-
-  var table: List<List<Text>> = [heading]
+  var table: List<List<Text>> = [heading(inventory)]
   for section in inventory.sections {
     for listing in section.listings { table.push(row_of(listing, section.room)) }
   }
