@@ -1,4 +1,5 @@
 // Who has a card and who hasn't, according to a table of animals.
+import csv
 import ./inventory { Inventory }
 import ./roles { Roles, filled_cell }
 import ./room_names { RoomName }
@@ -21,7 +22,11 @@ pub data Roster {
   why_not: Map<Text, Text> = Map(),  // from the animal's first row that has no card
 }
 
+// The message goes on from "the earlier table".
+pub data BadTable { message: Text }
+
 table BadRow    | message: Str {
+  wrong_length  | "has too many or too few cells"
   not_yes_or_no | "has an Available that isn't yes or no"
   second_card   | "gives a second card to one animal"
 }
@@ -33,6 +38,36 @@ pub fn Roster.of_today(inventory: Inventory) -> Roster {
   }
 
   roster
+}
+
+// Reads an earlier run's table. Today's columns say which cell is the id, and so on.
+pub fn Roster.read(file: [u8], today: Inventory) -> Roster {
+  text = file.utf8() else fail BadTable { message: "can't be read as CSV: it isn't UTF-8" }
+
+  // The reader would refuse lines that end in CR alone.
+  lines = text.replace("\r\n", "\n").replace("\r", "\n")
+  var reader = csv.reader(lines, ',')
+  heading = spreadsheet.heading(today)
+  if next_row(edit reader) != heading {
+    fail BadTable { message: "doesn't have today's heading, which is {heading.join(", ")}" }
+  }
+
+  var roster = Roster {}
+  while next_row(edit reader) is some(row) {
+    {
+      if row.size != heading.size { fail BadRow.wrong_length }
+      roster.add(row, today.roles)
+    } catch bad {
+      fail BadTable { message: "can't be used: row {reader.row_number} {bad.message}" }
+    }
+  }
+
+  roster
+}
+
+fn next_row(edit reader: csv.Reader) -> List<Text>? {
+  has_row = reader.next() catch e { fail BadTable { message: "can't be read as CSV: {e}" } }
+  if has_row { reader.row.map(cell => csv.unescape_formula(cell)) } else { none }
 }
 
 fn Roster.add(edit self, row: [Text], roles: Roles) {
