@@ -3,11 +3,13 @@ import cli
 import io
 import system
 import ./cards
+import ./changes { Changes }
 import ./inventory { Inventory }
 import ./layout { Layout }
 import ./marks { BadMarks }
 import ./policy { Policy }
 import ./printout
+import ./roster { BadTable, Roster }
 import ./spreadsheet
 import ./summary
 import ./wording
@@ -34,6 +36,7 @@ data Classify {
 data Extract {
   marks: cli.File,             // the sheet with the marked lines
   out: cli.File,               // the folder for animals.csv and cards.html
+  since: cli.File?,            // an earlier run's animals.csv, to list the cards that have changed
   statuses: List<Phrase>,      // another status that means available
   hold_phrases: List<Phrase>,  // another phrase that means a hold
 }
@@ -48,6 +51,7 @@ Classify is cli.Cli { marks as "-m --marks FILE" }
 Extract is cli.Cli {
   marks as "-m --marks FILE",
   out as "-o --out FOLDER",
+  since as "--since TABLE",
   statuses as "--available STATUS",
   hold_phrases as "--hold PHRASE"
 }
@@ -78,19 +82,36 @@ fn extract(report: cli.File, options: Extract) -> Exit {
   learned = read_layout(options.marks)
   lines = learned.classify(io.read(report.path()))
   found = Inventory.extract(lines, learned, Policy(options.statuses, options.hold_phrases))
-  save(found, options.out.path(), [report.path(), options.marks.path()])
-  Console.print(summary.render(found))
+  changes: Changes? = if options.since is some(table) { changes_since(table, found) } else { none }
+  protect_inputs(report, options)
+  save(found, options.out.path())
+  Console.print(summary.render(found, changes))
 
   if found.needs_review() { :needs_review } else { :clean }
 }
 
-fn save(found: Inventory, folder: Path, inputs: [Path]) {
+fn changes_since(table: cli.File, today: Inventory) -> Changes {
+  file = io.read(table.path()) catch e { fail BadTable { message: "can't be read: {e}" } }
+  Changes.between(Roster.read(file, today), Roster.of_today(today), spreadsheet.heading(today))
+}
+
+fn protect_inputs(report: cli.File, options: Extract) {
+  for name in ["animals.csv", "cards.html"] {
+    output: Path = "{options.out.path()}/{name}"
+    if io.is_same_file(report.path(), output) or io.is_same_file(options.marks.path(), output) {
+      fail OutputIsInput {}
+    }
+
+    // Staff who mend their marks and run again still need it.
+    if options.since is some(table) and io.is_same_file(table.path(), output) {
+      fail BadTable { message: "would be replaced by this run: give --out another folder" }
+    }
+  }
+}
+
+fn save(found: Inventory, folder: Path) {
   table_file: Path = "{folder}/animals.csv"
   cards_file: Path = "{folder}/cards.html"
-  if inputs.any(input => io.is_same_file(input, table_file) or io.is_same_file(input, cards_file)) {
-    fail OutputIsInput {}
-  }
-
   io.make_folders(folder)
   _lock = io.lock("{folder}/")
 
@@ -114,6 +135,7 @@ fn main() -> u8 {
   exit = run(options.command) catch e {
     message = match e {
       BadMarks(bad) => "in the marks, {bad.message}"
+      BadTable(bad) => "the earlier table {bad.message}"
       OutputIsInput(_) => "the output would replace the report or the marks"
       io.Error(error) => "{error}"
     }

@@ -1,12 +1,14 @@
 // What staff see on the terminal: each room against its subtotal, and whatever needs review.
 import unicode
+import ./changes { Changes }
 import ./inventory { Inventory, Section }
 
-pub fn render(inventory: Inventory) -> Text {
+pub fn render(inventory: Inventory, changes: Changes? = none) -> Text {
   parts = [
     room_counts(inventory),
     doubtful_lines(inventory),
     withheld_cards(inventory),
+    changes.map(card_changes) else "",
     totals(inventory),
   ]
   parts.filter(part => not part.is_empty()).join("\n")
@@ -49,6 +51,24 @@ fn withheld_cards(inventory: Inventory) -> Text {
   }
 
   text
+}
+
+pub fn card_changes(changes: Changes) -> Text {
+  var rows: List<List<Text>> = [["CARD", "WHERE", "NAME", "ID", "WHY"]]
+  for change in changes.take_downs + changes.to_print {
+    card = change.card
+    rows.push([change.action.label, card.address, card.title, card.id else "", change.why])
+  }
+
+  list = if rows.size > 1 { unicode.format_table(rows, []) } else { "" }
+  replaced = changes.to_print.count(change => change.action is :replace)
+  counts = [
+    "{changes.take_downs.size.with_commas()} to take down",
+    "{replaced.with_commas()} to replace",
+    "{(changes.to_print.size - replaced).with_commas()} to put up",
+    "{changes.unchanged.with_commas()} unchanged",
+  ]
+  "{list}Cards: {counts.join(", ")}.\n"
 }
 
 fn totals(inventory: Inventory) -> Text {
