@@ -2,6 +2,7 @@
 import markup
 import ./animals { note_texts }
 import ./availability { Listing, is_clear }
+import ./changes { Changes }
 import ./inventory { Inventory }
 import ./rooms { Room }
 
@@ -10,13 +11,19 @@ const style: Html = embed "cards_style.html"
 pub fn render(inventory: Inventory) -> Html {
   claim every made in all_cards(inventory) { result.text().contains(made.text()) }
 
-  page(style, side_by_side(all_cards(inventory)))
+  page(style, side_by_side(all_cards(inventory), "No animals are available."))
 }
 
-fn side_by_side(cards: [Html]) -> Html {
+// Only the cards to replace or put up.
+pub fn render_new(inventory: Inventory, changes: Changes) -> Html {
+  identities = Set.of(changes.to_print.map(change => change.animal))
+  page(style, side_by_side(cards_for(identities, inventory), "No cards to print."))
+}
+
+fn side_by_side(cards: [Html], if_empty: Str) -> Html {
   claim every made in cards { result.text().contains(made.text()) }
 
-  if cards.is_empty() { "<p>No animals are available.</p>" } else { "{cards}" }
+  if cards.is_empty() { "<p>{if_empty}</p>" } else { "{cards}" }
 }
 
 fn page(styling: Html, body: Html) -> Html {
@@ -51,6 +58,19 @@ fn all_cards(inventory: Inventory) -> List<Html> {
   for section in inventory.sections {
     for listing in section.listings {
       if listing.is_available() { made.push(card(listing, section.room, inventory)) }
+    }
+  }
+
+  made
+}
+
+fn cards_for(identities: Set<Text>, inventory: Inventory) -> List<Html> {
+  var made = List<Html>()
+  for section in inventory.sections {
+    for listing in section.listings {
+      if listing.is_available() and identities.has(inventory.roles.identity(listing.animal.cells)) {
+        made.push(card(listing, section.room, inventory))
+      }
     }
   }
 

@@ -1,6 +1,6 @@
 // Makes up two days at a shelter, and has staff follow the list from one to the other.
 import ./cards
-import ./fixtures { extracted }
+import ./fixtures { extracted, printed_cards }
 import ./inventory { Inventory }
 import ./spreadsheet
 
@@ -84,11 +84,7 @@ test "an animal with no id is another if its details change, but not if its note
 
 // Each animal's printed card, which also shows its room and its pen. No Roster goes into this.
 fn wall(inventory: Inventory) -> Map<Text, Text> {
-  printed = cards.render(inventory)
-    .text()
-    .split_text("<article>")
-    .list()[1..]
-    .map(card => "{card.cut_text("</article>").0}")
+  printed = printed_cards(cards.render(inventory).text())
   carded =
     inventory.sections.flat_map(section => section.listings).filter(each => each.is_available())
   Map.of_pairs(List.filled_by(carded.size, at => {
@@ -106,9 +102,12 @@ test "staff who follow the list end with today's cards, and never swap like for 
 
   var hanging = copy before
   for change in changes.take_downs { expect hanging.swap_remove(change.animal) is not none }
-  for change in changes.to_print {
+
+  new_cards = printed_cards(cards.render_new(day(tuesday), changes).text())
+  expect new_cards.size == changes.to_print.size
+  for at, change in changes.to_print {
     expect hanging.has(change.animal) == (change.action is :replace)
-    hanging[change.animal] = after[change.animal]
+    hanging[change.animal] = new_cards[at]
   }
 
   expect hanging == after

@@ -38,3 +38,7 @@ pub fn numbered(contents: [Content]) -> List<Line> {
 pub fn names_on_cards(page: Str) -> List<Text> {
   page.split_text("<h2>").filter(part => part.contains("</h2>")).map(part => "{part.cut('<').0}")
 }
+
+pub fn printed_cards(page: Str) -> List<Text> {
+  page.split_text("<article>").list()[1..].map(card => "{card.cut_text("</article>").0}")
+}

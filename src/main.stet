@@ -20,6 +20,13 @@ table Exit     | code: u8 {
   failed       | 2
 }
 
+table Output   | file_name: Str {
+  animals      | "animals.csv"
+  cards        | "cards.html"
+  new_cards    | "new-cards.html"
+  card_changes | "card-changes.txt"
+}
+
 // Recovers animal records from a shelter's paged inventory report.
 data Options { command: Command }
 
@@ -35,7 +42,7 @@ data Classify {
 
 data Extract {
   marks: cli.File,             // the sheet with the marked lines
-  out: cli.File,               // the folder for animals.csv and cards.html
+  out: cli.File,               // the folder for animals.csv, cards.html and any changes
   since: cli.File?,            // an earlier run's animals.csv, to list the cards that have changed
   statuses: List<Phrase>,      // another status that means available
   hold_phrases: List<Phrase>,  // another phrase that means a hold
@@ -84,7 +91,7 @@ fn extract(report: cli.File, options: Extract) -> Exit {
   found = Inventory.extract(lines, learned, Policy(options.statuses, options.hold_phrases))
   changes: Changes? = if options.since is some(table) { changes_since(table, found) } else { none }
   protect_inputs(report, options)
-  save(found, options.out.path())
+  save(found, changes, options.out.path())
   Console.print(summary.render(found, changes))
 
   if found.needs_review() { :needs_review } else { :clean }
@@ -95,30 +102,37 @@ fn changes_since(table: cli.File, today: Inventory) -> Changes {
   Changes.between(Roster.read(file, today), Roster.of_today(today), spreadsheet.heading(today))
 }
 
-fn protect_inputs(report: cli.File, options: Extract) {
-  for name in ["animals.csv", "cards.html"] {
-    output: Path = "{options.out.path()}/{name}"
-    if io.is_same_file(report.path(), output) or io.is_same_file(options.marks.path(), output) {
-      fail OutputIsInput {}
-    }
+fn Output.path(self, folder: Path) -> Path { "{folder}/{@file_name}" }
 
-    // Staff who mend their marks and run again still need it.
-    if options.since is some(table) and io.is_same_file(table.path(), output) {
-      fail BadTable { message: "would be replaced by this run: give --out another folder" }
-    }
+// Every run replaces or removes every output.
+fn is_output(input: cli.File, folder: Path) -> Bool {
+  Output.all.any(output => io.is_same_file(input.path(), output.path(folder)))
+}
+
+fn protect_inputs(report: cli.File, options: Extract) {
+  folder = options.out.path()
+  if is_output(report, folder) or is_output(options.marks, folder) { fail OutputIsInput {} }
+
+  // Staff who mend their marks and run again still need it.
+  if options.since is some(table) and is_output(table, folder) {
+    fail BadTable { message: "would be replaced by this run: give --out another folder" }
   }
 }
 
-fn save(found: Inventory, folder: Path) {
-  table_file: Path = "{folder}/animals.csv"
-  cards_file: Path = "{folder}/cards.html"
+fn save(found: Inventory, changes: Changes?, folder: Path) {
   io.make_folders(folder)
   _lock = io.lock("{folder}/")
 
-  // The old cards go first, so that a run that dies can't leave them beside a newer table.
-  io.remove(cards_file)
-  io.save(table_file, spreadsheet.render(found))
-  io.save(cards_file, cards.render(found).text())
+  // These go first, so that a run that dies can't leave them beside a newer table. The list is the
+  // first to go and the last to be written, so it's never there without its cards.
+  for stale in [Output.card_changes, :new_cards, :cards] { io.remove(stale.path(folder)) }
+
+  io.save(Output.animals.path(folder), spreadsheet.render(found))
+  io.save(Output.cards.path(folder), cards.render(found).text())
+  if changes is some(listed) {
+    io.save(Output.new_cards.path(folder), cards.render_new(found, listed).text())
+    io.save(Output.card_changes.path(folder), summary.card_changes(listed))
+  }
 }
 
 fn run(command: Command) -> Exit {

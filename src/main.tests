@@ -193,14 +193,16 @@ test "a report that stops between two rooms needs review" with scenarios {
 
 test "an input is never written over" with scenarios {
   with_tool(() => {
-    name = each("animals.csv", "cards.html")
-    write_file(name, example_report)
-    expect run_command("extract {name} -m marks -o .") == CommandResult {
+    name = each("animals.csv", "cards.html", "new-cards.html", "card-changes.txt")
+    (inputs, contents) =
+      each(("{name} -m marks", example_report), ("report -m {name}", example_marks))
+    write_file(name, contents)
+    expect run_command("extract {inputs} -o .") == CommandResult {
       exit_code: 2,
       stderr: "kennel: the output would replace the report or the marks\n",
     }
 
-    expect read_file(name) == example_report
+    expect read_file(name) == contents
   })
 }
 

@@ -1,5 +1,6 @@
 // These tests run `extract --since` on a simulated machine.
-import server/scenarios { CommandResult, read_file, run_command, write_file }
+import server/scenarios { CommandResult, check_concurrent, read_file, run_command, write_file }
+import ./fixtures { names_on_cards, printed_cards }
 import ./main
 
 const elm_marks = """
@@ -290,7 +291,7 @@ test "animals with no id are matched by all their details" with scenarios {
   })
 }
 
-const outputs = ["animals.csv", "cards.html"]
+const outputs = ["animals.csv", "cards.html", "new-cards.html", "card-changes.txt"]
 
 test "an earlier table that can't be used changes no file" with scenarios {
   at_elm(table_of(monday_rows.replace("walks.,,yes", "walks.,,maybe")), tuesday_report, () => {
@@ -318,5 +319,64 @@ test "the earlier table is never written over" with scenarios {
       }
 
     expect read_file(table) == table_of(monday_rows)
+  })
+}
+
+fn written(name: Str) -> Text { read_file("tue/{name}") else panic("{name} wasn't written") }
+fn files_in(folder: Str) -> List<Text?> { outputs.map(name => read_file("{folder}/{name}")) }
+
+test "the list is saved, and so are just the cards to replace or put up" with scenarios {
+  at_elm(table_of(monday_rows), tuesday_report, () => {
+    paragraphs = run_command(command).stdout.split_text("\n\n").map(part => "{part}\n")
+    expect written("card-changes.txt") == paragraphs[1]
+    expect names_on_cards(written("cards.html")).join(" ") == "REX BO TOM A1008 PIP"
+    expect printed_cards(written("new-cards.html")) == printed_cards(written("cards.html"))[1..4]
+  })
+}
+
+test "a run's own table gives no changes, and nothing to print" with scenarios {
+  at_elm("", tuesday_report, () => {
+    _ = run_command("extract report -m marks -o mon")
+    expect run_command(command).exit_code == 0
+    expect written("card-changes.txt")
+      == "Cards: 0 to take down, 0 to replace, 0 to put up, 5 unchanged.\n"
+    expect written("new-cards.html").contains("<main>\n<p>No cards to print.</p></main>")
+  })
+}
+
+test "a run without --since writes the same table and cards, and removes the rest" with scenarios {
+  at_elm(table_of(monday_rows), tuesday_report, () => {
+    _ = run_command(command)
+    with_since = files_in("tue")
+    _ = run_command("extract report -m marks -o tue")
+    expect files_in("tue") == [with_since[0], with_since[1], none, none]
+  })
+}
+
+fn write_report_of_adoptions() {
+  write_file("later", tuesday_report.replace("AVAILABLE", "ADOPTED"))
+}
+
+test "two runs at once don't mix their tables and lists" with scenarios {
+  at_elm(table_of(monday_rows), tuesday_report, () => {
+    write_report_of_adoptions()
+    check_concurrent(command, "extract later -m marks -o tue {each("", "--since mon/animals.csv")}")
+  })
+}
+
+test "whatever fails, the files that are left are all one run's" with scenarios {
+  at_elm(table_of(monday_rows), tuesday_report, () => {
+    write_report_of_adoptions()
+    later = "extract later -m marks {each("", "--since mon/animals.csv")}"
+    _ = run_command("{later} -o whole")
+    _ = run_command(command)
+    (old_files, new_files) = (files_in("tue"), files_in("whole"))
+
+    simulate(() => { _ = run_command("{later} -o tue") })
+
+    left = files_in("tue")
+    expected = if left[0] == old_files[0] { old_files } else { new_files }
+    count = left.count(file => file is not none)
+    expect count > 0 and left[..count] == expected[..count]
   })
 }
