@@ -17,12 +17,31 @@ pub data Changes {
 
 // `heading` is that of both tables.
 pub fn Changes.between(earlier: Roster, today: Roster, heading: [Text]) -> Changes {
-  to_print = cards_to_print(earlier, today, heading)
+  hanging = Roster { cards: match_lookalikes(earlier, today), why_not: earlier.why_not }
+  to_print = cards_to_print(hanging, today, heading)
   Changes {
-    take_downs: cards_to_take_down(earlier, today),
+    take_downs: cards_to_take_down(hanging, today),
     unchanged: today.cards.size - to_print.size,
     to_print,
   }
+}
+
+// An animal with no id passes for another if its status goes from AVAILABLE to AVAIL, though its
+// card is the same. So a card whose animal is gone is handed to one that needs that very card.
+fn match_lookalikes(earlier: Roster, today: Roster) -> Map<Text, Card> {
+  var needed_by = Map<Card, List<Text>>()
+  for animal, card in today.cards {
+    if not earlier.cards.has(animal) { needed_by.get_or_insert(card, []).push(animal) }
+  }
+
+  var matched = Map<Text, Card>()
+  for animal, card in earlier.cards {
+    lookalike = needed_by.get(card)?.first_where(other => not matched.has(other))
+    owner = if today.lists(animal) { animal } else { lookalike else animal }
+    matched[owner] = card
+  }
+
+  matched
 }
 
 fn cards_to_take_down(earlier: Roster, today: Roster) -> List<Change> {

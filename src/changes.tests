@@ -1,4 +1,5 @@
 // Makes up two days at a shelter, and has staff follow the list from one to the other.
+import ./availability { Listing }
 import ./cards
 import ./fixtures { extracted, printed_cards }
 import ./inventory { Inventory }
@@ -82,38 +83,93 @@ test "an animal with no id is another if its details change, but not if its note
     == ["replace DOGS P-1: changed: Notes"]
 }
 
+test "a card that reads the same stays, even if its animal has no id and a reworded status" {
+  stray = Pet { ..rex, id: 2 }
+  reworded = Pet { ..stray, status: 1 }
+  expect listed(dogs([stray]), dogs([reworded])).is_empty()
+  expect listed(dogs([stray]), dogs([reworded, stray])) == ["put up DOGS P-1: new"]
+  expect listed(dogs([stray]), dogs([Pet { ..stray, note: 2 }, reworded]))
+    == ["take down DOGS P-1: on hold", "put up DOGS P-1: new"]
+}
+
+test "a name that was already the card's title is no change" {
+  (unnamed, named) = ("P-1  A100        3Y   AVAILABLE", "P-1  A100  A100  3Y   AVAILABLE")
+  monday = extracted(sheet, "ROOM: DOGS\n{unnamed}\nCOUNT: 1")
+  tuesday = extracted(sheet, "ROOM: DOGS\n{named}\nCOUNT: 1")
+  expect changes_between(monday, tuesday).unchanged == 1
+}
+
+fn listings(inventory: Inventory) -> List<Listing> {
+  inventory.sections.flat_map(section => section.listings)
+}
+
+fn identity(listing: Listing) -> Text {
+  cells = listing.animal.cells
+  if cells[1].is_empty() { cells.join("\n") } else { cells[1] }
+}
+
 // Each animal's printed card, which also shows its room and its pen. No Roster goes into this.
 fn wall(inventory: Inventory) -> Map<Text, Text> {
   printed = printed_cards(cards.render(inventory).text())
-  carded =
-    inventory.sections.flat_map(section => section.listings).filter(each => each.is_available())
-  Map.of_pairs(List.filled_by(carded.size, at => {
-    cells = carded[at].animal.cells
-    (if cells[1].is_empty() { cells.join("\n") } else { cells[1] }, printed[at])
-  }))
+  carded = listings(inventory).filter(listing => listing.is_available())
+  Map.of_pairs(List.filled_by(carded.size, at => (identity(carded[at]), printed[at])))
 }
 
-test "staff who follow the list end with today's cards, and never swap like for like" (
-  monday: List<Ward>,
-  tuesday: List<Ward>,
-) {
-  (before, after) = (wall(day(monday)), wall(day(tuesday)))
-  changes = changes_between(day(monday), day(tuesday))
+fn follow_the_list(monday: Inventory, tuesday: Inventory) {
+  (before, after) = (wall(monday), wall(tuesday))
+  changes = changes_between(monday, tuesday)
 
   var hanging = copy before
   for change in changes.take_downs { expect hanging.swap_remove(change.animal) is not none }
 
-  new_cards = printed_cards(cards.render_new(day(tuesday), changes).text())
+  new_cards = printed_cards(cards.render_new(tuesday, changes).text())
   expect new_cards.size == changes.to_print.size
   for at, change in changes.to_print {
     expect hanging.has(change.animal) == (change.action is :replace)
     hanging[change.animal] = new_cards[at]
   }
 
-  expect hanging == after
+  // Today's cards are hanging, and none is on an animal that's listed with another card or none.
+  present = listings(tuesday).map(identity)
+  expect hanging.values().sorted() == after.values().sorted()
+  for animal, card in hanging { expect after.get(animal) == card or not present.has(animal) }
+
+  // No card is swapped for its like.
   for change in changes.take_downs + changes.to_print {
     expect before.get(change.animal) != after.get(change.animal)
   }
 
-  expect changes.unchanged == after.count((animal, card) => before.get(animal) == card)
+  for gone in changes.take_downs.filter(change => not present.has(change.animal)) {
+    for new in changes.to_print.filter(change => not before.has(change.animal)) {
+      expect before[gone.animal] != after[new.animal]
+    }
+  }
+
+  replaced = changes.to_print.count(change => change.action is :replace)
+  expect changes.unchanged == before.size - changes.take_downs.size - replaced
+}
+
+test "staff who follow the list end with today's cards, and never swap like for like" (
+  monday: List<Ward>,
+  tuesday: List<Ward>,
+) {
+  follow_the_list(day(monday), day(tuesday))
+}
+
+test "so they do for every pair of lookalikes with no id" {
+  var days = List<Inventory>()
+  for first in 0..=3 {
+    for second in 0..=3 {
+      // Each has one of three kinds of note, or else is absent.
+      notes = [first, second]
+      twins = [0, 1]
+        .filter(at => notes[at] < 3)
+        .map(at => Pet { ..rex, id: 2, status: at, note: notes[at] })
+      days.push(day(dogs(twins)))
+    }
+  }
+
+  for monday in days {
+    for tuesday in days { follow_the_list(monday, tuesday) }
+  }
 }

@@ -31,6 +31,8 @@ table BadRow    | message: Str {
   second_card   | "gives a second card to one animal"
 }
 
+pub fn Roster.lists(self, animal: Str) -> Bool { @cards.has(animal) or @why_not.has(animal) }
+
 pub fn Roster.of_today(inventory: Inventory) -> Roster {
   var roster = Roster {}
   for row in spreadsheet.rows(inventory)[1..] {
