@@ -64,7 +64,24 @@ fn all_cards(inventory: Inventory) -> List<Html> {
   made
 }
 
+spec fn is_wanted(listing: Listing, identities: Set<Text>, inventory: Inventory) -> Bool {
+  listing.is_available() and identities.has(inventory.roles.identity(listing.animal.cells))
+}
+
 fn cards_for(identities: Set<Text>, inventory: Inventory) -> List<Html> {
+  // These are the cards of just those animals, and are made as they are for the whole page.
+  claim result.size == inventory.sections.sum(section => {
+    section.listings.count(listing => is_wanted(listing, identities, inventory))
+  })
+
+  claim every section in inventory.sections {
+    every listing in section.listings {
+      if is_wanted(listing, identities, inventory) {
+        result.has(card(listing, section.room, inventory))
+      }
+    }
+  }
+
   var made = List<Html>()
   for section in inventory.sections {
     for listing in section.listings {

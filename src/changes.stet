@@ -1,5 +1,5 @@
 // Works out what staff have to do to get from the cards that are hanging to today's.
-import ./roster { Card, Roster }
+import ./roster { Card, Place, Roster }
 
 pub table Action | label: Str {
   take_down      | "take down"
@@ -15,8 +15,50 @@ pub data Changes {
   unchanged: Int,
 }
 
+spec fn is_listed(animal: Text, changes: [Change]) -> Bool {
+  any change in changes { change.animal == animal }
+}
+
+spec fn has_card_at(place: Place, animal: Text, cards: Map<Text, Card>) -> Bool {
+  cards.get(animal) is some(card) and card.place == place
+}
+
+// The animal has a card that reads the same as this one, in the same place.
+spec fn has_same(card: Card, animal: Text, cards: Map<Text, Card>) -> Bool {
+  cards.get(animal) is some(other) and other.place == card.place and other.shown == card.shown
+}
+
 // `heading` is that of both tables.
 pub fn Changes.between(earlier: Roster, today: Roster, heading: [Text]) -> Changes {
+  // No card is left on an animal that's in the report and has none today.
+  claim every animal, _ in earlier.cards {
+    if today.why_not.has(animal) and not today.cards.has(animal) {
+      is_listed(animal, result.take_downs)
+    }
+  }
+
+  // Each card that isn't taken down is in the place of its animal's card today.
+  claim every animal, card in match_lookalikes(earlier, today) {
+    is_listed(animal, result.take_downs) or has_card_at(card.place, animal, today.cards)
+  }
+
+  // Each of today's cards is printed, or else is already hanging and is left there.
+  claim every animal, card in today.cards {
+    is_listed(animal, result.to_print)
+      or has_same(card, animal, match_lookalikes(earlier, today))
+        and not is_listed(animal, result.take_downs)
+  }
+
+  // Nothing else is printed.
+  claim every change in result.to_print { today.cards.get(change.animal) == change.card }
+
+  // A card that's the same, in the same place, is never listed.
+  claim every animal, card in today.cards {
+    if has_same(card, animal, earlier.cards) {
+      not is_listed(animal, result.take_downs) and not is_listed(animal, result.to_print)
+    }
+  }
+
   hanging = Roster { cards: match_lookalikes(earlier, today), why_not: earlier.why_not }
   to_print = cards_to_print(hanging, today, heading)
   Changes {
@@ -29,13 +71,34 @@ pub fn Changes.between(earlier: Roster, today: Roster, heading: [Text]) -> Chang
 // An animal with no id passes for another if its status goes from AVAILABLE to AVAIL, though its
 // card is the same. So a card whose animal is gone is handed to one that needs that very card.
 fn match_lookalikes(earlier: Roster, today: Roster) -> Map<Text, Card> {
+  // No card is lost, and none is taken from an animal that's still in the report.
+  claim result.values() == earlier.cards.values()
+  claim every animal, card in earlier.cards {
+    if today.lists(animal) { result.get(animal) == card }
+  }
+
+  // A card is only handed to an animal that has that very card today.
+  claim every animal, card in result {
+    earlier.cards.get(animal) == card or today.cards.get(animal) == card
+  }
+
   var needed_by = Map<Card, List<Text>>()
   for animal, card in today.cards {
+    invariant every needed, others in needed_by {
+      every other in others {
+        not earlier.cards.has(other) and today.cards.get(other) == needed
+      }
+    }
+
     if not earlier.cards.has(animal) { needed_by.get_or_insert(card, []).push(animal) }
   }
 
   var matched = Map<Text, Card>()
   for animal, card in earlier.cards {
+    invariant every owner, _ in matched { not _rest.has(owner) }
+    invariant matched.size + _rest.size() == earlier.cards.size
+    invariant matched.values() == earlier.cards.values()[..matched.size]
+
     lookalike = needed_by.get(card)?.first_where(other => not matched.has(other))
     owner = if today.lists(animal) { animal } else { lookalike else animal }
     matched[owner] = card
@@ -45,6 +108,14 @@ fn match_lookalikes(earlier: Roster, today: Roster) -> Map<Text, Card> {
 }
 
 fn cards_to_take_down(earlier: Roster, today: Roster) -> List<Change> {
+  claim every animal, card in earlier.cards {
+    is_listed(animal, result) == not has_card_at(card.place, animal, today.cards)
+  }
+
+  claim every change in result {
+    change.action is :take_down and earlier.cards.get(change.animal) == change.card
+  }
+
   var changes = List<Change>()
   for animal, card in earlier.cards {
     why: Text = match today.cards.get(animal) {
@@ -60,6 +131,17 @@ fn cards_to_take_down(earlier: Roster, today: Roster) -> List<Change> {
 }
 
 fn cards_to_print(earlier: Roster, today: Roster, heading: [Text]) -> List<Change> {
+  claim every animal, card in today.cards {
+    is_listed(animal, result) == not has_same(card, animal, earlier.cards)
+  }
+
+  // A card is to be replaced if the old one is in its place, and otherwise put up.
+  claim every change in result {
+    is_in_place = has_card_at(change.card.place, change.animal, earlier.cards)
+    today.cards.get(change.animal) == change.card
+      and change.action == if is_in_place { Action.replace } else { Action.put_up }
+  }
+
   var changes = List<Change>()
   for animal, card in today.cards {
     (action, why): (Action, Text) = match earlier.cards.get(animal) {
