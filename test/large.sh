@@ -22,3 +22,11 @@ awk 'BEGIN {
 "$PROGRAM" extract report.txt --marks "$(dirname "$0")/../examples/marks.txt" --out today > summary
 [ "$(tail -n 1 summary)" = "50,000 animals, 45,000 cards. Nothing needs review." ]
 [ "$(grep -c '<article>' today/cards.html)" = 45000 ]
+
+# The next day, one room's dogs are adopted, and every other card has a new age.
+sed '/RUN 1$/,/SUBTOTAL/s/AVAILABLE/ADOPTED/; s/ 3Y / 4Y /' report.txt > next.txt
+"$PROGRAM" extract next.txt --marks "$(dirname "$0")/../examples/marks.txt" --out next \
+  --since today/animals.csv > summary
+[ "$(tail -n 1 next/card-changes.txt)" = \
+  "Cards: 45 to take down, 44,955 to replace, 0 to put up, 0 unchanged." ]
+cmp next/cards.html next/new-cards.html

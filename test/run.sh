@@ -27,6 +27,15 @@ expect_exit 0 "$PROGRAM" extract "$examples/report.txt" --marks "$examples/marks
 cmp "$examples/animals.csv" today/animals.csv
 [ "$(grep -c '<article>' today/cards.html)" = 6 ]
 
+# The earlier table is known under another name too.
+ln -s today/animals.csv link.csv
+ln -s today yesterday
+for table in link.csv yesterday/animals.csv; do
+  expect_exit 2 "$PROGRAM" extract "$examples/report.txt" --marks "$examples/marks.txt" --out today \
+    --since "$table"
+  expect_text err 'the earlier table would be replaced'
+done
+
 expect_exit 2 "$PROGRAM" sheet missing
 expect_text err 'no such file or folder'
 
