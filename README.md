@@ -53,6 +53,38 @@ adoption", it has no hold, and nothing about its entry is in doubt. A hold with 
 withholds every card of its room. Add your shelter's own words to `extract` with `--available READY`
 or `--hold "court case"`. [NOTES.md](NOTES.md) has the details.
 
+## Each day
+
+Hang all of `cards.html` on the first day. After that, give each day its own folder, and pass the
+table of the cards that are hanging:
+
+    kennel extract report.txt --marks marks.txt --out tue --since mon/animals.csv
+
+The summary then says what to do:
+
+    CARD       WHERE      NAME  ID     WHY
+    take down  DOGS D-02  LUNA  A1002  on hold
+    take down  DOGS D-03  MAX   A1003  moved to DOGS D-05
+    put up     DOGS D-04  BO    A1004  now available
+    put up     DOGS D-05  MAX   A1003  moved from DOGS D-03
+    replace    CATS C-01  TOM   A1005  changed: AGE, Notes
+    Cards: 2 to take down, 1 to replace, 2 to put up, 2 unchanged.
+
+1. If the report needs review, mend your marks and run the same command again. Monday's table is never
+   written over: a run that would do so is refused.
+2. Print `tue/card-changes.txt`, which is that list, and `tue/new-cards.html`, which has only the cards
+   to replace or put up.
+3. Follow the list, and keep the folder. Tomorrow, pass `--since tue/animals.csv`.
+
+`animals.csv` and `cards.html` are always complete. A run without `--since` removes the other two files.
+
+- **The earlier table is trusted to be what's hanging.** If nobody followed a day's list, pass the last
+  table whose list was followed. If you can't tell, take every card down and hang `cards.html`.
+- **A column that changes daily replaces every card,** as one of days in the shelter would. If the
+  animals have no ids, every card is taken down and put up as new.
+- If the report's columns change, the earlier table is refused, so start again from `cards.html`.
+  A spreadsheet that saves the table may rewrite its dates and ids, which then count as changes.
+
 ## What's proved
 
 The proofs start from the classified lines, with each one's text, room name or count already read.
@@ -82,6 +114,16 @@ From there, these hold for every report, in any run that finishes.
 - Nor if a hold line that belongs to no animal is in its room, or between that room and the next
   one that has a heading or animals.
 
+**The list of changes**
+
+These proofs start from each table's cards, already read and matched to their animals.
+- Each card that's hanging is listed to take down, unless its animal has a card in that place today. The
+  one exception is a card whose animal has left the report, if another animal needs that very card.
+  An animal that's in the report with no card always has its old one taken down.
+- Each of today's cards is listed to replace or put up, unless it's already hanging in its place and is
+  left there. It's "replace" exactly when the animal's old card is in that place.
+- An animal whose card is the same, in the same place, is never listed.
+
 **Review**
 - No printed line is dropped in classifying. Every unclassified line, and every note or hold that
   belongs to no animal, is among the problems found.
@@ -93,19 +135,23 @@ From there, these hold for every report, in any run that finishes.
 - Learning from the marks, splitting the file into lines, classifying them, and reading their cells,
   text and counts.
 - Reading a room's name from a heading or a subtotal, and setting aside its case and punctuation.
-- Finding the columns of names, ids, statuses and holds, reading statuses, and matching hold phrases.
+- Finding the columns of names, ids, kennels, statuses and holds, reading statuses, and matching hold phrases.
   Refusing marks in which a column of holds may be titled on two lines.
 - Withholding a room's cards for a note that has a hold phrase and no animal above it.
 - Whether a line under a hold is shown as part of the hold or as a note.
 - Noticing lost pages, a missing closing line and animals that are listed twice, and withholding
   cards for them. That a sound report gets its cards and needs no review.
+- Reading and refusing an earlier table, and working out each row's animal, its place and what its card
+  shows. The list's reasons, order, layout and counts, and that `new-cards.html` has just its cards.
+- That `--since` changes neither the table nor the cards, and that no input is replaced or removed.
 - The table's heading and its other columns, a card's other details, the summary with its verdict,
   the exit code, and saving the files through a crash.
 
 The tests print generated shelters in three styles with pages of any length from one to nine lines,
 and expect to get each shelter back. They also lose pages, cut reports short and damage them, print
 holds and notes under no animal, and vary the column titles, the subtotals' wording and the page
-numbering. No report from the real shelter system has been tried.
+numbering. They make up pairs of days, follow the list from one to the other, and compare the printed
+cards. No report from the real shelter system has been tried.
 
 ## What it can't notice
 
