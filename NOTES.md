@@ -4,6 +4,12 @@
 - **Should a status help to tell apart animals with no id?** They're matched by all their details, so one
   that goes from AVAILABLE to ADOPTED is taken down as "not found in the report". Going from AVAILABLE
   to AVAIL would take its card down and put the same one up, which rule 9 forbids, so that card stays.
+- **Should a hidden column help to tell them apart?** It still does. So with DAYS hidden, a card stays
+  if it reads the same, but any other change is listed as "not found in the report" and "new". And if
+  an animal with no card today has just the details that its lookalike had, DAYS included, the
+  lookalike's card is taken down and put up again. It may be the same animal, so rule 8 comes first.
+- **Should a run notice that `--hide` has changed since the earlier table?** The table doesn't say what
+  was hidden, so the cards that are hanging are taken to hide what today's do.
 
 ## Rules that must always hold
 1. A page break never separates an animal from its notes or its hold.
@@ -18,6 +24,8 @@
 9. A card that's the same, in the same place, is never listed or reprinted.
 10. `--since` never changes who gets a card.
 11. No run replaces or removes its report, its marks or its earlier table.
+12. `--hide` never changes who gets a card, the room counts or what needs review.
+13. No card that a run writes shows a column that the run was told to hide.
 
 ## Other rules
 ### Reading the report
@@ -77,22 +85,30 @@
   one at a page break when its room is flagged, page numbers skip, or the report's total is more
   than its subtotals add up to. It's also every entry of a room with more animals than its subtotal.
 - A card from a flagged room says so in small print. A card with no name shows the animal's id.
-- A card shows all of the animal's notes and columns, apart from its status.
+- A card shows all of the animal's notes and columns, apart from its status and any hidden column.
+  The table keeps every column.
+- `--hide` means every column whose title has the same letters and digits, in any case, so "dob" hides
+  "D.O.B.". A title with neither, such as "#", has to be typed as it is. Hiding a status does nothing.
+- A run is refused, and changes no file, if `--hide` names no column of the report, or if one that it
+  names is the column of names or of ids. The message is about the first such title.
 
 ### Changes since an earlier table
 - The earlier table's rows with Available "yes" are the cards now hanging. Animals are matched as for
   being listed twice: by id, or else by all their details.
 - A card's place is its room, and its cell in the leftmost column titled KENNEL, CAGE, RUN or PEN. The
   title's case and punctuation don't count, so "Cage #" will do, but KENNEL NO won't. Rooms are matched
-  as repeated headings are, and the cells exactly.
+  as repeated headings are, and the cells exactly. A hidden column still gives the place.
 - A card is taken down if its animal has none today, with the "Why not" of its first row, or "not found
   in the report". One that has moved is taken down and put up, and counts as both.
 - A card is put up as "now available" if the earlier table lists its animal without one, or else as "new".
 - A card in the same place is replaced if it reads differently. "Changed" gives the headings that
-  differ, in the table's order, among Room, the details other than statuses, Notes and Room flagged.
-  The ' that guards a formula is no change, and nor is a name that the card already had as its title.
+  differ, in the table's order, among Room, the details that are neither statuses nor hidden, Notes and
+  Room flagged. The ' that guards a formula is no change, and nor is a name that the card already had
+  as its title.
 - If an animal with no id is gone from the report, and one that had no card gets the very same card in
   the same place, that card is unchanged.
+- So are the cards of lookalikes with no id, if a hidden column gives one the details that the other had
+  and both have cards, as when their DAYS go from 3 and 4 to 4 and 5.
 - Take-downs come first, as the earlier table has them and in its order. The rest follow in the report's
   order, as new-cards.html does. The list never affects the verdict or the exit code.
 - An earlier table is refused if it isn't CSV in UTF-8, if its heading isn't today's, or if the run would
