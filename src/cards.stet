@@ -110,7 +110,7 @@ fn card(listing: Listing, room: Room, inventory: Inventory) -> Html {
   animal = listing.animal
   var details = List<Html>()
   for at, cell in animal.cells {
-    if cell.is_empty() or inventory.roles.name == at or inventory.roles.statuses.has(at) {
+    if cell.is_empty() or inventory.roles.name == at or not inventory.roles.is_shown(at) {
       continue
     }
 

@@ -9,6 +9,7 @@ import ./layout { Layout }
 import ./marks { BadMarks }
 import ./policy { Policy }
 import ./printout
+import ./roles { CannotHide }
 import ./roster { BadTable, Roster }
 import ./spreadsheet
 import ./summary
@@ -44,6 +45,7 @@ data Extract {
   marks: cli.File,             // the sheet with the marked lines
   out: cli.File,               // the folder for animals.csv, cards.html and any changes
   since: cli.File?,            // an earlier run's animals.csv, to list the cards that have changed
+  hidden: List<Text>,          // the title of a column to leave off the cards
   statuses: List<Phrase>,      // another status that means available
   hold_phrases: List<Phrase>,  // another phrase that means a hold
 }
@@ -59,6 +61,7 @@ Extract is cli.Cli {
   marks as "-m --marks FILE",
   out as "-o --out FOLDER",
   since as "--since TABLE",
+  hidden as "--hide COLUMN",
   statuses as "--available STATUS",
   hold_phrases as "--hold PHRASE"
 }
@@ -88,7 +91,8 @@ fn print_classified(report: cli.File, options: Classify) -> Exit {
 fn extract(report: cli.File, options: Extract) -> Exit {
   learned = read_layout(options.marks)
   lines = learned.classify(io.read(report.path()))
-  found = Inventory.extract(lines, learned, Policy(options.statuses, options.hold_phrases))
+  var found = Inventory.extract(lines, learned, Policy(options.statuses, options.hold_phrases))
+  found.roles.hide(options.hidden, found.columns)
   changes: Changes? = if options.since is some(table) { changes_since(table, found) } else { none }
   protect_inputs(report, options)
   save(found, changes, options.out.path())
@@ -150,6 +154,7 @@ fn main() -> u8 {
     message = match e {
       BadMarks(bad) => "in the marks, {bad.message}"
       BadTable(bad) => "the earlier table {bad.message}"
+      CannotHide(bad) => bad.message
       OutputIsInput(_) => "the output would replace the report or the marks"
       io.Error(error) => "{error}"
     }

@@ -1,4 +1,5 @@
-// Works out which columns hold an animal's id, its name, its kennel and its status.
+// Works out which columns hold an animal's id, its name, its kennel and its status, and which
+// are left off its card.
 import ./columns { Column }
 import ./policy { Policy }
 import ./wording { plain_words }
@@ -17,7 +18,9 @@ const status_words: List<Text> = [
 ]
 
 // These are indexes of columns, where the report has them.
-pub data Roles { id: Int?, name: Int?, kennel: Int?, statuses: List<Int> }
+pub data Roles { id: Int?, name: Int?, kennel: Int?, statuses: List<Int>, hidden: List<Int> = [] }
+
+pub data CannotHide { message: Text }
 
 pub fn Roles.find(columns: [Column], rows: [[Text]], policy: Policy) -> Roles {
   Roles {
@@ -54,6 +57,36 @@ fn status_columns(columns: [Column], rows: [[Text]], policy: Policy) -> List<Int
   }
 
   best
+}
+
+// Leaves every column that has one of these titles off the cards.
+pub fn Roles.hide(edit self, titles: [Text], columns: [Column]) {
+  for title in titles {
+    if not columns.any(column => is_same_title(column.name, title)) {
+      known = columns.map(column => column.name).join(", ")
+      fail CannotHide { message: "no column is titled \"{title}\": the report has {known}" }
+    }
+
+    for at, column in columns {
+      if not is_same_title(column.name, title) { continue }
+      if @name == at or @id == at {
+        fail CannotHide { message: "{column.name} can't be hidden: staff find a card by it" }
+      }
+
+      @hidden.push(at)
+    }
+  }
+}
+
+// Case and punctuation don't count, unless a title is only punctuation, as "#" is.
+fn is_same_title(a: Str, b: Str) -> Bool {
+  letters = plain_words(a).join("")
+  if letters.is_empty() { a == b } else { letters == plain_words(b).join("") }
+}
+
+// Whether cards have this column's cells. None has a status, since each says "Available".
+pub fn Roles.is_shown(self, column: Int) -> Bool {
+  not @statuses.has(column) and not @hidden.has(column)
 }
 
 pub fn Roles.has_available_status(self, row: [Text], policy: Policy) -> Bool {

@@ -1,0 +1,127 @@
+// These tests run `extract --hide` on a simulated machine.
+import server/scenarios { CommandResult, read_file, run_command, write_file }
+import ./fixtures { printed_cards }
+import ./main
+
+const elm_marks = """
+  page        1 |ELM SHELTER     PAGE 1
+  page        2 |KENNEL ID     NAME    AGE  DAYS  HOLD  STATUS
+  room        3 |ROOM: DOGS
+  animal      4 |D-01   A1001  REX     3Y   12    NO    AVAILABLE
+  note        5 |    NOTE: Likes long
+  note        6 |          walks.
+  animal      7 |D-02   A1002  LUNA    3Y   4     YES   AVAILABLE
+  hold        8 |  ** HOLD: Owner is coming.
+  subtotal    9 | SUBTOTAL FOR DOGS: 2
+  room       10 |ROOM: CATS
+  animal     11 |C-01   A1005  TOM     8M   131   NO    AVAILABLE
+  subtotal   12 | SUBTOTAL FOR CATS: 1
+  """
+
+const monday = """
+  ELM SHELTER     PAGE 1
+  KENNEL ID     NAME    AGE  DAYS  HOLD  STATUS
+  ROOM: DOGS
+  D-01   A1001  REX     3Y   12    NO    AVAILABLE
+      NOTE: Likes walks.
+  D-02   A1002  LUNA    3Y   9     NO    AVAILABLE
+  D-03   A1003  MAX     5Y   2     YES   AVAILABLE
+   SUBTOTAL FOR DOGS: 3
+  ROOM: CATS
+  C-01   A1005  TOM     8M   99    NO    AVAILABLE
+  C-03   A1007  PIP     2Y   30    NO    AVAILABLE
+   SUBTOTAL FOR CATS: 2
+  """
+
+const room_counts = """
+  ROOM  EXTRACTED  PRINTED  CARDS  CHECK
+  DOGS          3        3      2  ok
+  CATS          2        2      2  ok
+
+  """
+
+const verdict = "5 animals, 4 cards. Nothing needs review.\n"
+const hide_most = "--hide KENNEL --hide Hold? --hide DAYS --hide status --hide days"
+
+fn at_elm(scene: fn()) {
+  scenarios.run(main.main, autostart: false, files: [("marks", elm_marks)], scene)
+}
+
+fn extract(report: Str, options: Str) -> CommandResult {
+  write_file("report", report)
+  run_command("extract report -m marks {options}")
+}
+
+fn written(path: Str) -> Text { read_file(path) else panic("{path} wasn't written") }
+
+test "hidden columns are left off a card, with no gap" with scenarios {
+  at_elm(() => {
+    expect extract(monday, "-o mon {hide_most}")
+      == CommandResult { stdout: "{room_counts}\n{verdict}" }
+    expect printed_cards(written("mon/cards.html"))[0] == """
+
+        <header><b>Available</b><span>DOGS</span></header>
+        <h2>REX</h2>
+        <dl><div><dt>ID</dt><dd>A1001</dd></div><div><dt>AGE</dt><dd>3Y</dd></div></dl>
+        <p>Likes walks.</p>
+
+      """
+  })
+}
+
+fn without_detail(page: Str, title: Str) -> Text {
+  parts = page.split_text("<div><dt>{title}</dt>").list()
+  parts[0] + parts[1..].map(part => part.cut_text("</div>").1 else panic("a div ends")).join("")
+}
+
+test "nothing else changes, in a sound report or one that needs review" with scenarios {
+  at_elm(() => {
+    title = each("KENNEL", "AGE", "DAYS", "HOLD", "STATUS")
+    report = each(
+      monday,
+      monday.replace("DOGS: 3", "DOGS: 4").replace("A1007", "A1005"),
+      monday.replace("3Y   9   ", "HOLD HOLD").replace("30    NO    AVAILABLE", "30    NO    GONE"),
+    )
+
+    expect extract(report, "-o hidden --hide {title}") == extract(report, "-o plain")
+    expect written("hidden/animals.csv") == written("plain/animals.csv")
+    expect written("hidden/cards.html") == without_detail(written("plain/cards.html"), title)
+  })
+}
+
+test "a column of the report that's titled NOTES is hidden, and the notes stay" with scenarios {
+  at_elm(() => {
+    write_file("marks", elm_marks.replace("DAYS  HOLD", "NOTES HOLD"))
+    _ = extract(monday.replace("DAYS  HOLD", "NOTES HOLD"), "-o mon --hide Notes")
+    page = written("mon/cards.html")
+    expect page.contains("<p>Likes walks.</p>") and not page.contains("NOTES")
+  })
+}
+
+const outputs = ["animals.csv", "cards.html", "new-cards.html", "card-changes.txt"]
+
+test "a column that's unknown, or has the names or ids, changes no file" with scenarios {
+  at_elm(() => {
+    known = "the report has KENNEL, ID, NAME, AGE, DAYS, HOLD, STATUS"
+    (title, message) = each(
+      ("Notes", "no column is titled \"Notes\": {known}"),
+      ("Room", "no column is titled \"Room\": {known}"),
+      ("DAY", "no column is titled \"DAY\": {known}"),
+      ("name", "NAME can't be hidden: staff find a card by it"),
+      ("ID", "ID can't be hidden: staff find a card by it"),
+    )
+
+    for name in outputs { write_file("mon/{name}", "old") }
+    expect extract(monday, "-o mon {each("", "--hide DAYS")} --hide {title}")
+      == CommandResult { exit_code: 2, stderr: "kennel: {message}\n" }
+    for name in outputs { expect read_file("mon/{name}") == "old" }
+  })
+}
+
+test "the help has the option" with scenarios {
+  at_elm(() => {
+    expect run_command("extract --help").stdout.contains(
+      "--hide COLUMN       the title of a column to leave off the cards (can be repeated)\n"
+    )
+  })
+}
