@@ -1,6 +1,6 @@
 // These tests run `extract --hide` on a simulated machine.
 import server/scenarios { CommandResult, read_file, run_command, write_file }
-import ./fixtures { printed_cards }
+import ./fixtures { names_on_cards, printed_cards }
 import ./main
 
 const elm_marks = """
@@ -123,5 +123,104 @@ test "the help has the option" with scenarios {
     expect run_command("extract --help").stdout.contains(
       "--hide COLUMN       the title of a column to leave off the cards (can be repeated)\n"
     )
+  })
+}
+
+const tuesday = """
+  ELM SHELTER     PAGE 1
+  KENNEL ID     NAME    AGE  DAYS  HOLD  STATUS
+  ROOM: DOGS
+  D-01   A1001  REX     3Y   13    NO    AVAILABLE
+      NOTE: Likes walks.
+  D-02   A1002  LUNA    3Y   10    NO    AVAILABLE
+  D-03   A1003  MAX     5Y   3     YES   AVAILABLE
+   SUBTOTAL FOR DOGS: 3
+  ROOM: CATS
+  C-01   A1005  TOM     8M   100   NO    AVAILABLE
+  C-03   A1007  PIP     2Y   31    NO    AVAILABLE
+   SUBTOTAL FOR CATS: 2
+  """
+
+const wednesday = """
+  ELM SHELTER     PAGE 1
+  KENNEL ID     NAME    AGE  DAYS  HOLD  STATUS
+  ROOM: DOGS
+  D-01   A1001  REX     3Y   14    NO    AVAILABLE
+      NOTE: Likes walks.
+  D-02   A1002  LUNA    3Y   11    YES   AVAILABLE
+  D-03   A1003  MAX     5Y   4     NO    AVAILABLE
+   SUBTOTAL FOR DOGS: 3
+  ROOM: CATS
+  C-01   A1005  TOM     9M   101   NO    AVAILABLE
+  C-03   A1007  PIP     2Y   32    NO    AVAILABLE
+  C-04   A1009  IVY     1Y   1     NO    AVAILABLE
+   SUBTOTAL FOR CATS: 3
+  """
+
+const none_changed = "Cards: 0 to take down, 0 to replace, 0 to put up, 4 unchanged.\n"
+
+test "a card is unchanged if only a hidden column differs" with scenarios {
+  at_elm(() => {
+    expect extract(monday, "-o mon --hide DAYS")
+      == CommandResult { stdout: "{room_counts}\n{verdict}" }
+    expect extract(tuesday, "-o tue --hide days --since mon/animals.csv")
+      == CommandResult { stdout: "{room_counts}\n{none_changed}\n{verdict}" }
+  })
+}
+
+test "other changes are listed and printed without the hidden column" with scenarios {
+  at_elm(() => {
+    _ = extract(tuesday, "-o tue --hide days")
+    expect extract(wednesday, "-o wed --hide DAYS --since tue/animals.csv") == CommandResult {
+      stdout: """
+        ROOM  EXTRACTED  PRINTED  CARDS  CHECK
+        DOGS          3        3      2  ok
+        CATS          3        3      3  ok
+
+        CARD       WHERE      NAME  ID     WHY
+        take down  DOGS D-02  LUNA  A1002  on hold
+        put up     DOGS D-03  MAX   A1003  now available
+        replace    CATS C-01  TOM   A1005  changed: AGE
+        put up     CATS C-04  IVY   A1009  new
+        Cards: 1 to take down, 1 to replace, 2 to put up, 2 unchanged.
+
+        6 animals, 5 cards. Nothing needs review.
+
+        """,
+    }
+
+    page = written("wed/new-cards.html")
+    expect names_on_cards(page) == ["MAX", "TOM", "IVY"]
+    expect page.contains("<dt>AGE</dt>") and not page.contains("DAYS") and not page.contains("101")
+  })
+}
+
+test "a hidden column of kennels still gives a card's place" with scenarios {
+  at_elm(() => {
+    _ = extract(monday, "-o mon {hide_most}")
+    moved = tuesday.replace("D-01", "D-07")
+    expect extract(moved, "-o tue {hide_most} --since mon/animals.csv") == CommandResult {
+      stdout: """
+        {room_counts}
+        CARD       WHERE      NAME  ID     WHY
+        take down  DOGS D-01  REX   A1001  moved to DOGS D-07
+        put up     DOGS D-07  REX   A1001  moved from DOGS D-01
+        Cards: 1 to take down, 0 to replace, 1 to put up, 3 unchanged.
+
+        {verdict}
+        """,
+    }
+  })
+}
+
+// Under this title the numbers aren't ids, so animals are matched by all their details.
+fn without_ids(text: Str) -> Text { text.replace("KENNEL ID ", "KENNEL LOT") }
+
+test "a card with no id is unchanged too, if only a hidden column differs" with scenarios {
+  at_elm(() => {
+    write_file("marks", without_ids(elm_marks))
+    _ = extract(without_ids(monday), "-o mon --hide DAYS")
+    _ = extract(without_ids(tuesday), "-o tue --hide DAYS --since mon/animals.csv")
+    expect written("tue/card-changes.txt") == none_changed
   })
 }

@@ -89,7 +89,7 @@ fn Card.new(room: Str, details: [Text], notes: Str, room_flagged: Str, roles: Ro
   title = roles.title(details)
   var shown: List<Text> = [room]
   for at, cell in details {
-    shown.push(if roles.name == at { title } else if roles.statuses.has(at) { "" } else { cell })
+    shown.push(if roles.name == at { title } else if roles.is_shown(at) { cell } else { "" })
   }
 
   shown += [notes, "", "", "", room_flagged, ""]
