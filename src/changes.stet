@@ -1,5 +1,7 @@
 // Works out what staff have to do to get from the cards that are hanging to today's.
+import ./inventory { Inventory }
 import ./roster { Card, Place, Roster }
+import ./spreadsheet
 
 pub table Action | label: Str {
   take_down      | "take down"
@@ -26,6 +28,40 @@ spec fn has_card_at(place: Place, animal: Text, cards: Map<Text, Card>) -> Bool 
 // The animal has a card that reads the same as this one, in the same place.
 spec fn has_same(card: Card, animal: Text, cards: Map<Text, Card>) -> Bool {
   cards.get(animal) is some(other) and other.place == card.place and other.shown == card.shown
+}
+
+pub fn Changes.since(table: [u8], inventory: Inventory) -> Changes {
+  var earlier = Roster.read(table, inventory)
+  today = Roster.of_today(inventory)
+  if inventory.roles.hides_details() { earlier.cards = unmatch_mistaken(earlier, today) }
+  Changes.between(earlier, today, spreadsheet.heading(inventory))
+}
+
+// An animal with no id passes for its lookalike if their hidden DAYS go from 3 and 4 to 4 and 5. So
+// where that would list a card that's both hanging and needed, the old card is taken to be that of
+// an animal that's gone, which `match_lookalikes` hands on. An animal with no card today still
+// has its old one taken down, since it may really have gone on hold.
+fn unmatch_mistaken(earlier: Roster, today: Roster) -> Map<Text, Card> {
+  (spare, needed) = (cards_not_in(today, earlier), cards_not_in(earlier, today))
+  var cards = Map<Text, Card>()
+  for animal, card in earlier.cards {
+    is_mistaken = card.id is none
+      and today.cards.get(animal) is some(now)
+      and now != card
+      and (needed.has(card) or spare.has(now))
+
+    // No cell of either table has a CR, so that's no animal's identity.
+    cards[if is_mistaken { "\r{animal}" } else { animal }] = card
+  }
+
+  cards
+}
+
+// The roster's cards that the other doesn't give to the same animal.
+fn cards_not_in(other: Roster, roster: Roster) -> Set<Card> {
+  Set.of(roster.cards.filter_map((animal, card) => {
+    if other.cards.get(animal) == card { none } else { card }
+  }))
 }
 
 // `heading` is that of both tables.

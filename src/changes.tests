@@ -2,8 +2,6 @@
 import ./availability { Listing }
 import ./cards
 import ./fixtures { extracted, printed_cards }
-import ./inventory { Inventory }
-import ./spreadsheet
 
 const sheet = """
   page    |SHELTER LIST PAGE 1
@@ -30,23 +28,24 @@ fn Pet.lines(self) -> Text {
   "{cells.join("  ")}  {["3Y", "4Y"][@age]}   {status}\n{note}"
 }
 
-fn day(wards: [Ward]) -> Inventory {
+fn day(wards: [Ward], hidden: [Text] = []) -> Inventory {
   report = wards.map(ward => {
     heading = "ROOM: {["DOGS", "Dogs", "CATS"][ward.name]}\n"
     count = ward.pets.size + if ward.is_miscounted { 1 } else { 0 }
     "{heading}{ward.pets.map(pet => pet.lines()).join("")}COUNT: {count}\n"
   })
 
-  extracted(sheet, report.join(""))
+  var found = extracted(sheet, report.join(""))
+  found.roles.hide(hidden, found.columns)
+  found
 }
 
 fn changes_between(monday: Inventory, tuesday: Inventory) -> Changes {
-  earlier = Roster.read(spreadsheet.render(monday), tuesday)
-  Changes.between(earlier, Roster.of_today(tuesday), spreadsheet.heading(tuesday))
+  Changes.since(spreadsheet.render(monday), tuesday)
 }
 
-fn listed(monday: [Ward], tuesday: [Ward]) -> List<Text> {
-  changes = changes_between(day(monday), day(tuesday))
+fn listed(monday: [Ward], tuesday: [Ward], hidden: [Text] = []) -> List<Text> {
+  changes = changes_between(day(monday, hidden), day(tuesday, hidden))
   (changes.take_downs + changes.to_print).map(
     change => "{change.action.label} {change.card.address}: {change.why}"
   )
@@ -171,5 +170,90 @@ test "so they do for every pair of lookalikes with no id" {
 
   for monday in days {
     for tuesday in days { follow_the_list(monday, tuesday) }
+  }
+}
+
+const younger = Pet { ..rex, id: 2 }
+const older = Pet { ..younger, age: 1 }
+
+test "lookalikes with no id keep their cards if a hidden column gives one the other's details" {
+  monday = dogs([younger, Pet { ..older, note: 1 }])
+  expect listed(monday, dogs([older, Pet { ..younger, note: 1 }]), ["AGE"]).is_empty()
+  expect listed(monday, dogs([older]), ["AGE"]) == ["take down DOGS P-1: not found in the report"]
+}
+
+test "hiding a column doesn't otherwise change how they're matched" {
+  expect listed(dogs([younger, older]), dogs([younger, Pet { ..older, note: 1 }]), ["AGE"])
+    == ["replace DOGS P-1: changed: Notes"]
+  expect listed(dogs([younger]), dogs([Pet { ..younger, note: 2 }, older]), ["AGE"])
+    == ["take down DOGS P-1: on hold", "put up DOGS P-1: new"]
+}
+
+test "hiding a status changes no list" {
+  reworded = Pet { ..younger, status: 1 }
+  monday = dogs([younger, Pet { ..reworded, note: 1 }])
+  tuesday = dogs([reworded, Pet { ..younger, note: 1 }])
+  expect listed(monday, tuesday, ["STATUS"]) == listed(monday, tuesday)
+}
+
+// Each printed card with its pen, which a hidden column would leave off it.
+fn cards_in_pens(inventory: Inventory) -> Map<Text, (Text, Text)> {
+  printed = wall(inventory)
+  Map.of(listings(inventory).filter(listing => listing.is_available()), listing => {
+    (identity(listing), (listing.animal.cells[0], printed[identity(listing)]))
+  })
+}
+
+fn follow_the_list_hiding(hidden: [Text], monday: [Ward], tuesday: [Ward]) {
+  (earlier, today) = (day(monday, hidden), day(tuesday, hidden))
+  (before, after) = (cards_in_pens(earlier), cards_in_pens(today))
+  changes = changes_between(earlier, today)
+  expect printed_cards(cards.render_new(today, changes).text())
+    == changes.to_print.map(change => after[change.animal].1)
+
+  // Staff take off the card that the list describes, or the animal's old one.
+  known = Roster.of_today(earlier).cards
+  var removed = List<(Text, Text)>(), in_doubt = List<(Text, Text)>()
+  for change in changes.take_downs {
+    animal = known.keys().first_where(key => known[key] == change.card) else panic("it's hanging")
+    removed.push(before[animal])
+    if listings(today).map(identity).has(change.animal) and not after.has(change.animal) {
+      in_doubt.push(before[animal])
+    }
+  }
+
+  for change in changes.to_print {
+    if change.action is :replace { removed.push(before[change.animal]) }
+  }
+
+  added = changes.to_print.map(change => after[change.animal])
+  expect (before.values() + added).sorted() == (after.values() + removed).sorted()
+
+  // A card is only swapped for its like if its animal may have none today.
+  for card in added {
+    expect removed.count(other => other == card) == in_doubt.count(other => other == card)
+  }
+}
+
+test "with hidden columns too, staff end with today's cards, and keep those that read the same" (
+  monday: List<Ward>,
+  tuesday: List<Ward>,
+  hides_pen: Bool,
+) {
+  follow_the_list_hiding(if hides_pen { ["AGE", "PEN"] } else { ["AGE"] }, monday, tuesday)
+}
+
+test "so they do for every pair of lookalikes whose ages are hidden" {
+  var days = List<List<Ward>>()
+  for first in 0..=3 {
+    for second in 0..=3 {
+      notes = [first, second]
+      twins = [0, 1].filter(at => notes[at] < 3)
+      days.push(dogs(twins.map(at => Pet { ..younger, age: at, note: notes[at] })))
+    }
+  }
+
+  for monday in days {
+    for tuesday in days { follow_the_list_hiding(["AGE"], monday, tuesday) }
   }
 }

@@ -224,3 +224,25 @@ test "a card with no id is unchanged too, if only a hidden column differs" with 
     expect written("tue/card-changes.txt") == none_changed
   })
 }
+
+fn litter_after(days: Int) -> Text {
+  """
+    ROOM: CATS
+    C-01   A1005          2M   {days}     NO    AVAILABLE
+        NOTE: Bold.
+    C-01   A1005          2M   {days + 1}     NO    AVAILABLE
+        NOTE: Shy.
+    C-01   A1005          2M   {days + 2}     NO    AVAILABLE
+     SUBTOTAL FOR CATS: 3
+    """
+}
+
+test "animals that only a hidden column tells apart each get a card, and keep it" with scenarios {
+  at_elm(() => {
+    write_file("marks", without_ids(elm_marks))
+    expect extract(litter_after(3), "-o mon --hide DAYS").exit_code == 0
+    expect extract(litter_after(4), "-o tue --hide DAYS --since mon/animals.csv").exit_code == 0
+    expect written("tue/card-changes.txt")
+      == "Cards: 0 to take down, 0 to replace, 0 to put up, 3 unchanged.\n"
+  })
+}

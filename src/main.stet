@@ -10,7 +10,7 @@ import ./marks { BadMarks }
 import ./policy { Policy }
 import ./printout
 import ./roles { CannotHide }
-import ./roster { BadTable, Roster }
+import ./roster { BadTable }
 import ./spreadsheet
 import ./summary
 import ./wording
@@ -103,7 +103,7 @@ fn extract(report: cli.File, options: Extract) -> Exit {
 
 fn changes_since(table: cli.File, today: Inventory) -> Changes {
   file = io.read(table.path()) catch e { fail BadTable { message: "can't be read: {e}" } }
-  Changes.between(Roster.read(file, today), Roster.of_today(today), spreadsheet.heading(today))
+  Changes.since(file, today)
 }
 
 fn Output.path(self, folder: Path) -> Path { "{folder}/{@file_name}" }

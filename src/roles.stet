@@ -89,6 +89,8 @@ pub fn Roles.is_shown(self, column: Int) -> Bool {
   not @statuses.has(column) and not @hidden.has(column)
 }
 
+pub fn Roles.hides_details(self) -> Bool { @hidden.any(at => not @statuses.has(at)) }
+
 pub fn Roles.has_available_status(self, row: [Text], policy: Policy) -> Bool {
   @statuses.all(at => policy.means_available(row[at]))
 }
