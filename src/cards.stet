@@ -108,15 +108,6 @@ fn card(listing: Listing, room: Room, inventory: Inventory) -> Html {
   claim result.text().contains(escaped(listing.animal.notes).text())
 
   animal = listing.animal
-  var details = List<Html>()
-  for at, cell in animal.cells {
-    if cell.is_empty() or inventory.roles.name == at or not inventory.roles.is_shown(at) {
-      continue
-    }
-
-    details.push("<div><dt>{inventory.columns[at].name}</dt><dd>{cell}</dd></div>")
-  }
-
   room_name = animal.room else panic("an available animal's room is known")
   flag: Html = if room.is_flagged() {
     "<footer>Staff: this room's count is flagged.</footer>"
@@ -128,12 +119,68 @@ fn card(listing: Listing, room: Room, inventory: Inventory) -> Html {
     <article>
       <header><b>Available</b><span>{room_name}</span></header>
       <h2>{inventory.roles.title(animal.cells)}</h2>
-      <dl>{details}</dl>
+      <dl>{list_details(details(animal.cells, inventory))}</dl>
       <p>{animal.notes}</p>{flag}
     </article>
 
     """
 }
 
+// What a card lists of one cell: nothing, or its column's title and the cell.
+spec fn detail_at(at: Int, cells: [Text], inventory: Inventory) -> List<(Text, Text)> {
+  roles = inventory.roles
+  cell = cells.get(at) else return []
+  column = inventory.columns.get(at) else return []
+  is_left_off = roles.name == at or roles.statuses.has(at) or roles.hidden.has(at)
+  if cell.size == 0 or is_left_off { [] } else { [(column.name, cell)] }
+}
+
+fn details(cells: [Text], inventory: Inventory) -> List<(Text, Text)> {
+  claim result == range_list(0, cells.size).flat_map(at => detail_at(at, cells, inventory))
+
+  var found = List<(Text, Text)>()
+  for at, cell in cells {
+    if cell.is_empty() or inventory.roles.name == at or not inventory.roles.is_shown(at) {
+      continue
+    }
+
+    found.push((inventory.columns[at].name, cell))
+  }
+
+  found
+}
+
+fn list_details(titled_cells: [(Text, Text)]) -> Html {
+  items: List<Html> =
+    titled_cells.map(((title, cell)) => "<div><dt>{title}</dt><dd>{cell}</dd></div>")
+  "{items}"
+}
+
 // How a text is written on the page. Only the claims call this.
 fn escaped(text: Str) -> Html { "{text}" }
+
+// Whatever is in a hidden column, the card is the same.
+pub proof fn hidden_cells_are_ignored(a: Listing, b: Listing, room: Room, inventory: Inventory) {
+  require a.is_available() and b.is_available()
+  require a.animal.room == b.animal.room and a.animal.notes == b.animal.notes
+  require every at in inventory.roles.hidden {
+    inventory.roles.name != at and inventory.roles.id != at
+  }
+
+  require a.animal.cells.size == b.animal.cells.size
+  require every at, cell in a.animal.cells {
+    inventory.roles.hidden.has(at) or cell == b.animal.cells[at]
+  }
+
+  claim if card(a, room, inventory) returns first {
+    if card(b, room, inventory) returns second { first == second }
+  }
+
+  columns = range_list(0, a.animal.cells.size)
+  flat_map_same(
+    columns,
+    at => detail_at(at, a.animal.cells, inventory),
+    columns,
+    at => detail_at(at, b.animal.cells, inventory),
+  )
+}

@@ -61,19 +61,38 @@ fn status_columns(columns: [Column], rows: [[Text]], policy: Policy) -> List<Int
 
 // Leaves every column that has one of these titles off the cards.
 pub fn Roles.hide(edit self, titles: [Text], columns: [Column]) {
-  for title in titles {
-    if not columns.any(column => is_same_title(column.name, title)) {
-      known = columns.map(column => column.name).join(", ")
-      fail CannotHide { message: "no column is titled \"{title}\": the report has {known}" }
+  // It's refused just for a title that no column has, or that the names or the ids have.
+  claim fails == any title in titles {
+    not columns.any(column => is_same_title(column.name, title)) or any at, column in columns {
+      is_same_title(column.name, title) and (@name == at or @id == at)
     }
+  }
 
-    for at, column in columns {
-      if not is_same_title(column.name, title) { continue }
-      if @name == at or @id == at {
-        fail CannotHide { message: "{column.name} can't be hidden: staff find a card by it" }
-      }
+  // Those columns are hidden and no others, and no column loses its role.
+  claim if succeeds {
+    every at, column in columns {
+      @hidden.has(at)
+        == ((old @hidden).has(at) or any title in titles { is_same_title(column.name, title) })
+    }
+  }
 
-      @hidden.push(at)
+  claim self == Roles { ..old self, hidden: @hidden }
+
+  for title in titles { @check_can_hide(title, columns) }
+  for at, column in columns {
+    if titles.any(title => is_same_title(column.name, title)) { @hidden.push(at) }
+  }
+}
+
+fn Roles.check_can_hide(self, title: Str, columns: [Column]) {
+  if not columns.any(column => is_same_title(column.name, title)) {
+    known = columns.map(column => column.name).join(", ")
+    fail CannotHide { message: "no column is titled \"{title}\": the report has {known}" }
+  }
+
+  for at, column in columns {
+    if is_same_title(column.name, title) and (@name == at or @id == at) {
+      fail CannotHide { message: "{column.name} can't be hidden: staff find a card by it" }
     }
   }
 }

@@ -86,6 +86,13 @@ fn Roster.add(edit self, row: [Text], roles: Roles) {
 }
 
 fn Card.new(room: Str, details: [Text], notes: Str, room_flagged: Str, roles: Roles) -> Card {
+  // A hidden cell is never compared, but a hidden kennel is still the card's place.
+  claim every at, _ in details {
+    if roles.hidden.has(at) and roles.name != at { result.shown[at + 1] == "" }
+  }
+
+  claim result.place.kennel == filled_cell(details, roles.kennel)
+
   title = roles.title(details)
   var shown: List<Text> = [room]
   for at, cell in details {
