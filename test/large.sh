@@ -30,3 +30,11 @@ sed '/RUN 1$/,/SUBTOTAL/s/AVAILABLE/ADOPTED/; s/ 3Y / 4Y /' report.txt > next.tx
 [ "$(tail -n 1 next/card-changes.txt)" = \
   "Cards: 45 to take down, 44,955 to replace, 0 to put up, 0 unchanged." ]
 cmp next/cards.html next/new-cards.html
+
+# With the ages hidden, the same cards stay up.
+"$PROGRAM" extract next.txt --marks "$(dirname "$0")/../examples/marks.txt" --out hidden \
+  --since today/animals.csv --hide age > summary
+[ "$(tail -n 1 hidden/card-changes.txt)" = \
+  "Cards: 45 to take down, 0 to replace, 0 to put up, 44,955 unchanged." ]
+[ "$(grep -c '<dt>AGE</dt>' hidden/cards.html)" = 0 ]
+cmp next/animals.csv hidden/animals.csv
