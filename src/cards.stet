@@ -127,7 +127,7 @@ fn card(listing: Listing, room: Room, inventory: Inventory) -> Html {
 }
 
 // What a card lists of one cell: nothing, or its column's title and the cell.
-spec fn detail_at(at: Int, cells: [Text], inventory: Inventory) -> List<(Text, Text)> {
+spec fn detail_at(at: Int, cells: [Text], inventory: Inventory) -> List<(Str, Str)> {
   roles = inventory.roles
   cell = cells.get(at) else return []
   column = inventory.columns.get(at) else return []
@@ -135,10 +135,10 @@ spec fn detail_at(at: Int, cells: [Text], inventory: Inventory) -> List<(Text, T
   if cell.size == 0 or is_left_off { [] } else { [(column.name, cell)] }
 }
 
-fn details(cells: [Text], inventory: Inventory) -> List<(Text, Text)> {
+fn details(cells: [Text], inventory: Inventory) -> List<(Str, Str)> {
   claim result == range_list(0, cells.size).flat_map(at => detail_at(at, cells, inventory))
 
-  var found = List<(Text, Text)>()
+  var found = List<(Str, Str)>()
   for at, cell in cells {
     if cell.is_empty() or inventory.roles.name == at or not inventory.roles.is_shown(at) {
       continue
@@ -150,7 +150,7 @@ fn details(cells: [Text], inventory: Inventory) -> List<(Text, Text)> {
   found
 }
 
-fn list_details(titled_cells: [(Text, Text)]) -> Html {
+fn list_details(titled_cells: [(Str, Str)]) -> Html {
   items: List<Html> =
     titled_cells.map(((title, cell)) => "<div><dt>{title}</dt><dd>{cell}</dd></div>")
   "{items}"
