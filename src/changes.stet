@@ -129,14 +129,22 @@ fn match_lookalikes(earlier: Roster, today: Roster) -> Map<Text, Card> {
     if not earlier.cards.has(animal) { needed_by.get_or_insert(card, []).push(animal) }
   }
 
-  var matched = Map<Text, Card>()
+  // Hidden columns can make any number of cards alike, so each search goes on from the last.
+  var matched = Map<Text, Card>(), times_handed = Map<Card, Int>()
   for animal, card in earlier.cards {
     invariant every owner, _ in matched { not _rest.has(owner) }
     invariant matched.size + _rest.size() == earlier.cards.size
     invariant matched.values() == earlier.cards.values()[..matched.size]
 
-    lookalike = needed_by.get(card)?.first_where(other => not matched.has(other))
-    owner = if today.lists(animal) { animal } else { lookalike else animal }
+    var owner = copy animal
+    if not today.lists(animal) and needed_by.get(card) is some(others) {
+      edit handed = times_handed.get_or_insert(card, 0)
+      if others[handed..].first_where(other => not matched.has(other)) is some(lookalike) {
+        owner = lookalike
+        handed += 1
+      }
+    }
+
     matched[owner] = card
   }
 

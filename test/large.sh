@@ -38,3 +38,20 @@ cmp next/cards.html next/new-cards.html
   "Cards: 45 to take down, 0 to replace, 0 to put up, 44,955 unchanged." ]
 [ "$(grep -c '<dt>AGE</dt>' hidden/cards.html)" = 0 ]
 cmp next/animals.csv hidden/animals.csv
+
+# Animals with no id may all have the same card in the same place, once their numbers are hidden.
+sed 's/ANIMAL ID/ANIMAL XX/' "$(dirname "$0")/../examples/marks.txt" > marks.txt
+for age in 3 4; do
+  awk -v age=$age 'BEGIN {
+    print "ROOM: RUN 1"
+    for (n = 1; n <= 50000; n++)
+      printf "D-01   A%06d   BISCUIT    DOG     BEAGLE MIX       M    %dY 12/02/26 AVAILABLE\n", n, age
+    print "  SUBTOTAL FOR RUN 1: 50000\nTOTAL ANIMALS IN SHELTER: 50,000"
+  }' > alike$age.txt
+done
+
+"$PROGRAM" extract alike3.txt --marks marks.txt --out alike3 --hide age --hide "animal xx" > summary
+"$PROGRAM" extract alike4.txt --marks marks.txt --out alike4 --hide age --hide "animal xx" \
+  --since alike3/animals.csv > summary
+[ "$(cat alike4/card-changes.txt)" = \
+  "Cards: 0 to take down, 0 to replace, 0 to put up, 50,000 unchanged." ]
