@@ -58,7 +58,12 @@ or `--hold "court case"`. [NOTES.md](NOTES.md) has the details.
 Hang all of `cards.html` on the first day. After that, give each day its own folder, and pass the
 table of the cards that are hanging:
 
-    kennel extract report.txt --marks marks.txt --out tue --since mon/animals.csv
+    kennel extract report.txt --marks marks.txt --out mon --hide DAYS
+    kennel extract report.txt --marks marks.txt --out tue --hide DAYS --since mon/animals.csv
+
+`--hide DAYS` leaves the report's DAYS column off the cards, so that they aren't replaced as it goes up.
+Leave it out if you have no such column, or repeat it for more. Any column can be hidden but the names
+and the ids. The table keeps it, and a hidden column of kennels still gives each card's place.
 
 The summary then says what to do:
 
@@ -80,8 +85,12 @@ The summary then says what to do:
 
 - **The earlier table is trusted to be what's hanging.** If nobody followed a day's list, pass the last
   table whose list was followed. If you can't tell, take every card down and hang `cards.html`.
-- **A column that changes daily replaces every card,** as one of days in the shelter would. If the
-  animals have no ids, every card is taken down and put up as new.
+- **A column that changes daily replaces every card, unless you hide it.** If the animals have no ids,
+  every card is taken down and put up as new. With the column hidden, a card that reads the same
+  stays up, but one that has changed or gone on hold is still taken down as "not found in the report".
+  [NOTES.md](NOTES.md) has a rare exception, for lookalikes.
+- **Hide the same columns every day.** The table doesn't say what was hidden, so the list won't replace
+  cards for a change in `--hide`. On the day that you start or change it, hang all of `cards.html`.
 - If the report's columns change, the earlier table is refused, so start again from `cards.html`.
   A spreadsheet that saves the table may rewrite its dates and ids, which then count as changes.
 
@@ -114,6 +123,14 @@ From there, these hold for every report, in any run that finishes.
 - Nor if a hold line that belongs to no animal is in its room, or between that room and the next
   one that has a heading or animals.
 
+**Hidden columns**
+- `--hide` is refused exactly when no column has the title, or the column of names or of ids has it.
+  Otherwise it hides every column with that title and no other. Comparing two titles is only tested.
+- A card's details are its animal's filled cells with their titles, in order, apart from the name, the
+  statuses and the hidden columns. The whole card is the same whatever its hidden cells hold.
+- With `--since`, a hidden cell is blanked before cards are compared, but a hidden kennel is still in
+  the card's place.
+
 **The list of changes**
 
 These proofs start from each table's cards, already read and matched to their animals.
@@ -143,9 +160,11 @@ These proofs start from each table's cards, already read and matched to their an
   cards for them. That a sound report gets its cards and needs no review.
 - Reading and refusing an earlier table, and working out each row's animal, its place and what its card
   shows. The list's reasons, order, layout and counts, and that `new-cards.html` has just its cards.
+- Telling apart lookalikes with no id, when a hidden column gives one the details that the other had.
+- That `--hide` changes neither the table, who gets a card, the room counts nor what needs review.
 - That `--since` changes neither the table nor the cards, and that no input is replaced or removed.
-- The table's heading and its other columns, a card's other details, the summary with its verdict,
-  the exit code, and saving the files through a crash.
+- The table's heading and its other columns, how a card's details are laid out, the summary with its
+  verdict, the exit code, and saving the files through a crash.
 
 The tests print generated shelters in three styles with pages of any length from one to nine lines,
 and expect to get each shelter back. They also lose pages, cut reports short and damage them, print
