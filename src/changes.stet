@@ -134,6 +134,8 @@ fn match_lookalikes(earlier: Roster, today: Roster) -> Map<Text, Card> {
   for animal, card in earlier.cards {
     invariant every owner, _ in matched { not _rest.has(owner) }
     invariant matched.size + _rest.size() == earlier.cards.size
+
+    // The cards so far are all kept, in order, whoever they went to.
     invariant matched.values() == earlier.cards.values()[..matched.size]
 
     var owner = copy animal
