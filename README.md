@@ -126,8 +126,9 @@ From there, these hold for every report, in any run that finishes.
 **Hidden columns**
 - `--hide` is refused exactly when no column has the title, or the column of names or of ids has it.
   Otherwise it hides every column with that title and no other. Comparing two titles is only tested.
-- A card's details are its animal's filled cells with their titles, in order, apart from the name, the
-  statuses and the hidden columns. The whole card is the same whatever its hidden cells hold.
+- The details picked for a card are its animal's filled cells with their titles, in order, apart from
+  the name, the statuses and the hidden columns.
+- An available animal's whole card is the same, whatever is in its hidden cells.
 - With `--since`, a hidden cell is blanked before cards are compared, but a hidden kennel is still in
   the card's place.
 
@@ -163,7 +164,7 @@ These proofs start from each table's cards, already read and matched to their an
 - Telling apart lookalikes with no id, when a hidden column gives one the details that the other had.
 - That `--hide` changes neither the table, who gets a card, the room counts nor what needs review.
 - That `--since` changes neither the table nor the cards, and that no input is replaced or removed.
-- The table's heading and its other columns, how a card's details are laid out, the summary with its
+- The table's heading and its other columns, writing the picked details on a card, the summary with its
   verdict, the exit code, and saving the files through a crash.
 
 The tests print generated shelters in three styles with pages of any length from one to nine lines,
