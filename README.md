@@ -96,15 +96,17 @@ The summary then says what to do:
 
 ## What's proved
 
-The proofs start from the classified lines, with each one's text, room name or count already read.
-From there, these hold for every report, in any run that finishes.
+These rules hold for every report, in any run that finishes. But they're about the report as it was
+read, and the reading is only tested: what kind each line is, which column each word is in, what a room
+is called, and which columns have the names, ids, statuses and holds. A slip there can give a held
+animal a card, or show a hidden cell, with no warning. [REVIEWS.md](REVIEWS.md) has examples.
 
 **Rooms and entries**
 - A room runs from its heading to the first subtotal, total or heading of another room. Animals and
   subtotals under no heading get a room with no name. Rooms never overlap, and none of these
   headings, animals or subtotals is left out.
-- A room is flagged exactly when it doesn't end in a subtotal that equals its extracted count and
-  names no other room.
+- A room is flagged exactly when it has no subtotal, or its subtotal differs from its extracted count.
+  A subtotal that names another room counts as none.
 - Every animal line makes exactly one entry, in its room and in order. The entry has every line up to
   the next animal, count or different room. A page heading or the room's repeated heading never ends it.
 
@@ -112,11 +114,11 @@ From there, these hold for every report, in any run that finishes.
 - Each animal has one row, with its room, its details and the text of every note and hold line of its
   entry. The row says whether it's available and whether its room is flagged. The CSV reads back as
   those rows, apart from the ' that keeps a cell from being a formula.
-- Each available animal has a card on the page, with its name, its room and all of its notes in
-  order. No other animal has one.
-- An animal is only available if the report goes on from its line to another animal or a subtotal,
-  with no hold line or unclassified line on the way. So a misread heading, or a report that stops
-  early, can't give a card to an animal by cutting off its hold.
+- Each available animal has a card in `cards.html`, with its name, its room and all of its notes in
+  order. No other animal has one. If no name was found, the card is headed with the id or "No name".
+- An animal isn't available unless another animal or a subtotal follows it, with no hold line or
+  unclassified line in between. So it can't get a card because the report stops before its hold, or
+  because a line above its hold is mistaken for a room heading.
 - Nor is it available if a column of holds is filled in with more than a "no", or a hold phrase is
   matched in its notes, its details or its room's name.
 - Nor if a status column says anything but available, or its room has more animals than its subtotal.
@@ -124,20 +126,22 @@ From there, these hold for every report, in any run that finishes.
   one that has a heading or animals.
 
 **Hidden columns**
-- `--hide` is refused exactly when no column has the title, or the column of names or of ids has it.
-  Otherwise it hides every column with that title and no other. Comparing two titles is only tested.
+- `--hide` is refused exactly when no column has the title, or it's that of the column that was found to
+  have the names or the ids. Otherwise it hides every column with that title and no other. Comparing two
+  titles is only tested.
 - The details picked for a card are its animal's filled cells with their titles, in order, apart from
   the name, the statuses and the hidden columns.
-- An available animal's whole card is the same, whatever is in its hidden cells.
+- An animal's card is the same whatever is in its hidden cells, as long as the animal is available.
 - With `--since`, a hidden cell is blanked before cards are compared, but a hidden kennel is still in
   the card's place.
 
 **The list of changes**
 
-These proofs start from each table's cards, already read and matched to their animals.
-- Each card that's hanging is listed to take down, unless its animal has a card in that place today. The
-  one exception is a card whose animal has left the report, if another animal needs that very card.
-  An animal that's in the report with no card always has its old one taken down.
+These proofs start from each table's cards, already read and matched to their animals. An animal with no
+id is matched by all its details, so if any of them changes, it counts as one that has left the report.
+- If an animal is in today's report and gets no card, its old card is listed to take down.
+- So is every other card that's hanging, unless its animal has a card in that place today. The one
+  exception is a card whose animal has left the report, if another animal needs that very card.
 - Each of today's cards is listed to replace or put up, unless it's already hanging in its place and is
   left there. It's "replace" exactly when the animal's old card is in that place.
 - An animal whose card is the same, in the same place, is never listed.
@@ -153,8 +157,8 @@ These proofs start from each table's cards, already read and matched to their an
 - Learning from the marks, splitting the file into lines, classifying them, and reading their cells,
   text and counts.
 - Reading a room's name from a heading or a subtotal, and setting aside its case and punctuation.
-- Finding the columns of names, ids, kennels, statuses and holds, reading statuses, and matching hold phrases.
-  Refusing marks in which a column of holds may be titled on two lines.
+- Finding the columns of names, ids, kennels, statuses and holds, reading a status or a "no", and
+  matching hold phrases. Refusing marks in which a column of holds may be titled on two lines.
 - Withholding a room's cards for a note that has a hold phrase and no animal above it.
 - Whether a line under a hold is shown as part of the hold or as a note.
 - Noticing lost pages, a missing closing line and animals that are listed twice, and withholding
