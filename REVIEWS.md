@@ -125,3 +125,170 @@ The report needs review, but the cards are written:
 - A note that reads like its room's subtotal parts the animal from its later notes. REX gets a card without
   "Bites children."
 - "COPY 2 OF 2" ahead of "SHEET 1 OF 3" hides a lost sheet, and the animal above it gets a card.
+
+## 2027-01-08, second review, at 39bb96f
+
+The code is the same, so the six bugs above are still open. The numbers go on from them.
+
+### What was tried
+- By hand: holds with no hold phrase, notes that begin in a column or resemble headings, rooms with their own
+  column names, several status columns, subtotals with two counts, and wordings of page numbers and footers.
+- 4,000 random shelters in the example's layout, whole or with a page lost, repeated or swapped. Every whole
+  one came back exactly, and no held animal got a card. A repeated page of notes only doubles those notes.
+- `--out` as an empty path, a file, a path with `..`, and a link or a hard link to the earlier table. No input
+  was replaced.
+- 20,000 rooms, pages, moves, holds or stray notes, and a line of 1 MB. Each takes about a second or less.
+
+### Bugs, worst first
+Each input is a sheet of marks, whose right side is the report. Every one begins with these two rows, unless
+it has column names of its own in place of the second. Unless it says otherwise, the run exits with 0 and says
+"Nothing needs review."
+
+    page     |ELM SHELTER     PAGE 1
+    page     |ID     NAME   STATUS
+
+**7. A hold is read as a note, unless its first word is a marked hold's.**
+
+    room     |ROOM: DOGS
+    animal   |A1001  REX    AVAILABLE
+    note     |    Likes long walks.
+    hold     |    ** BITE CASE **
+    animal   |A1002  LUNA   AVAILABLE
+    hold     |    ** OWNER COMING **
+             |A1003  MAX    AVAILABLE
+             |    ** COURT ORDER **
+    subtotal | SUBTOTAL FOR DOGS: 3
+
+- Right: MAX has no card. "A hold is a line like one marked `hold`" (NOTES.md), and the stars are the fixed
+  feature that both marked holds have and the note hasn't.
+- Seen: MAX gets a card, with "\*\* COURT ORDER \*\*" as its notes. So does an animal with "BITE HLD: to 01/15",
+  when "STRAY HLD: to 01/12" and "VET HLD: to 01/13" are the marked holds.
+
+**8. A hold phrase is missed where it wraps out of a column, or onto a labeled line.**
+
+    page     |ID     NAME   STATUS     REMARKS
+    room     |ROOM: DOGS
+    animal   |A1001  REX    AVAILABLE  Likes long walks and
+    note     |                         squeaky toys.
+    animal   |A1002  LUNA   AVAILABLE  Bit a child. Do not
+             |                         adopt.
+    subtotal | SUBTOTAL FOR DOGS: 2
+
+And across a page break:
+
+    room     |ROOM: DOGS
+    animal   |A1002  LUNA   AVAILABLE
+    note     |    NOTE: Bit a child. Do not
+             |ELM SHELTER     PAGE 2
+    note     |    NOTE (CONT): adopt.
+    subtotal | SUBTOTAL FOR DOGS: 1
+
+- Right: LUNA has no card (rules 1 and 4), as when "Do not adopt" wraps between two plain note lines.
+- Seen: she gets one in both. The second reads "Bit a child. Do not NOTE (CONT): adopt."
+
+**9. A room's own column names are ignored, even if they have a HOLD.**
+
+    page     |ID     NAME   KIDS  STATUS
+    room     |ROOM: DOGS
+    animal   |A1001  REX    Y     AVAILABLE
+    subtotal | SUBTOTAL FOR DOGS: 1
+    room     |ROOM: CATS
+    page     |ID     NAME   HOLD  STATUS
+    animal   |A1002  TOM    Y     AVAILABLE
+    subtotal | SUBTOTAL FOR CATS: 1
+
+- Right: TOM has no card (rule 4), or the marks are refused, since they contradict each other.
+- Seen: TOM gets a card that says "KIDS Y".
+
+**10. Two filler marks that are alike make other notes vanish, holds included.**
+
+    room     |ROOM: DOGS
+    animal   |A1001  REX    AVAILABLE
+    page     |    NO NOTES ON FILE
+    page     |    NO HOLDS ON FILE
+    animal   |A1002  LUNA   AVAILABLE
+    note     |    LIKES LONG WALKS
+             |    NO RABIES SHOT ON FILE
+             |    NO VISITORS, COURT HOLD ON FILE
+    subtotal | SUBTOTAL FOR DOGS: 2
+
+- Right: LUNA's last two lines are her notes, or are unclassified. Either way she has no card (rules 3 and 4).
+- Seen: she gets a card, and neither line is in the table or the summary. Unlike in bug 3, they differ from
+  the filler in their words.
+
+**11. A wrapped note is taken for a centered room heading, and ends a quarantine.**
+
+    room     |         ROOM 1 - DOGS
+    animal   |A1001  REX    AVAILABLE
+    note     |    Likes long walks.
+    subtotal | SUBTOTAL: 1
+    room     |      ROOM 2 - QUARANTINE
+    animal   |A1002  LUNA   AVAILABLE
+             |    Needs a yard with plenty of
+             |    room to run.
+             |A1003  MAX    AVAILABLE
+    subtotal | SUBTOTAL: 2
+
+- Right: "room to run." is LUNA's note, or is unclassified. MAX is in quarantine, with no card (rules 4 and 5).
+- Seen: the report needs review, but MAX gets a card in a room named "room to run." Marking that line `note`
+  is refused, with "fits another kind better".
+- With the centered rooms CAT ROOM and CAT NURSERY, a note in the first loses its last line, "cat room.", with
+  no warning. The card says "Bites if he is taken out of the".
+
+**12. "Continued from" cuts the rest off a room's name, hold phrase and all.**
+
+    room     |ROOM: DOGS - QUARANTINE
+    animal   |A1001  REX    AVAILABLE
+             |ELM SHELTER     PAGE 2
+             |ROOM: DOGS (CONTINUED FROM PAGE 1) - QUARANTINE
+    animal   |A1002  LUNA   AVAILABLE
+    subtotal | SUBTOTAL: 2
+
+- Right: one room and no cards, as with "(CONTINUED)" in that place.
+- Seen: the report needs review, but LUNA gets a card in a second room, "DOGS".
+
+**13. A room that's short of an animal passes, if its count comes before TOTAL.** One available animal's line
+has been lost.
+
+    room     |ROOM: DOGS
+    animal   |A1001  REX    AVAILABLE
+    animal   |A1002  LUNA   ADOPTED
+    subtotal | SUBTOTAL FOR DOGS: 2 AVAILABLE, 3 TOTAL
+
+- Right: the room is flagged, with 2 extracted and 3 printed (rule 2). NOTES.md prefers "the number next to TOTAL".
+- Seen: it's "ok", with 2 printed. With the lost line put back, it's flagged and all its cards are withheld.
+
+**14. Page numbers are missed, and other numbers are taken for them.**
+
+    room     |ROOM: DOGS
+    animal   |A1001  REX    AVAILABLE
+    animal   |A1002  LUNA   ADOPTED
+             |A1003  MAX    AVAILABLE
+    page     |ANIMALS ON THIS PAGE: 3
+             |ELM SHELTER     PAGE 2
+    subtotal | SUBTOTAL FOR DOGS: 3
+
+- Right: the report is sound, and MAX has a card.
+- Seen: it needs review, since the footer "is on page 3, but follows page 1", and MAX's card is withheld.
+- If the headings say "PAGE NUMBER 1" and then "PAGE NUMBER 3", or use "PAGE NBR", nothing needs review, and
+  the animal above the lost page gets a card. README.md says that the loss is noticed if the pages are
+  numbered with "PAGE".
+
+### For the owner to decide
+README.md or NOTES.md allows each of these. Each was tried, and could hurt.
+
+With no warning:
+- A column titled STATUS overrules one titled ADOPTION STATUS or ADOPTABLE. So an "Available" card can say
+  "ADOPTION STATUS ADOPTED" or "ADOPTABLE NO".
+- With `--available Y` for a column titled READY, a BITES column becomes a status too, on the day that any
+  animal has a Y there. Only the biter then has a card. The list calls it unchanged, though the one that's
+  hanging says "BITES N".
+- The notes "Not yet available", "No longer available" and "Do not release" aren't holds.
+- NONE in a column titled TAG counts as an id. If untagged LUNA leaves and untagged MAX arrives, the list says
+  that they "moved". Two such animals on one day do need review, and neither gets a card.
+
+The report needs review:
+- If a lost page held the heading of QUARANTINE, the animals after it join the room before, and can get cards
+  there. That's so even when their subtotal names QUARANTINE.
+- If the page heading has a date on a line by itself, a note whose last line is just a date is unclassified.
+  Marking that line as README.md advises is refused, so the animal can't be given its card that way.
