@@ -1,0 +1,62 @@
+// The ways in which a report can show a hold, from its marks to its cards.
+import server/scenarios { CommandResult, read_file, run_command }
+import ./fixtures { names_on_cards }
+import ./main
+
+fn with_report(sheet: Str, report: Str, scene: fn()) {
+  scenarios.run(main.main, autostart: false, files: [("marks", sheet), ("report", report)], scene)
+}
+
+fn extract() -> CommandResult { run_command("extract report --marks marks --out out") }
+
+fn written(name: Str) -> Text { read_file("out/{name}") else panic("{name} wasn't written") }
+
+// What's printed for a sound report of one room.
+fn all_is_well(animals: Int, cards: Int) -> CommandResult {
+  CommandResult {
+    stdout: """
+      ROOM  EXTRACTED  PRINTED  CARDS  CHECK
+      DOGS          {animals}        {animals}      {cards}  ok
+
+      {animals} animals, {cards} cards. Nothing needs review.
+
+      """,
+  }
+}
+
+test "a line with the marked holds' stars is a hold, and so is one with HLD" with scenarios {
+  sheet = """
+    page        1 |ELM SHELTER     PAGE 1
+    page        2 |ID     NAME   STATUS
+    room        3 |ROOM: DOGS
+    animal      4 |A1001  REX    AVAILABLE
+    note        5 |    Likes long walks.
+    hold        6 |    ** BITE CASE **
+    animal      7 |A1002  LUNA   AVAILABLE
+    hold        8 |    ** OWNER COMING **
+    subtotal    9 | SUBTOTAL FOR DOGS: 2
+    """
+
+  report = """
+    ELM SHELTER     PAGE 1
+    ID     NAME   STATUS
+    ROOM: DOGS
+    A1001  REX    AVAILABLE
+        ** BITE CASE **
+    A1002  LUNA   AVAILABLE
+        Likes long walks.
+    A1003  MAX    AVAILABLE
+        ** COURT ORDER **
+    A1004  BO     AVAILABLE
+        BITE HLD: to 01/15
+    A1005  PIP    AVAILABLE
+        - Good with cats.
+     SUBTOTAL FOR DOGS: 5
+    """
+
+  with_report(sheet, report, () => {
+    expect extract() == all_is_well(5, 2)
+    expect names_on_cards(written("cards.html")) == ["LUNA", "PIP"]
+    expect written("animals.csv").contains("MAX,AVAILABLE,,COURT ORDER **,no,on hold,")
+  })
+}
