@@ -15,12 +15,14 @@ data Format {
   rooms: List<Text> = ["ROOM: DOGS"],
   animals: List<Text> = [rex],
   notes: List<Text> = ["   shy"],
+  holds: List<Text> = ["  LEGAL: court case"],
   subtotals: List<Text> = ["COUNT: 1"],
 }
 
 fn Format.extract(self, report: [Text]) -> Inventory {
   rows = @pages.map(line => "page|{line}")
-    + ["columns|{@columns}", "hold|  LEGAL: court case"]
+    + ["columns|{@columns}"]
+    + @holds.map(line => "hold|{line}")
     + @rooms.map(line => "room|{line}")
     + @animals.map(line => "animal|{line}")
     + @notes.map(line => "note|{line}")
@@ -378,4 +380,46 @@ test "a note reads the same wherever it's wrapped" (words: List<(NoteWord, Bool)
 test "a heading that ends in (CON'T) keeps an animal with its hold" {
   found = Format {}.extract(["ROOM: A", rex, "\u{c}ROOM: A (CON'T)", "  LEGAL: bite", "COUNT: 1"])
   expect found.sections[0].listings[0].animal.holds == ["LEGAL: bite"]
+}
+
+// What a note or a hold may begin with. A run of one sign counts as that sign.
+table Opening | text: Str | sign: Str {
+  word        | ""        | ""
+  star        | "*"       | "*"
+  stars       | "** "     | "*"
+  bangs       | "!! "     | "!"
+  dash        | "- "      | "-"
+  bracket     | "["       | "["
+}
+
+test "whatever its words, a line is a hold just if only marked holds begin with its sign" (
+  of_holds: List<Opening>,
+  of_notes: List<Opening>,
+) {
+  format = Format {
+    holds: of_holds.map(opening => "   {opening.text}BITE CASE"),
+    notes: ["   shy"] + of_notes.map(opening => "   {opening.text}likes cats"),
+  }
+
+  line = each(Opening.all)
+  is_hold = not line.sign.is_empty()
+    and of_holds.any(opening => opening.sign == line.sign)
+    and not of_notes.any(opening => opening.sign == line.sign)
+  animals: List<Text> = ["{rex}\n   {line.text}COURT ORDER", "{tom}\n   Sweet {line.text}boy"]
+  expect format.cards_for(animals) == if is_hold { ["TOM"] } else { ["REX", "TOM"] }
+}
+
+test "a word for a hold counts in a title, a cell, a note and a room's name alike" {
+  word = each("HOLD", "Holds", "HLD", "Hld.", "QUARANTINE", "UNAVAILABLE")
+  (title, room, entry) = each(
+    ("VET {word}", "A", "{rex}  Y"),
+    ("REMARKS", "A", "{rex}  VET {word}"),
+    ("REMARKS", "A", "{rex}\n   VET {word} to 01/15"),
+    ("REMARKS", "A", "   VET {word} to 01/15\n{rex}"),
+    ("REMARKS", "VET {word}", "{rex}"),
+  )
+
+  format = Format { columns: "ID    NAME  STATUS     {title}" }
+  found = format.extract(["ROOM: {room}", entry, "COUNT: 1", "ROOM: B", tom, "COUNT: 1"])
+  expect carded(found) == ["TOM"]
 }
