@@ -61,12 +61,14 @@
 - The table lists every animal, and says why each one that has no card has none.
 - The sound entries of a flagged room get cards, unless it has more animals than its subtotal.
 - A hold is a line like one marked `hold`, anything but a blank, dashes, N, NO or NONE in a column
-  whose title has a hold phrase or HLD, or a hold phrase in a note, the details or the room's name.
-  src/policy.stet lists the phrases.
+  whose title has a hold phrase, or a hold phrase in a note, the details or the room's name.
+  src/policy.stet lists the phrases, and HLD is one of them.
+- A line that would be a note is a hold if it begins with the same sign as a marked hold, and no marked
+  note does. A sign is anything but a letter or a digit, and "*" and "**" are the same one.
 - If no marked animal has anything under a title's hold phrase, the title takes in the words one space
   away under which one has a blank or a "no", as in "ON HOLD". `learn` shows the columns.
 - If no row is marked `columns`, marks are refused if the marked row just before or just after the
-  column names is a `page` row with a usual hold phrase, HLD or HELD. The message gives that row's
+  column names is a `page` row with a usual hold phrase or HELD. The message gives that row's
   line. If the names are marked on several pages, this goes for each.
 - Phrases err on the safe side, so "likes to hold toys" and "no holds" withhold a card. A hold
   counts for as long as it's printed, whatever date it gives.

@@ -50,8 +50,9 @@ An unclassified line has a `?`. If it's a good line, copy its row into your mark
 
 An animal gets a card if its status is "available", "avail", "adoptable" or "available for
 adoption", it has no hold, and nothing about its entry is in doubt. A hold with no animal above it
-withholds every card of its room. Add your shelter's own words to `extract` with `--available READY`
-or `--hold "court case"`. [NOTES.md](NOTES.md) has the details.
+withholds every card of its room. If a marked hold begins with a sign such as `*`, and no marked note
+does, any note that begins with it is a hold too. Add your shelter's own words to `extract` with
+`--available READY` or `--hold "court case"`. [NOTES.md](NOTES.md) has the details.
 
 ## Each day
 
@@ -187,10 +188,10 @@ cards. No report from the real shelter system has been tried.
 - That two numbers joined by OF aren't a page's. They only count if the marks have no other page number,
   but then the first two in every page line do. So "COPY 1 OF 2" can make a sound report need review,
   and ahead of the page's own numbers on the same line, it hides them.
-- A column of holds titled on two lines, unless a usual hold phrase, HLD or HELD is on the marked
+- A column of holds titled on two lines, unless a usual hold phrase or HELD is on the marked
   `page` row just before or after the column names. Those marks are refused until you type a `columns`
   row. The check misses NOT over AVAILABLE, a phrase from `--hold`, and a title with another marked
-  row in between. A `columns` row is trusted, so its title needs a hold phrase or HLD: HELD UNTIL
+  row in between. A `columns` row is trusted, so its title needs a hold phrase: HELD UNTIL
   will do, but HELD BY won't.
 - Whom a hold with no animal above it is for. It counts against one room: the one that it's in, or
   else the last above it, passing over the empty "(no heading)" room of a misnamed subtotal. So a

@@ -39,7 +39,7 @@ pub spec fn is_read_from(animal: Animal, entry: Entry) -> Bool {
 // Any column of holds says no, and no other cell has a hold phrase.
 spec fn has_no_hold_cell(cells: [Text], columns: [Column], policy: Policy) -> Bool {
   columns.size <= cells.size and every at, column in columns {
-    if policy.is_hold_title(column.name) {
+    if policy.mentions_hold(column.name) {
       says_no(cells[at])
     } else {
       not policy.mentions_hold(cells[at])
@@ -119,7 +119,7 @@ fn holds_in_cells(cells: [Text], columns: [Column], policy: Policy) -> List<Text
   var holds = List<Text>()
   for at, column in columns {
     cell = cells[at]
-    is_hold = if policy.is_hold_title(column.name) {
+    is_hold = if policy.mentions_hold(column.name) {
       not says_no(cell)
     } else {
       policy.mentions_hold(cell)

@@ -110,7 +110,7 @@ fn check_for_split_title(samples: [Sample], names: Sample) {
 
 // "HELD" is no hold phrase by itself, but the rest of one may be on the other line.
 fn may_title_holds(line: Str) -> Bool {
-  Policy().is_hold_title(line) or plain_words(line).has("HELD")
+  Policy().mentions_hold(line) or plain_words(line).has("HELD")
 }
 
 // A line such as "---- ------ ---" shows each column's full width.
@@ -147,8 +147,8 @@ fn hold_phrase_size(words: [Word]) -> Int? {
   usual = Policy()
   for size in 1..=words.size {
     if size > 1 and not words[size - 2].adjoins(words[size - 1]) { return none }
-    if usual.is_hold_title(text_of(words[..size])) {
-      return if usual.is_hold_title(text_of(words[1..size])) { none } else { size }
+    if usual.mentions_hold(text_of(words[..size])) {
+      return if usual.mentions_hold(text_of(words[1..size])) { none } else { size }
     }
   }
 

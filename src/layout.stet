@@ -22,6 +22,7 @@ pub type Ending =
 
 pub type Layout {
   patterns: List<Pattern>,
+  hold_signs: Set<Char>,  // A line that would be a note is a hold if it begins with one.
   marked_indents: Set<(Kind, Int)>,
   pub readonly columns: List<Column>,
   pub readonly numbering: Numbering,
@@ -39,6 +40,7 @@ pub fn Layout.learn(samples: [Sample]) -> Layout {
 
   var layout = Layout {
     patterns: patterns.learn(samples),
+    hold_signs: patterns.hold_signs(samples),
     marked_indents: Set.of(
       samples.map(sample => (sample.kind.classified_as(), printout.indent(sample.text)))
     ),
@@ -131,6 +133,8 @@ fn Layout.read_as(self, pattern: Pattern, text: Str) -> Content? {
       name = values.room_name(text, pattern.wording)
       if name.is_empty() { none } else { :room(RoomName(name)) }
     }
+    :note if wording.first_sign(text) is some(sign) and @hold_signs.has(sign) =>
+      :hold(values.remark(text, :around([:sign(sign)], [])))
     :note => :note(values.remark(text, pattern.wording))
     :hold => :hold(values.remark(text, pattern.wording))
     :subtotal => :subtotal(try subtotals.read(text, pattern.wording, @subtotal_frames))

@@ -24,6 +24,16 @@ pub fn learn(samples: [Sample]) -> List<Pattern> {
   patterns
 }
 
+// The signs that begin a marked hold and no marked note.
+pub fn hold_signs(samples: [Sample]) -> Set<Char> {
+  first_signs(samples, :hold).difference(first_signs(samples, :note))
+}
+
+fn first_signs(samples: [Sample], kind: Kind) -> Set<Char> {
+  marked = samples.filter(sample => sample.kind == kind)
+  Set.of(marked.filter_map(sample => wording.first_sign(sample.text)))
+}
+
 fn absorb(edit patterns: List<Pattern>, take new: Pattern) {
   for edit known in patterns {
     if known.merged_with(new) is some(merged) {

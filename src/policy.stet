@@ -5,7 +5,7 @@ const usual_statuses: List<Text> = ["available", "avail", "adoptable", "availabl
 
 // "Held" alone isn't here, because so many animals like to be.
 const usual_hold_phrases: List<Text> = [
-  "hold", "holds", "held for", "held until", "held pending", "quarantine", "quarantined",
+  "hold", "holds", "hld", "held for", "held until", "held pending", "quarantine", "quarantined",
   "not available", "not avail", "unavailable", "not adoptable", "not for adoption", "do not adopt",
   "adoption pending", "pending adoption", "reserved for",
 ]
@@ -33,10 +33,6 @@ pub fn Policy.mentions_hold(self, text: Str) -> Bool {
   false
 }
 
-pub fn Policy.is_hold_title(self, title: Str) -> Bool {
-  @mentions_hold(title) or plain_words(title).has("HLD")
-}
-
 pub fn says_no(cell: Str) -> Bool {
   cell.trim_chars("-").upper_ascii() is "" | "N" | "NO" | "NONE"
 }
@@ -48,4 +44,4 @@ expect Policy(["ready"]).means_available("READY")
 expect Policy().mentions_hold(each("**HOLD**", "stray-hold", "Not  available yet"))
 expect not Policy().mentions_hold(each("", "quiet household", "likes to be held", "court case"))
 expect Policy([], ["Court case"]).mentions_hold("a court case")
-expect Policy([], ["bite"]).is_hold_title(each("Bite?", "HLD", "ON HOLD"))
+expect Policy([], ["bite"]).mentions_hold(each("Bite?", "HLD", "ON HOLD"))

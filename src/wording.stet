@@ -65,6 +65,12 @@ pub fn Token.to_int(self) -> Int? { @text.replace(",", "").to_int() }
 
 pub fn symbols(line: Str) -> List<Symbol> { tokens(line).map(token => token.symbol) }
 
+// The sign that the line begins with, if it doesn't begin with a word or a number.
+pub fn first_sign(line: Str) -> Char? {
+  (first, _) = try line.trim_start().decode_char(0)
+  if run_of(first) is :repeated(sign) { sign } else { none }
+}
+
 // The runs of letters and digits, in capitals.
 pub fn plain_words(text: Str) -> List<Text> {
   unicode
