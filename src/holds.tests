@@ -60,3 +60,42 @@ test "a line with the marked holds' stars is a hold, and so is one with HLD" wit
     expect written("animals.csv").contains("MAX,AVAILABLE,,COURT ORDER **,no,on hold,")
   })
 }
+
+test "a hold phrase counts when it wraps out of a cell, or onto a labeled line" with scenarios {
+  sheet = """
+    page        1 |ELM SHELTER     PAGE 1
+    page        2 |ID     NAME   STATUS     REMARKS
+    room        3 |ROOM: DOGS
+    animal      4 |A1001  REX    AVAILABLE  Likes long walks and
+    note        5 |                         squeaky toys.
+    animal      6 |A1002  LUNA   AVAILABLE  Shy.
+    note        7 |    NOTE: Likes long
+    note        8 |    NOTE (CONT): walks.
+    subtotal    9 | SUBTOTAL FOR DOGS: 2
+    """
+
+  report = """
+    ELM SHELTER     PAGE 1
+    ID     NAME   STATUS     REMARKS
+    ROOM: DOGS
+    A1001  REX    AVAILABLE  On a diet. Do not
+                             feed treats.
+    A1002  LUNA   AVAILABLE  Bit a child. Do not
+                             adopt.
+    A1003  MAX    AVAILABLE  Shy.
+        NOTE: Bit a child. Do not
+    ELM SHELTER     PAGE 2
+    ID     NAME   STATUS     REMARKS
+    ROOM: DOGS (CONTINUED)
+        NOTE (CONT): adopt.
+    A1004  BO     AVAILABLE  Friendly.
+     SUBTOTAL FOR DOGS: 4
+    """
+
+  with_report(sheet, report, () => {
+    expect extract() == all_is_well(4, 2)
+    expect names_on_cards(written("cards.html")) == ["REX", "BO"]
+    expect written("animals.csv").contains(",REMARKS: Bit a child. Do not adopt.,no,on hold,")
+    expect written("animals.csv").contains(",Note: Bit a child. Do not NOTE (CONT): adopt.,no,")
+  })
+}
