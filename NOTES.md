@@ -15,7 +15,7 @@
 1. A page break never separates an animal from its notes or its hold.
 2. Each room's extracted count equals its printed subtotal, or the room is flagged.
 3. An entry that contains an unclassified line never gets an available card.
-4. An animal with a hold never gets an available card.
+4. An animal with a hold never gets an available card, wherever its hold wraps.
 5. No animal is lost or invented: each animal line makes one entry, in the room it's printed under.
 6. A line that fits no marked sample is reported, and never guessed at or dropped.
 7. No animal gets a card while a hold that belongs to no animal counts against its room.
@@ -65,6 +65,11 @@
   src/policy.stet lists the phrases, and HLD is one of them.
 - A line that would be a note is a hold if it begins with the same sign as a marked hold, and no marked
   note does. A sign is anything but a letter or a digit, and "*" and "**" are the same one.
+- A hold phrase counts when it wraps, even in the middle of a word: from any cell onto the animal's
+  first note line, or from one note line onto the next. If several cells wrap onto that first line, it
+  may go on after any run of three spaces.
+- A label at the start of a note line doesn't break a phrase. That's up to three words or numbers before
+  a colon, as in "NOTE (CONT):", or any number of them if one is a word such as CONT or CONTINUED.
 - If no marked animal has anything under a title's hold phrase, the title takes in the words one space
   away under which one has a blank or a "no", as in "ON HOLD". `learn` shows the columns.
 - If no row is marked `columns`, marks are refused if the marked row just before or just after the

@@ -160,6 +160,7 @@ id is matched by all its details, so if any of them changes, it counts as one th
 - Reading a room's name from a heading or a subtotal, and setting aside its case and punctuation.
 - Finding the columns of names, ids, kennels, statuses and holds, reading a status or a "no", and
   matching hold phrases. Refusing marks in which a column of holds may be titled on two lines.
+- Finding a hold phrase that wraps out of a cell, past a label or in the middle of a word.
 - Withholding a room's cards for a note that has a hold phrase and no animal above it.
 - Whether a line under a hold is shown as part of the hold or as a note.
 - Noticing lost pages, a missing closing line and animals that are listed twice, and withholding
@@ -193,6 +194,7 @@ cards. No report from the real shelter system has been tried.
   row. The check misses NOT over AVAILABLE, a phrase from `--hold`, and a title with another marked
   row in between. A `columns` row is trusted, so its title needs a hold phrase: HELD UNTIL
   will do, but HELD BY won't.
+- A hold phrase that's interrupted by other words, such as a "(CONT)" with no colon after it.
 - Whom a hold with no animal above it is for. It counts against one room: the one that it's in, or
   else the last above it, passing over the empty "(no heading)" room of a misnamed subtotal. So a
   hold that's meant for the room below it, or for the whole shelter, is reported, but those animals get

@@ -5,6 +5,7 @@ import ./policy { Policy, says_no }
 import ./printout
 import ./rooms { Entry }
 import ./values
+import ./wraps
 
 pub data Animal { room: Text?, cells: List<Text>, notes: Text, holds: List<Text> }
 
@@ -68,6 +69,10 @@ pub fn Animal.read(entry: Entry, room: Text?, columns: [Column], policy: Policy)
   notes = note_lines.join(" ")
   var holds =
     hold_lines + holds_in_cells(cells, columns, policy) + holds_in_notes(notes, note_lines, policy)
+  if holds.is_empty() and wrapped_from_cell(entry, note_lines, columns, policy) is some(hold) {
+    holds.push(hold)
+  }
+
   if room is some(name) and policy.mentions_hold(name) { holds.push("Room: {name}") }
 
   proof joined_has_each(note_lines, " ")
@@ -135,6 +140,19 @@ fn holds_in_cells(cells: [Text], columns: [Column], policy: Policy) -> List<Text
   holds
 }
 
+// Any cell may go on in the first note line, and a phrase may begin in the cell before it.
+fn wrapped_from_cell(entry: Entry, notes: [Text], columns: [Column], policy: Policy) -> Text? {
+  first = try entry.lines.first_where(line => line.content is :note(text) and not text.is_empty())
+  cells = entry.cells()
+  for at, column in columns {
+    if wraps.has_hold_from(cells[..at + 1].join(" "), notes, first.printed.text, policy) {
+      return "{column.name}: {cells[at]} {notes.join(" ")}"
+    }
+  }
+
+  none
+}
+
 // `notes` is the lines, joined.
 fn holds_in_notes(notes: Str, lines: [Text], policy: Policy) -> List<Text> {
   claim if result.is_empty() { not policy.mentions_hold(notes) }
@@ -144,8 +162,8 @@ fn holds_in_notes(notes: Str, lines: [Text], policy: Policy) -> List<Text> {
     if policy.mentions_hold(sentence) { holds.push("Note: {sentence}") }
   }
 
-  // A phrase may span a full stop, and a printer may wrap a line in the middle of a word.
-  if holds.is_empty() and (policy.mentions_hold(notes) or splits_hold_word(lines, policy)) {
+  // A phrase may span a full stop, or be wrapped past a label or in the middle of a word.
+  if holds.is_empty() and (policy.mentions_hold(notes) or wraps.has_hold(lines, policy)) {
     holds.push("Note: {notes}")
   }
 
@@ -156,14 +174,6 @@ fn holds_in_notes(notes: Str, lines: [Text], policy: Policy) -> List<Text> {
 pub fn notes_mention_hold(lines: [Line], policy: Policy) -> Bool {
   (note_lines, _) = remarks(lines)
   not holds_in_notes(note_lines.join(" "), note_lines, policy).is_empty()
-}
-
-fn splits_hold_word(lines: [Text], policy: Policy) -> Bool {
-  for at in 1..lines.size {
-    if policy.mentions_hold("{lines[at - 1].trim_suffix("-")}{lines[at]}") { return true }
-  }
-
-  false
 }
 
 pub proof fn joined_has_each(parts: [Text], separator: Str) {

@@ -2,10 +2,7 @@
 import unicode
 import ./marks { Kind, Sample }
 import ./printout
-import ./wording { Symbol, Wording }
-
-// A colon that comes later than this is part of a sentence, and doesn't end a label.
-const max_label_words = 3
+import ./wording { Symbol, Wording, label_size }
 
 pub data Pattern {
   kind: Kind,
@@ -60,13 +57,6 @@ fn Pattern.of(sample: Sample) -> Pattern {
     indent: printout.indent(sample.text),
     wide_gaps: wide_gaps(sample.text),
   }
-}
-
-// How many symbols there are in a label such as "** MEDICAL HOLD:", if the line begins with one.
-fn label_size(line: [Symbol]) -> Int? {
-  colon = try line.find(:sign(':'))
-  words = line[..colon].count(symbol => symbol is not :sign(_))
-  if words <= max_label_words { colon + 1 } else { none }
 }
 
 // Runs of three or more spaces, which a row of columns has and a sentence seldom does.

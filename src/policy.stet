@@ -1,4 +1,5 @@
 // The shelter's words for "available" and for "on hold". Case and punctuation don't count.
+import unicode
 import ./wording { plain_words }
 
 const usual_statuses: List<Text> = ["available", "avail", "adoptable", "available for adoption"]
@@ -33,6 +34,31 @@ pub fn Policy.mentions_hold(self, text: Str) -> Bool {
   false
 }
 
+// Each end of the text that may be the start of a hold phrase, ready to have the next line added.
+// It comes with a space after it, and also without one if its last word may be cut in two.
+pub fn Policy.begun_holds(self, text: Str) -> List<Text> {
+  words = plain_words(text)
+  var endings = List<Text>()
+  for at in 0..words.size {
+    if not @hold_phrases.any(phrase => is_start_of(phrase, words[at..])) { continue }
+    ending = words[at..].join(" ")
+    endings.push("{ending} ")
+    if unicode.upper(text.trim_suffix("-")).ends_with(words[words.size - 1]) {
+      endings.push(ending)
+    }
+  }
+
+  endings
+}
+
+// The last word may be only the start of the phrase's.
+fn is_start_of(phrase: [Text], words: [Text]) -> Bool {
+  last = words.size - 1
+  0 <= last < phrase.size
+    and words[..last] == phrase[..last]
+    and phrase[last].starts_with(words[last])
+}
+
 pub fn says_no(cell: Str) -> Bool {
   cell.trim_chars("-").upper_ascii() is "" | "N" | "NO" | "NONE"
 }
@@ -45,3 +71,8 @@ expect Policy().mentions_hold(each("**HOLD**", "stray-hold", "Not  available yet
 expect not Policy().mentions_hold(each("", "quiet household", "likes to be held", "court case"))
 expect Policy([], ["Court case"]).mentions_hold("a court case")
 expect Policy([], ["bite"]).mentions_hold(each("Bite?", "HLD", "ON HOLD"))
+
+expect Policy().begun_holds("Bit. Do not") == ["DO NOT ", "DO NOT", "NOT ", "NOT"]
+expect Policy().begun_holds("In quaran-") == ["QUARAN ", "QUARAN"]
+expect Policy().begun_holds("Ward H.") == ["H "]
+expect Policy().begun_holds(each("", "Do not feed", "knot")).is_empty()

@@ -62,6 +62,14 @@ pub fn after_note_label(line: Str) -> Str? {
   if note_labels.has(label.trim_chars(decoration).upper_ascii()) { rest } else { none }
 }
 
+// What follows any label. One such as "Note (continued from page 1):" may be of any length.
+pub fn after_label(line: Str) -> Str? {
+  (label, some(rest)) = line.cut(':') else return none
+  is_label = wording.label_size(wording.symbols(line)) is not none
+    or wording.plain_words(label).any(word => continuation_marks.has(word))
+  if is_label { rest.trim() } else { none }
+}
+
 pub fn count(line: Str) -> Int? {
   tokens = wording.tokens(line)
   tokens[try find_count(tokens)].to_int()

@@ -15,6 +15,9 @@ const calendar_names = """
   """
 const calendar_words: Set<Text> = Set.of(calendar_names.words().map(word => "{word}"))
 
+// A colon that comes later than this is part of a sentence, and doesn't end a label.
+const max_label_words = 3
+
 type Run = letters | digits | repeated(Char)
 
 fn run_of(char: Char) -> Run {
@@ -69,6 +72,13 @@ pub fn symbols(line: Str) -> List<Symbol> { tokens(line).map(token => token.symb
 pub fn first_sign(line: Str) -> Char? {
   (first, _) = try line.trim_start().decode_char(0)
   if run_of(first) is :repeated(sign) { sign } else { none }
+}
+
+// How many symbols there are in a label such as "** MEDICAL HOLD:", if the line begins with one.
+pub fn label_size(line: [Symbol]) -> Int? {
+  colon = try line.find(:sign(':'))
+  words = line[..colon].count(symbol => symbol is not :sign(_))
+  if words <= max_label_words { colon + 1 } else { none }
 }
 
 // The runs of letters and digits, in capitals.
