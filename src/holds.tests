@@ -99,3 +99,54 @@ test "a hold phrase counts when it wraps out of a cell, or onto a labeled line" 
     expect written("animals.csv").contains(",Note: Bit a child. Do not NOTE (CONT): adopt.,no,")
   })
 }
+
+const aged_marks = """
+  page        1 |ELM SHELTER     PAGE 1
+  page        2 |ID     NAME        AGE  HOLD  STATUS
+  room        3 |ROOM: DOGS
+  animal      4 |A1001  REX         3Y   N     AVAILABLE
+  animal      5 |A1002  LUNA        3Y   Y     AVAILABLE
+  subtotal    6 | SUBTOTAL FOR DOGS: 2
+  """
+
+const zoe = "A1003  ZOË        2Y   Y     AVAILABLE"
+
+const report_with_zoe = """
+  ELM SHELTER     PAGE 1
+  ID     NAME        AGE  HOLD  STATUS
+  ROOM: DOGS
+  A1001  REX         3Y   N     AVAILABLE
+  A1002  LUNA        3Y   Y     AVAILABLE
+  {zoe}
+  A1004  LITTLE BIT  1Y   N     AVAILABLE
+   SUBTOTAL FOR DOGS: 4
+  """
+
+test "a line whose Y is one place to the left of HOLD is reported" with scenarios {
+  with_report(aged_marks, report_with_zoe, () => {
+    expect extract() == CommandResult {
+      exit_code: 1,
+      stdout: """
+        ROOM  EXTRACTED  PRINTED  CARDS  CHECK
+        DOGS          3        4      2  FLAGGED
+
+        Line 6 fits none of the samples:
+          |{zoe}
+
+        No card for LUNA (line 5): on hold; its entry has an unclassified line.
+
+        3 animals, 2 cards. The report needs review.
+
+        """,
+    }
+
+    expect names_on_cards(written("cards.html")) == ["REX", "LITTLE BIT"]
+  })
+}
+
+test "once that line is marked, its Y is a hold" with scenarios {
+  with_report("{aged_marks}\nanimal|{zoe}", report_with_zoe, () => {
+    expect extract() == all_is_well(4, 2)
+    expect written("animals.csv").contains("ZOË,2Y,Y,AVAILABLE,,HOLD: Y,no,on hold,")
+  })
+}
