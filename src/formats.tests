@@ -480,7 +480,7 @@ test "wherever a phrase is wrapped, it withholds a card just if it's a hold" (cu
     ("Do not adopt", true),
     ("not for adoption", true),
     ("QUARANTINE", true),
-    ("Do not feed, adopt", false),
+    ("Do not nip, adopt", false),
     ("not for adopting", false),
   )
 
