@@ -510,3 +510,32 @@ test "words that only meet across another line or another animal are no hold" {
 
   expect two_remarks.cards_for([entry, "{tom}\n   adopt me"]) == ["REX", "TOM"]
 }
+
+test "a word between two columns goes on the cell before, or else its line is reported" {
+  // AGE ends at 15, and the word lies wholly between there and HOLD.
+  hold_start = 15 + each(2..=6)
+  (age, parting, word) = (each("", "3Y", "10Y", "1 YR"), each(" ", "|"), each("Y", "NO"))
+  start = each(15..=hold_start - word.size)
+  before = "A100  REX   {age}{parting}"
+  if before.size > start { return }
+
+  line = (before.pad_end(start) + word).pad_end(hold_start + 6) + "AVAILABLE"
+  format = Format {
+    columns: "ID    NAME  AGE".pad_end(hold_start) + "HOLD  STATUS",
+    animals: ["A200  TOM   3Y".pad_end(hold_start) + "N     AVAILABLE"],
+    notes: [each("   shy", "shy   at   first   but   sweet")],  // The second takes in any prose.
+  }
+
+  found = format.extract(["ROOM: A", line, "COUNT: 1"])
+  is_one_space_on = not age.is_empty() and parting == " " and before.size == start
+  if is_one_space_on and start + word.size < hold_start {
+    expect found.sections[0].listings[0].animal.cells
+      == ["A100", "REX", "{age} {word}", "", "AVAILABLE"]
+  } else {
+    expect found.problems.map(problem => (problem.line, problem.fault))
+      == [(2, :unclassified(:no_fit))]
+  }
+
+  marked = Format { ..format, animals: format.animals + [line] }
+  expect not marked.extract(["ROOM: A", line, "COUNT: 1"]).needs_review()
+}
