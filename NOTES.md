@@ -38,6 +38,11 @@
 - An animal's details are one line of fixed-width columns, with its notes and holds on the lines below.
   The line has to keep to the columns and fill at least half of them. Its ids and dates have to be
   shaped like a sample's.
+- A word between two columns, under neither, continues the cell before only if exactly one space parts
+  it from that cell's last word, and it doesn't touch the next column. Otherwise the line fits none of
+  the samples, even where it could pass for a note. Marking it widens a column to take the word in: the
+  next one if the word touches only that, and otherwise the one before, which joins the two if it
+  touches both.
 - A heading that repeats the open room's name, with or without "(continued)", continues that room.
   Case, spacing and punctuation other than a plus don't count. After the room's subtotal, it starts
   a new one. A heading with other words is another room's, even if it says "(continued)".

@@ -46,7 +46,9 @@ To see what was learned, and what each line was taken for:
     tmp/kennel learn examples/marks.txt
     tmp/kennel classify examples/report.txt --marks examples/marks.txt
 
-An unclassified line has a `?`. If it's a good line, copy its row into your marks and mark it.
+An unclassified line has a `?`. If it's a good line, copy its row into your marks and mark it. An
+animal's line is unclassified if a word has strayed between two columns, as when an accented name
+prints a space short. After you mark it, check in the table that its cells are in the right columns.
 
 An animal gets a card if its status is "available", "avail", "adoptable" or "available for
 adoption", it has no hold, and nothing about its entry is in doubt. A hold with no animal above it
@@ -194,6 +196,8 @@ cards. No report from the real shelter system has been tried.
   row. The check misses NOT over AVAILABLE, a phrase from `--hold`, and a title with another marked
   row in between. A `columns` row is trusted, so its title needs a hold phrase: HELD UNTIL
   will do, but HELD BY won't.
+- A word that lands under the wrong column, or one space after the cell before. It may go unnoticed, and
+  be read as part of that cell. If it's the Y of a hold, the animal may get a card.
 - A hold phrase that's interrupted by other words, such as a "(CONT)" with no colon after it.
 - Whom a hold with no animal above it is for. It counts against one room: the one that it's in, or
   else the last above it, passing over the empty "(no heading)" room of a misnamed subtotal. So a

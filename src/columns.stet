@@ -229,6 +229,21 @@ pub fn read_animal(columns: [Column], line: Str) -> List<Text>? {
   if row.count(cell => not cell.is_empty()) * 2 >= row.size { row } else { none }
 }
 
+// Whether a word lies between two columns, and may belong to either. One that comes a single space
+// after a cell, and is clear of the next column, is the rest of that cell.
+pub fn has_stray_word(columns: [Column], line: Str) -> Bool {
+  chars = line.char_list()
+  words = words_of(line)
+  for at, word in words {
+    next = columns.find_where(column => word.end <= column.start) else break
+    if next == 0 or columns[next - 1].overlaps(word) { continue }
+    continues_cell = at > 0 and words[at - 1].adjoins(word) and chars[word.start - 1] == ' '
+    if not continues_cell or word.end == columns[next].start { return true }
+  }
+
+  false
+}
+
 pub fn Column.describe(self) -> List<Text> {
   shapes = if @shapes.is_empty() { "" } else { ", shaped like {@shapes.join(" or ")}" }
   ["animal", "columns {@start + 1}-{@end}", "{@name}{shapes}"]

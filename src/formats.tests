@@ -114,7 +114,12 @@ test "a column beside HOLD stays its own, if it's always filled or a hold is mar
 test "NOT AVAILABLE gets no card when it's right-aligned, and wider than the marked statuses" {
   available = "A200  TOM        AVAILABLE"
   format = Format { columns: "ID    NAME          STATUS", animals: [available] }
-  expect format.cards_for(["A100  REX    NOT {each("AVAILABLE", "AVAIL.")}", available]) == ["TOM"]
+  refusal = "NOT {each("AVAILABLE", "AVAIL.")}"
+  expect format.cards_for(["A100  ROCKET {refusal}", available]) == ["TOM"]
+
+  // After a shorter name, the NOT belongs to neither column.
+  found = format.extract(["ROOM: A", "A100  REX    {refusal}", available, "COUNT: 2"])
+  expect carded(found) == ["TOM"] and found.problems.map(problem => problem.line) == [2]
 }
 
 test "an adopted animal gets no card on a day when none is available" {

@@ -117,8 +117,11 @@ fn Layout.best_reading(self, text: Str) -> Content {
 
   // Columns say more about a line than an indent does, but no more than fixed words do.
   if not is_heading and columns.read_animal(@columns, text) is some(cells) {
-    is_contested = fits.any(fit => fit.wording.word_count() > 0)
-    return if is_contested { :unclassified(:ambiguous) } else { :animal(cells) }
+    if fits.any(fit => fit.wording.word_count() > 0) { return :unclassified(:ambiguous) }
+
+    // Such a line is too like an animal's to be taken for a note or a room by its indent.
+    if columns.has_stray_word(@columns, text) { return :unclassified(:no_fit) }
+    return :animal(cells)
   }
 
   best = fits.min_by(fit => fit.indent != printout.indent(text)) else return :unclassified(:no_fit)
