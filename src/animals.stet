@@ -140,17 +140,11 @@ fn holds_in_cells(cells: [Text], columns: [Column], policy: Policy) -> List<Text
   holds
 }
 
-// Any cell may go on in the first note line, and a phrase may begin in the cell before it.
 fn wrapped_from_cell(entry: Entry, notes: [Text], columns: [Column], policy: Policy) -> Text? {
   first = try entry.lines.first_where(line => line.content is :note(text) and not text.is_empty())
   cells = entry.cells()
-  for at, column in columns {
-    if wraps.has_hold_from(cells[..at + 1].join(" "), notes, first.printed.text, policy) {
-      return "{column.name}: {cells[at]} {notes.join(" ")}"
-    }
-  }
-
-  none
+  at = try wraps.find_cell(cells, notes, first.printed.text, policy)
+  "{columns[at].name}: {cells[at]} {notes.join(" ")}"
 }
 
 // `notes` is the lines, joined.

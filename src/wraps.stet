@@ -23,13 +23,21 @@ pub fn has_hold(lines: [Text], policy: Policy) -> Bool {
   false
 }
 
-// Whether a hold phrase begins at the end of `details`, and goes on in the notes. `first_printed`
-// is their first line, which has a part for each cell if several wrap at once.
-pub fn has_hold_from(details: Str, notes: [Text], first_printed: Str, policy: Policy) -> Bool {
+// Finds a cell at whose end a hold phrase is wrapped onto the notes, though it may begin in an
+// earlier one. `first_printed` is the notes' first line, with a part for each cell that wraps.
+pub fn find_cell(cells: [Text], notes: [Text], first_printed: Str, policy: Policy) -> Int? {
   require notes.size > 0
 
-  if policy.begun_holds(details).is_empty() { return false }
-  parts = first_printed.split_text("   ").filter(part => not part.is_blank())
-  readings = [notes[0]] + parts[1..].map(part => "{part.trim()}")
-  readings.any(first => has_hold(["{details}", first] + notes[1..], policy))
+  var begun = ""
+  for at, cell in cells {
+    text = begun + cell
+    begun = policy.begun_holds(text).first() else ""
+    if begun.is_empty() { continue }
+
+    parts = first_printed.split_text("   ").filter(part => not part.is_blank())
+    readings = [notes[0]] + parts[1..].map(part => "{part.trim()}")
+    if readings.any(first => has_hold([text, first] + notes[1..], policy)) { return at }
+  }
+
+  none
 }
