@@ -150,3 +150,61 @@ test "once that line is marked, its Y is a hold" with scenarios {
     expect written("animals.csv").contains("ZOË,2Y,Y,AVAILABLE,,HOLD: Y,no,on hold,")
   })
 }
+
+const filler_marks = """
+  page        1 |ELM SHELTER     PAGE 1
+  page        2 |ID     NAME   STATUS
+  room        3 |ROOM: DOGS
+  animal      4 |A1001  REX    AVAILABLE
+  page        5 |    HOLDS: 0
+  animal      6 |A1002  LUNA   AVAILABLE
+  note        7 |    NOTE: Likes long walks.
+  subtotal    8 | SUBTOTAL FOR DOGS: 2
+  """
+
+const report_with_counts = """
+  ELM SHELTER     PAGE 1
+  ID     NAME   STATUS
+  ROOM: DOGS
+  A1001  REX    AVAILABLE
+      HOLDS: 0
+  A1002  LUNA   AVAILABLE
+      HOLDS: 1
+  A1003  MAX    AVAILABLE
+  ELM SHELTER     PAGE 2
+  ID     NAME   STATUS
+      HOLDS: 0
+  A1004  BO     AVAILABLE
+      HOLDS: 10
+   SUBTOTAL FOR DOGS: 4
+  """
+
+test "HOLDS: 1 is reported, though HOLDS: 0 is marked as filler" with scenarios {
+  with_report(filler_marks, report_with_counts, () => {
+    expect extract() == CommandResult {
+      exit_code: 1,
+      stdout: """
+        ROOM  EXTRACTED  PRINTED  CARDS  CHECK
+        DOGS          4        4      2  ok
+
+        Line 7 fits none of the samples:
+          |    HOLDS: 1
+        Line 13 fits none of the samples:
+          |    HOLDS: 10
+
+        No card for LUNA (line 6): its entry has an unclassified line.
+        No card for BO (line 12): its entry has an unclassified line.
+
+        4 animals, 2 cards. The report needs review.
+
+        """,
+    }
+  })
+}
+
+test "and it can be marked as a hold" with scenarios {
+  with_report("{filler_marks}\nhold|    HOLDS: 1", report_with_counts, () => {
+    expect extract() == all_is_well(4, 2)
+    expect names_on_cards(written("cards.html")) == ["REX", "MAX"]
+  })
+}
