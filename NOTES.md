@@ -60,6 +60,9 @@
   touches a number, as in "<2". So is a label such as "NOTE:".
 - A line marked `page` is left out of the output, so that mark also suits filler such as "HOLDS: NONE".
   If that's marked next to the column names, they have to be marked `columns`.
+- A marked `page` line whose only number is zero, such as "HOLDS: 0", stands only for lines with zero
+  there. Any other is read as if that mark weren't there, and can be marked itself. "00" is zero too,
+  but "0.0" is two numbers.
 
 ### Holds and cards
 - An animal is available if its status says so and it has no hold.

@@ -41,6 +41,9 @@ use the same marks for each day's report. [examples/marks.txt](examples/marks.tx
 | `total` | the count for the whole report, if there is one |
 | `columns` | the column names, if the wrong line was taken for them. If they take two lines, type them on one row yourself |
 
+`page` also suits filler such as `HOLDS: 0`. If its only number is zero, it doesn't stand for
+`HOLDS: 1`, so mark that as a `hold`.
+
 To see what was learned, and what each line was taken for:
 
     tmp/kennel learn examples/marks.txt
@@ -198,6 +201,8 @@ cards. No report from the real shelter system has been tried.
   will do, but HELD BY won't.
 - A word that lands under the wrong column, or one space after the cell before. It may go unnoticed, and
   be read as part of that cell. If it's the Y of a hold, the animal may get a card.
+- A count of holds on a line that's marked `page` and has other numbers too, as in "HOLDS: 0  BITES: 0".
+  That mark stands for any numbers, so "HOLDS: 1  BITES: 0" is left out with it.
 - A hold phrase that's interrupted by other words, such as a "(CONT)" with no colon after it.
 - Whom a hold with no animal above it is for. It counts against one room: the one that it's in, or
   else the last above it, passing over the empty "(no heading)" room of a misnamed subtotal. So a

@@ -23,7 +23,7 @@ pub type Ending =
 pub type Layout {
   patterns: List<Pattern>,
   hold_signs: Set<Char>,  // A line that would be a note is a hold if it begins with one.
-  marked_indents: Set<(Kind, Int)>,
+  marked_indents: Set<(Kind, Int, Bool)>,  // with whether the sample needs a zero
   pub readonly columns: List<Column>,
   pub readonly numbering: Numbering,
   pub readonly ending: Ending,
@@ -41,9 +41,9 @@ pub fn Layout.learn(samples: [Sample]) -> Layout {
   var layout = Layout {
     patterns: patterns.learn(samples),
     hold_signs: patterns.hold_signs(samples),
-    marked_indents: Set.of(
-      samples.map(sample => (sample.kind.classified_as(), printout.indent(sample.text)))
-    ),
+    marked_indents: Set.of(samples.map(sample => {
+      (sample.kind.classified_as(), printout.indent(sample.text), sample.needs_zero())
+    })),
     columns: columns.learn(samples),
     numbering: Numbering.learn(samples),
     ending: learn_ending(samples),
@@ -106,8 +106,10 @@ fn Layout.content_of(self, text: Str) -> Content {
 // sample of that kind begins there too. A centered room heading may begin anywhere, and a note
 // that's mistaken for one flags its room.
 fn Layout.may_be_remark(self, text: Str, kind: Kind) -> Bool {
+  indent = printout.indent(text)
   kind is not :note | :hold | :room
-    and not @marked_indents.has((kind, printout.indent(text)))
+    and not @marked_indents.has((kind, indent, false))
+    and not (@marked_indents.has((kind, indent, true)) and wording.has_only_zero(text))
     and patterns.fits_remark(@patterns, text)
 }
 

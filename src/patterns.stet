@@ -7,8 +7,9 @@ import ./wording { Symbol, Wording, label_size }
 pub data Pattern {
   kind: Kind,
   wording: Wording,
-  indent: Int?,    // This is none if the samples differ, as centered lines do.
-  wide_gaps: Int,  // The most that any sample had.
+  indent: Int?,      // This is none if the samples differ, as centered lines do.
+  wide_gaps: Int,    // The most that any sample had.
+  needs_zero: Bool,  // It only fits a line whose only number is zero.
 }
 
 // A kind can have several patterns, as a page has a title, column names and a footer.
@@ -56,6 +57,7 @@ fn Pattern.of(sample: Sample) -> Pattern {
     wording: learned,
     indent: printout.indent(sample.text),
     wide_gaps: wide_gaps(sample.text),
+    needs_zero: sample.needs_zero(),
   }
 }
 
@@ -66,7 +68,7 @@ fn wide_gaps(text: Str) -> Int {
 
 // Returns none if too little would be left to know the lines by.
 fn Pattern.merged_with(self, other: Pattern) -> Pattern? {
-  if @kind != other.kind { return none }
+  if @kind != other.kind or @needs_zero != other.needs_zero { return none }
   shared = @wording.shared_with(other.wording)
   has_same_indent = @indent == other.indent
   is_alike = match @kind {
@@ -84,15 +86,16 @@ fn Pattern.merged_with(self, other: Pattern) -> Pattern? {
     wording: shared,
     indent: if has_same_indent { @indent } else { none },
     wide_gaps: max(@wide_gaps, other.wide_gaps),
+    needs_zero: @needs_zero,
   }
 }
 
 // How well a line fits: 0 if it doesn't, 1 by its wording or its indent alone, and by both, 1 more
-// for each fixed symbol.
+// for each fixed symbol and for a zero that it needs.
 fn Pattern.score(self, text: Str, line: [Symbol]) -> Int {
-  if not @wording.matches(line) { return 0 }
+  if not @wording.matches(line) or @needs_zero and not wording.has_only_zero(text) { return 0 }
   is_in_place = @indent is none or @indent == printout.indent(text)
-  fixed = @wording.fixed().size
+  fixed = @wording.fixed().size + if @needs_zero { 1 } else { 0 }
   if fixed > 0 {
     return if is_in_place { 1 + fixed } else { 1 }
   }
@@ -135,5 +138,6 @@ pub fn fits_remark(patterns: [Pattern], text: Str) -> Bool {
 
 pub fn Pattern.describe(self) -> List<Text> {
   place = if @indent is some(indent) { "column {indent + 1}" } else { "any column" }
-  [@kind.name, place, @wording.describe()]
+  features = @wording.describe()
+  [@kind.name, place, if @needs_zero { features.replace("<number>", "0") } else { features }]
 }

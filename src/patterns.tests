@@ -39,3 +39,8 @@ test "an indent alone takes in only prose" {
   expect fits("note|  shy", "  (and sweet).   Purrs") == [:note]
   expect fits("note|  shy", each("   sweet", "  ~#@x!%", "  A1?3   REX   DOG")).is_empty()
 }
+
+test "a page line's zero is a fixed feature, if it's the only number" {
+  expect learned("page|HOLDS: 0\npage|PAGE 0 OF 3")
+    == ["page, column 1, HOLDS : 0", "page, column 1, PAGE <number> OF <number>"]
+}

@@ -68,6 +68,10 @@ pub fn Token.to_int(self) -> Int? { @text.replace(",", "").to_int() }
 
 pub fn symbols(line: Str) -> List<Symbol> { tokens(line).map(token => token.symbol) }
 
+pub fn has_only_zero(line: Str) -> Bool {
+  tokens(line).filter(token => token.symbol is :number) is [only] and only.to_int() == 0
+}
+
 // The sign that the line begins with, if it doesn't begin with a word or a number.
 pub fn first_sign(line: Str) -> Char? {
   (first, _) = try line.trim_start().decode_char(0)
