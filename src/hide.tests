@@ -246,3 +246,91 @@ test "animals that only a hidden column tells apart each get a card, and keep it
       == "Cards: 0 to take down, 0 to replace, 0 to put up, 3 unchanged.\n"
   })
 }
+
+const days_marks = """
+  page        1 |ELM SHELTER     PAGE 1
+  page        2 |KENNEL ID     NAME    AGE  DAYS  STATUS
+  room        3 |ROOM: DOGS
+  animal      4 |D-01   A1001  REX     3Y   12    AVAILABLE
+  animal      5 |D-02   A1002  LUNA    3Y   131   ADOPTED
+  subtotal    6 | SUBTOTAL FOR DOGS: 2
+  """
+
+// Each is an animal's AGE and DAYS.
+fn three_dogs(rex: Str, luna: Str, max: Str) -> Text {
+  """
+    ELM SHELTER     PAGE 1
+    KENNEL ID     NAME    AGE  DAYS  STATUS
+    ROOM: DOGS
+    D-01   A1001  REX     {rex.pad_end(10)} AVAILABLE
+    D-02   A1002  LUNA    {luna.pad_end(10)} AVAILABLE
+    D-03   A1003  MAX     {max.pad_end(10)} AVAILABLE
+     SUBTOTAL FOR DOGS: 3
+    """
+}
+
+fn three_dogs_with(list: Str) -> CommandResult {
+  CommandResult {
+    stdout: """
+      ROOM  EXTRACTED  PRINTED  CARDS  CHECK
+      DOGS          3        3      3  ok
+
+      CARD     WHERE      NAME  ID     WHY
+      {list}
+
+      3 animals, 3 cards. Nothing needs review.
+
+      """,
+  }
+}
+
+test "a card is replaced when a change in --hide makes it read differently" with scenarios {
+  at_elm(() => {
+    write_file("marks", days_marks)
+    write_file(
+      "mon/animals.csv",
+      """
+        Room,KENNEL,ID,NAME,AGE,DAYS,STATUS,Notes,Holds,Available,Why not,Room flagged,Report line
+        DOGS,D-01,A1001,REX,3Y,12,AVAILABLE,,,yes,,no,4
+        DOGS,D-02,A1002,LUNA,8M,9,AVAILABLE,,,yes,,no,5
+        DOGS,D-03,A1003,MAX,,,AVAILABLE,,,yes,,no,6
+        """,
+    )
+
+    tue = three_dogs("3Y   13", "9M   10", "     1")
+    expect extract(tue, "-o tue --hide days --since mon/animals.csv") == three_dogs_with("""
+      replace  DOGS D-01  REX   A1001  changed: DAYS
+      replace  DOGS D-02  LUNA  A1002  changed: AGE, DAYS
+      Cards: 0 to take down, 2 to replace, 0 to put up, 1 unchanged.
+      """)
+
+    wed = three_dogs("3Y   13", "9M", "     2")
+    expect extract(wed, "-o wed --hide AGE --since tue/animals.csv") == three_dogs_with("""
+      replace  DOGS D-01  REX   A1001  changed: AGE, DAYS
+      replace  DOGS D-02  LUNA  A1002  changed: AGE
+      replace  DOGS D-03  MAX   A1003  changed: DAYS
+      Cards: 0 to take down, 3 to replace, 0 to put up, 0 unchanged.
+      """)
+  })
+}
+
+test "so it is when a column is no longer hidden, unless its cell is blank" with scenarios {
+  at_elm(() => {
+    write_file("marks", days_marks)
+    write_file(
+      "copy.csv",
+      """
+        Room,KENNEL,ID,NAME,AGE,DAYS (hidden),STATUS,Notes,Holds,Available,Why not,Room flagged,Report line
+        DOGS,D-01,A1001,REX,3Y,12,AVAILABLE,,,yes,,no,4
+        DOGS,D-02,A1002,LUNA,8M,9,AVAILABLE,,,yes,,no,5
+        DOGS,D-03,A1003,MAX,5Y,,AVAILABLE,,,yes,,no,6
+        """,
+    )
+
+    tue = three_dogs("3Y   12", "8M", "5Y")
+    expect extract(tue, "-o tue --since copy.csv") == three_dogs_with("""
+      replace  DOGS D-01  REX   A1001  changed: DAYS
+      Cards: 0 to take down, 1 to replace, 0 to put up, 2 unchanged.
+      """)
+  })
+}
