@@ -18,14 +18,14 @@ const sheet = """
 type Bit = Int where 0 <= it <= 1
 type Few = Int where 0 <= it <= 2
 
-data Pet { pen: Bit, id: Few, name: Bit, age: Bit, status: Few, note: Few }
+data Pet { pen: Bit, id: Few, name: Bit, age: Few, status: Few, note: Few }
 data Ward { name: Few, pets: List<Pet>, is_miscounted: Bool }
 
 fn Pet.lines(self) -> Text {
   cells = [["P-1", "P-2"][@pen], ["A100", "A200", "    "][@id], ["REX ", "    "][@name]]
   status = ["AVAILABLE", "AVAIL", "ADOPTED"][@status]
   note = ["", "       NOTE: =shy\n", "      LEGAL: court case\n"][@note]
-  "{cells.join("  ")}  {["3Y", "4Y"][@age]}   {status}\n{note}"
+  "{cells.join("  ")}  {["3Y", "4Y", "  "][@age]}   {status}\n{note}"
 }
 
 fn day(wards: [Ward], hidden: [Text] = []) -> Inventory {
@@ -204,8 +204,13 @@ fn cards_in_pens(inventory: Inventory) -> Map<Text, (Text, Text)> {
   })
 }
 
-fn follow_the_list_hiding(hidden: [Text], monday: [Ward], tuesday: [Ward]) {
-  (earlier, today) = (day(monday, hidden), day(tuesday, hidden))
+data Hiding { pen: Bool = false, age: Bool = false, status: Bool = false }
+
+fn Hiding.titles(self) -> List<Text> {
+  [("PEN", @pen), ("AGE", @age), ("STATUS", @status)].filter(it => it.1).map(it => "{it.0}")
+}
+
+fn follow_the_list_hiding(earlier: Inventory, today: Inventory) {
   (before, after) = (cards_in_pens(earlier), cards_in_pens(today))
   changes = changes_between(earlier, today)
   expect printed_cards(cards.render_new(today, changes).text())
@@ -240,20 +245,37 @@ test "with hidden columns too, staff end with today's cards, and keep those that
   tuesday: List<Ward>,
   hides_pen: Bool,
 ) {
-  follow_the_list_hiding(if hides_pen { ["AGE", "PEN"] } else { ["AGE"] }, monday, tuesday)
+  hidden = Hiding { pen: hides_pen, age: true }.titles()
+  follow_the_list_hiding(day(monday, hidden), day(tuesday, hidden))
 }
 
-test "so they do for every pair of lookalikes whose ages are hidden" {
+test "so they do whatever either run hid" (
+  monday: (List<Ward>, Hiding),
+  tuesday: (List<Ward>, Hiding),
+) {
+  earlier = day(monday.0, monday.1.titles())
+  follow_the_list_hiding(earlier, day(tuesday.0, tuesday.1.titles()))
+
+  // On most days, most of the report is the same.
+  follow_the_list_hiding(earlier, day(monday.0, tuesday.1.titles()))
+}
+
+test "so they do for every pair of lookalikes whose ages are hidden on either day" {
+  // The second's age is a year more, or blank.
+  ages = [0, each(1, 2)]
   var days = List<List<Ward>>()
   for first in 0..=3 {
     for second in 0..=3 {
       notes = [first, second]
       twins = [0, 1].filter(at => notes[at] < 3)
-      days.push(dogs(twins.map(at => Pet { ..younger, age: at, note: notes[at] })))
+      days.push(dogs(twins.map(at => Pet { ..younger, age: ages[at], note: notes[at] })))
     }
   }
 
-  for monday in days {
-    for tuesday in days { follow_the_list_hiding(["AGE"], monday, tuesday) }
+  hides_age = each((true, true), (true, false), (false, true))
+  mondays = days.map(wards => day(wards, Hiding { age: hides_age.0 }.titles()))
+  tuesdays = days.map(wards => day(wards, Hiding { age: hides_age.1 }.titles()))
+  for monday in mondays {
+    for tuesday in tuesdays { follow_the_list_hiding(monday, tuesday) }
   }
 }
