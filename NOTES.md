@@ -1,15 +1,7 @@
 # Notes
 
 ## Open questions
-- **Should a status help to tell apart animals with no id?** They're matched by all their details, so one
-  that goes from AVAILABLE to ADOPTED is taken down as "not found in the report". Going from AVAILABLE
-  to AVAIL would take its card down and put the same one up, which rule 9 forbids, so that card stays.
-- **Should a hidden column help to tell them apart?** It still does. So with DAYS hidden, a card stays
-  if it reads the same, but any other change is listed as "not found in the report" and "new". And if
-  an animal with no card today has just the details that its lookalike had, DAYS included, the
-  lookalike's card is taken down and put up again. It may be the same animal, so rule 8 comes first.
-- **Should a run notice that `--hide` has changed since the earlier table?** The table doesn't say what
-  was hidden, so the cards that are hanging are taken to hide what today's do.
+None.
 
 ## Rules that must always hold
 1. A page break never separates an animal from its notes or its hold.
@@ -20,8 +12,10 @@
 6. A line that fits no marked sample is reported, and never guessed at or dropped.
 7. No animal gets a card while a hold that belongs to no animal counts against its room.
 8. Staff who start from the earlier table's cards and follow the list of changes end with exactly
-   today's cards, each in its place. No card is left on an animal that has none today.
-9. A card that's the same, in the same place, is never listed or reprinted.
+   today's cards, each in its place, whatever either run hid. No card is left on an animal that has
+   none today.
+9. A card that reads the same, in the same place, is never listed or reprinted. Among lookalikes with no
+   id, rule 8 comes first.
 10. `--since` never changes who gets a card.
 11. No run replaces or removes its report, its marks or its earlier table.
 12. `--hide` never changes who gets a card, the room counts or what needs review.
@@ -101,7 +95,8 @@
   than its subtotals add up to. It's also every entry of a room with more animals than its subtotal.
 - A card from a flagged room says so in small print. A card with no name shows the animal's id.
 - A card shows all of the animal's notes and columns, apart from its status and any hidden column.
-  The table keeps every column.
+  The table keeps every column and every cell. A hidden column's heading ends in " (hidden)", unless
+  it's a status.
 - `--hide` means every column whose title has the same letters and digits, in any case, so "dob" hides
   "D.O.B.". A title with neither, such as "#", has to be typed as it is. Hiding a status does nothing.
 - A run is refused, and changes no file, if `--hide` names no column of the report, or if one that it
@@ -109,7 +104,10 @@
 
 ### Changes since an earlier table
 - The earlier table's rows with Available "yes" are the cards now hanging. Animals are matched as for
-  being listed twice: by id, or else by all their details.
+  being listed twice: by id, or else by all their details, statuses and hidden columns included. So one
+  with no id that goes from AVAILABLE to ADOPTED is "not found in the report".
+- The hanging cards lack just the columns whose headings in that table end in " (hidden)". A table with
+  no such heading hid nothing, even if it was written before tables recorded this.
 - A card's place is its room, and its cell in the leftmost column titled KENNEL, CAGE, RUN or PEN. The
   title's case and punctuation don't count, so "Cage #" will do, but KENNEL NO won't. Rooms are matched
   as repeated headings are, and the cells exactly. A hidden column still gives the place.
@@ -117,18 +115,21 @@
   in the report". One that has moved is taken down and put up, and counts as both.
 - A card is put up as "now available" if the earlier table lists its animal without one, or else as "new".
 - A card in the same place is replaced if it reads differently. "Changed" gives the headings that
-  differ, in the table's order, among Room, the details that are neither statuses nor hidden, Notes and
-  Room flagged. The ' that guards a formula is no change, and nor is a name that the card already had
-  as its title.
+  differ, in the table's order, among Room, the details other than statuses, Notes and Room flagged.
+  The ' that guards a formula is no change, and nor is a name that the card already had as its title.
+- A column that both runs hid is no change. One that only one of them hid is named by its plain title,
+  unless its cell was blank in the run that showed it.
 - If an animal with no id is gone from the report, and one that had no card gets the very same card in
   the same place, that card is unchanged.
 - So are the cards of lookalikes with no id, if a hidden column gives one the details that the other had
-  and both have cards, as when their DAYS go from 3 and 4 to 4 and 5.
+  and both have cards, as when their DAYS go from 3 and 4 to 4 and 5. But if the one with those details
+  has no card today, it may be the same animal, so the card is taken down and put up again.
 - Take-downs come first, as the earlier table has them and in its order. The rest follow in the report's
   order, as new-cards.html does. The list never affects the verdict or the exit code.
-- An earlier table is refused if it isn't CSV in UTF-8, if its heading isn't today's, or if the run would
-  write over it. So is one with a row of the wrong length, an Available other than yes or no, or two
-  cards for one animal. The message numbers that row as a spreadsheet does, with the heading as row 1.
+- An earlier table is refused if it isn't CSV in UTF-8, if its heading isn't today's apart from which of
+  the report's columns are hidden, or if the run would write over it. So is one with a row of the wrong
+  length, an Available other than yes or no, or two cards for one animal. The message numbers that row
+  as a spreadsheet does, with the heading as row 1.
 - Its quoting, line endings, blank lines and byte-order mark don't matter.
 
 ### Running it

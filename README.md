@@ -69,7 +69,8 @@ table of the cards that are hanging:
 
 `--hide DAYS` leaves the report's DAYS column off the cards, so that they aren't replaced as it goes up.
 Leave it out if you have no such column, or repeat it for more. Any column can be hidden but the names
-and the ids. The table keeps it, and a hidden column of kennels still gives each card's place.
+and the ids. The table keeps it, as `DAYS (hidden)`, and a hidden column of kennels still gives each
+card's place. If you change what you hide, the list replaces the cards that then read differently.
 
 The summary then says what to do:
 
@@ -95,8 +96,8 @@ The summary then says what to do:
   every card is taken down and put up as new. With the column hidden, a card that reads the same
   stays up, but one that has changed or gone on hold is still taken down as "not found in the report".
   [NOTES.md](NOTES.md) has a rare exception, for lookalikes.
-- **Hide the same columns every day.** The table doesn't say what was hidden, so the list won't replace
-  cards for a change in `--hide`. On the day that you start or change it, hang all of `cards.html`.
+- An earlier table with no "(hidden)" in its heading is taken to have hidden nothing, even if it's from
+  a version that didn't record that.
 - If the report's columns change, the earlier table is refused, so start again from `cards.html`.
   A spreadsheet that saves the table may rewrite its dates and ids, which then count as changes.
 
@@ -139,7 +140,7 @@ animal a card, or show a hidden cell, with no warning. [REVIEWS.md](REVIEWS.md) 
   the name, the statuses and the hidden columns.
 - An animal's card is the same whatever is in its hidden cells, as long as the animal is available.
 - With `--since`, a hidden cell is blanked before cards are compared, but a hidden kennel is still in
-  the card's place.
+  the card's place. Finding which columns the earlier run hid is only tested.
 
 **The list of changes**
 
@@ -173,7 +174,8 @@ id is matched by all its details, so if any of them changes, it counts as one th
 - Reading and refusing an earlier table, and working out each row's animal, its place and what its card
   shows. The list's reasons, order, layout and counts, and that `new-cards.html` has just its cards.
 - Telling apart lookalikes with no id, when a hidden column gives one the details that the other had.
-- That `--hide` changes neither the table, who gets a card, the room counts nor what needs review.
+- That `--hide` changes neither the table's cells, who gets a card, the room counts nor what needs review.
+- Recording the hidden columns in the table's heading, and reading them back.
 - That `--since` changes neither the table nor the cards, and that no input is replaced or removed.
 - The table's heading and its other columns, writing the picked details on a card, the summary with its
   verdict, the exit code, and saving the files through a crash.
@@ -181,8 +183,9 @@ id is matched by all its details, so if any of them changes, it counts as one th
 The tests print generated shelters in three styles with pages of any length from one to nine lines,
 and expect to get each shelter back. They also lose pages, cut reports short and damage them, print
 holds and notes under no animal, and vary the column titles, the subtotals' wording and the page
-numbering. They make up pairs of days, follow the list from one to the other, and compare the printed
-cards. No report from the real shelter system has been tried.
+numbering. They wrap hold phrases at any letter, and put a word at each place between two columns. They
+make up pairs of days, each with its own hidden columns, follow the list from one to the other, and
+compare the printed cards. No report from the real shelter system has been tried.
 
 ## What it can't notice
 

@@ -33,8 +33,11 @@ spec fn has_same(card: Card, animal: Text, cards: Map<Text, Card>) -> Bool {
 pub fn Changes.since(table: [u8], inventory: Inventory) -> Changes {
   var earlier = Roster.read(table, inventory)
   today = Roster.of_today(inventory)
-  if inventory.roles.hides_details() { earlier.cards = unmatch_mistaken(earlier, today) }
-  Changes.between(earlier, today, spreadsheet.heading(inventory))
+  if earlier.hides_details or today.hides_details {
+    earlier.cards = unmatch_mistaken(earlier, today)
+  }
+
+  Changes.between(earlier, today, spreadsheet.plain_heading(inventory))
 }
 
 // An animal with no id passes for its lookalike if their hidden DAYS go from 3 and 4 to 4 and 5. So
@@ -64,7 +67,7 @@ fn cards_not_in(other: Roster, roster: Roster) -> Set<Card> {
   }))
 }
 
-// `heading` is that of both tables.
+// `heading` has the plain titles of both tables.
 pub fn Changes.between(earlier: Roster, today: Roster, heading: [Text]) -> Changes {
   // No card is left on an animal that's in the report and has none today.
   claim every animal, _ in earlier.cards {

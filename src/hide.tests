@@ -74,7 +74,7 @@ fn without_detail(page: Str, title: Str) -> Text {
   parts[0] + parts[1..].map(part => part.cut_text("</div>").1 else panic("a div ends")).join("")
 }
 
-test "nothing else changes, in a sound report or one that needs review" with scenarios {
+test "nothing else changes but its heading, even in a report that needs review" with scenarios {
   at_elm(() => {
     title = each("KENNEL", "AGE", "DAYS", "HOLD", "STATUS")
     report = each(
@@ -84,7 +84,9 @@ test "nothing else changes, in a sound report or one that needs review" with sce
     )
 
     expect extract(report, "-o hidden --hide {title}") == extract(report, "-o plain")
-    expect written("hidden/animals.csv") == written("plain/animals.csv")
+    heading = if title == "STATUS" { "{title}" } else { "{title} (hidden)" }
+    (before, some(after)) = written("plain/animals.csv").cut_text(title) else panic("it's a title")
+    expect written("hidden/animals.csv") == "{before}{heading}{after}"
     expect written("hidden/cards.html") == without_detail(written("plain/cards.html"), title)
   })
 }

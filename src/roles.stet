@@ -108,7 +108,10 @@ pub fn Roles.is_shown(self, column: Int) -> Bool {
   not @statuses.has(column) and not @hidden.has(column)
 }
 
-pub fn Roles.hides_details(self) -> Bool { @hidden.any(at => not @statuses.has(at)) }
+// Hiding a status does nothing.
+pub fn Roles.hides(self, column: Int) -> Bool { @hidden.has(column) and not @statuses.has(column) }
+
+pub fn Roles.hides_details(self) -> Bool { @hidden.any(at => @hides(at)) }
 
 pub fn Roles.has_available_status(self, row: [Text], policy: Policy) -> Bool {
   @statuses.all(at => policy.means_available(row[at]))

@@ -16,10 +16,11 @@ pub data Card {
   shown: List<Text>,  // the table's row, with a blank for each cell that isn't on the card
 }
 
-// Both are keyed by an animal's identity, and are in the table's order.
+// The maps are keyed by an animal's identity, and are in the table's order.
 pub data Roster {
   cards: Map<Text, Card> = Map(),
   why_not: Map<Text, Text> = Map(),  // from the animal's first row that has no card
+  hides_details: Bool = false,       // whether the table's run left a column off its cards
 }
 
 // The message goes on from "the earlier table".
@@ -34,7 +35,7 @@ table BadRow    | message: Str {
 pub fn Roster.lists(self, animal: Str) -> Bool { @cards.has(animal) or @why_not.has(animal) }
 
 pub fn Roster.of_today(inventory: Inventory) -> Roster {
-  var roster = Roster {}
+  var roster = Roster { hides_details: inventory.roles.hides_details() }
   for row in spreadsheet.rows(inventory)[1..] {
     roster.add(row, inventory.roles) catch bad { panic("a row of today's table {bad.message}") }
   }
@@ -42,23 +43,24 @@ pub fn Roster.of_today(inventory: Inventory) -> Roster {
   roster
 }
 
-// Reads an earlier run's table. Today's columns say which cell is the id, and so on.
+// Reads an earlier run's table. Today's columns say which cell is the id, and so on, but its own
+// heading says which were left off its cards.
 pub fn Roster.read(file: [u8], today: Inventory) -> Roster {
   text = file.utf8() else fail BadTable { message: "can't be read as CSV: it isn't UTF-8" }
 
   // The reader would refuse lines that end in CR alone.
   lines = text.replace("\r\n", "\n").replace("\r", "\n")
   var reader = csv.reader(lines, ',')
-  heading = spreadsheet.heading(today)
-  if next_row(edit reader) != heading {
-    fail BadTable { message: "doesn't have today's heading, which is {heading.join(", ")}" }
-  }
+  heading = spreadsheet.plain_heading(today)
+  hidden = spreadsheet.hidden_columns(next_row(edit reader) else [], today)
+    else fail BadTable { message: "doesn't have today's heading, which is {heading.join(", ")}" }
 
-  var roster = Roster {}
+  roles = Roles { ..today.roles, hidden }
+  var roster = Roster { hides_details: roles.hides_details() }
   while next_row(edit reader) is some(row) {
     {
       if row.size != heading.size { fail BadRow.wrong_length }
-      roster.add(row, today.roles)
+      roster.add(row, roles)
     } catch bad {
       fail BadTable { message: "can't be used: row {reader.row_number} {bad.message}" }
     }

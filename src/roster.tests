@@ -69,7 +69,14 @@ fn refusal(file: [u8]) -> Text? {
 }
 
 test "a table with another heading is refused" {
-  heading = each("", "Room", "{small_heading},X", small_heading.replace("ID,NAME", "NAME,ID"))
+  heading = each(
+    "",
+    "Room",
+    "{small_heading},X",
+    small_heading.replace("ID,NAME", "NAME,ID"),
+    small_heading.replace("HOLD", each("AGE (hidden)", "HOLD (hidden) (hidden)")),
+    small_heading.replace("Notes", "Notes (hidden)"),
+  )
   expect refusal(heading)
     == "doesn't have today's heading, which is {small_heading.replace(",", ", ")}"
 }
@@ -102,4 +109,16 @@ test "a damaged table causes no panic" (changes: List<(u8, u8)>) {
   var file = copy "{small_heading}\n{rex_row}\n{rex_row.replace("100", "200")}".bytes
   for (at, byte) in changes { file[Int(at) % file.size] = byte }
   _ = refusal(file)
+}
+
+test "a table reads back with what its own run hid, whatever today's hides" {
+  title = each("BREED", "-", "(hidden)", "B (hidden)")
+  sheet = example_marks.replace("BREED     ", title.pad_end(10))
+  var monday = extracted(sheet, example_report), tuesday = extracted(sheet, example_report)
+  if each(true, false) {
+    monday.roles.hide([title, "KENNEL", "STATUS"], monday.columns)
+  }
+
+  if each(true, false) { tuesday.roles.hide([title, "AGE"], tuesday.columns) }
+  expect Roster.read(spreadsheet.render(monday), tuesday) == Roster.of_today(monday)
 }

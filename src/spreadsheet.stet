@@ -5,6 +5,9 @@ import ./availability { Listing }
 import ./inventory { Inventory }
 import ./rooms { Room }
 
+// Ends the heading of a column that the run left off its cards.
+const hidden_suffix = " (hidden)"
+
 // The row has the animal's room, details, notes and holds, and says whether it's available and
 // whether its room is flagged.
 spec fn is_row_of(row: [Text], listing: Listing, room: Room) -> Bool {
@@ -40,10 +43,34 @@ pub fn render(inventory: Inventory) -> Text {
   "\u{feff}{writer.take_text()}"
 }
 
-pub fn heading(inventory: Inventory) -> List<Text> {
+// The table's heading, if nothing is hidden.
+pub fn plain_heading(inventory: Inventory) -> List<Text> {
   var titles: List<Text> = ["Room"]
   titles += inventory.columns.map(column => column.name)
   titles + ["Notes", "Holds", "Available", "Why not", "Room flagged", "Report line"]
+}
+
+fn heading(inventory: Inventory) -> List<Text> {
+  var titles = plain_heading(inventory)
+  for at in 0..inventory.columns.size {
+    if inventory.roles.hides(at) { titles[at + 1].add(hidden_suffix) }
+  }
+
+  titles
+}
+
+// The columns that an earlier run hid, or none if its heading differs from today's in any other
+// way.
+pub fn hidden_columns(earlier_heading: [Text], today: Inventory) -> List<Int>? {
+  var titles = plain_heading(today), hidden = List<Int>()
+  for at, column in today.columns {
+    if earlier_heading.get(at + 1) == column.name + hidden_suffix {
+      titles[at + 1].add(hidden_suffix)
+      hidden.push(at)
+    }
+  }
+
+  if titles == earlier_heading { hidden } else { none }
 }
 
 pub fn rows(inventory: Inventory) -> List<List<Text>> {

@@ -31,13 +31,17 @@ sed '/RUN 1$/,/SUBTOTAL/s/AVAILABLE/ADOPTED/; s/ 3Y / 4Y /' report.txt > next.tx
   "Cards: 45 to take down, 44,955 to replace, 0 to put up, 0 unchanged." ]
 cmp next/cards.html next/new-cards.html
 
-# With the ages hidden, the same cards stay up.
-"$PROGRAM" extract next.txt --marks "$(dirname "$0")/../examples/marks.txt" --out hidden \
+# Hiding the ages replaces every card, and after that the same cards stay up.
+"$PROGRAM" extract report.txt --marks "$(dirname "$0")/../examples/marks.txt" --out ageless \
   --since today/animals.csv --hide age > summary
+[ "$(tail -n 1 ageless/card-changes.txt)" = \
+  "Cards: 0 to take down, 45,000 to replace, 0 to put up, 0 unchanged." ]
+"$PROGRAM" extract next.txt --marks "$(dirname "$0")/../examples/marks.txt" --out hidden \
+  --since ageless/animals.csv --hide age > summary
 [ "$(tail -n 1 hidden/card-changes.txt)" = \
   "Cards: 45 to take down, 0 to replace, 0 to put up, 44,955 unchanged." ]
 [ "$(grep -c '<dt>AGE</dt>' hidden/cards.html)" = 0 ]
-cmp next/animals.csv hidden/animals.csv
+sed '1s/AGE/AGE (hidden)/' next/animals.csv | cmp - hidden/animals.csv
 
 # Animals with no id may all have the same card in the same place, once their numbers are hidden.
 sed 's/ANIMAL ID/ANIMAL XX/' "$(dirname "$0")/../examples/marks.txt" > marks.txt
