@@ -34,9 +34,8 @@ pub fn Policy.mentions_hold(self, text: Str) -> Bool {
   false
 }
 
-// Each end of the text that may be the start of a hold phrase, longest first, ready to have the
-// next line added. It comes with a space after it, and then without one if its last word may be
-// cut.
+// Each end of the text that may begin a hold phrase, longest first, ready to have the next line
+// added. It comes with a space after it, and then without one if its last word may be cut in two.
 pub fn Policy.begun_holds(self, text: Str) -> List<Text> {
   words = plain_words(text)
   var endings = List<Text>()

@@ -59,8 +59,7 @@ fn heading(inventory: Inventory) -> List<Text> {
   titles
 }
 
-// The columns that an earlier run hid, or none if its heading differs from today's in any other
-// way.
+// The columns that an earlier run hid, or none if its heading is otherwise unlike today's.
 pub fn hidden_columns(earlier_heading: [Text], today: Inventory) -> List<Int>? {
   var titles = plain_heading(today), hidden = List<Int>()
   for at, column in today.columns {

@@ -2,25 +2,17 @@
 import ./policy { Policy }
 import ./values
 
-// A line's label is passed over, as in "Do not" above "NOTE (CONT): adopt". But it's also read as
-// it stands, since it may be the end of the phrase, as in "adopt: he bites".
-pub fn has_hold(lines: [Text], policy: Policy) -> Bool {
-  var begun = List<Text>()
-  for line in lines {
-    var next = List<Text>()
-    readings: List<Str> = if values.after_label(line) is some(rest) { [line, rest] } else { [line] }
-    for reading in readings {
-      next += policy.begun_holds(reading)
-      for start in begun {
-        if policy.mentions_hold(start + reading) { return true }
-        for ending in policy.begun_holds(start + reading) { next.push_unique(ending) }
-      }
-    }
+// The texts with which one line may go on from the line above.
+type Readings = List<Text>
 
-    begun = next
-  }
+// A label is passed over, as in "Do not" above "NOTE (CONT): adopt". But the line is also read as
+// it stands, since its label may be the end of the phrase, as in "adopt: he bites".
+fn readings_of(line: Str) -> Readings {
+  if values.after_label(line) is some(rest) { [line, rest] } else { [line] }
+}
 
-  false
+pub fn has_hold(notes: [Text], policy: Policy) -> Bool {
+  has_wrapped_phrase(notes.map(line => readings_of(line)), policy)
 }
 
 // Finds a cell at whose end a hold phrase is wrapped onto the notes, though it may begin in an
@@ -34,10 +26,30 @@ pub fn find_cell(cells: [Text], notes: [Text], first_printed: Str, policy: Polic
     begun = policy.begun_holds(text).first() else ""
     if begun.is_empty() { continue }
 
+    var lines: List<Readings> = [[text]]
+    lines += notes.map(line => readings_of(line))
     parts = first_printed.split_text("   ").filter(part => not part.is_blank())
-    readings = [notes[0]] + parts[1..].map(part => "{part.trim()}")
-    if readings.any(first => has_hold([text, first] + notes[1..], policy)) { return at }
+    for part in parts[1..] { lines[1].push(part.trim()) }
+    if has_wrapped_phrase(lines, policy) { return at }
   }
 
   none
+}
+
+fn has_wrapped_phrase(lines: [Readings], policy: Policy) -> Bool {
+  var begun = List<Text>()
+  for readings in lines {
+    var next = List<Text>()
+    for reading in readings {
+      for ending in policy.begun_holds(reading) { next.push_unique(ending) }
+      for start in begun {
+        if policy.mentions_hold(start + reading) { return true }
+        for ending in policy.begun_holds(start + reading) { next.push_unique(ending) }
+      }
+    }
+
+    begun = next
+  }
+
+  false
 }

@@ -59,3 +59,19 @@ done
   --since alike3/animals.csv > summary
 [ "$(cat alike4/card-changes.txt)" = \
   "Cards: 0 to take down, 0 to replace, 0 to put up, 50,000 unchanged." ]
+
+# A very long note, with a wide first line, is searched for a wrapped hold phrase in linear time.
+for case in "adopt:0 cards" "feed:1 card"; do
+  awk -v word="${case%:*}" 'BEGIN {
+    print "ROOM: RUN 1"
+    print "D-01   A000001   BISCUIT    DOG     BEAGLE MIX       N    3Y 12/02/26 AVAILABLE"
+    printf "       NOTE: Bit."
+    for (n = 1; n <= 10000; n++) printf "   No."
+    print " Do not"
+    for (n = 1; n <= 50000; n++) print "             VET:"
+    print "             " word
+    print "  SUBTOTAL FOR RUN 1: 1\nTOTAL ANIMALS IN SHELTER: 1"
+  }' > long.txt
+  "$PROGRAM" extract long.txt --marks marks.txt --out long > summary
+  [ "$(tail -n 1 summary)" = "1 animal, ${case#*:}. Nothing needs review." ]
+done
