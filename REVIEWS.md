@@ -1,5 +1,7 @@
 # Reviews
 
+Fixed since these were written: bugs 1, 3, 7 and 8, and the cards that a change in `--hide` left hanging.
+
 ## 2027-01-08, at edd851a
 
 ### What was tried
