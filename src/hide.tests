@@ -1,7 +1,7 @@
 // These tests run `extract --hide` on a simulated machine.
 import server/scenarios { CommandResult, read_file, run_command, write_file }
 import ./fixtures { names_on_cards, printed_cards }
-import ./main
+import ./rig { outputs, run_extract, run_extract_on, with_inputs, written }
 
 const elm_marks = """
   page        1 |ELM SHELTER     PAGE 1
@@ -43,21 +43,9 @@ const room_counts = """
 const verdict = "5 animals, 4 cards. Nothing needs review.\n"
 const hide_most = "--hide KENNEL --hide Hold? --hide DAYS --hide status --hide days"
 
-fn at_elm(scene: fn()) {
-  scenarios.run(main.main, autostart: false, files: [("marks", elm_marks)], scene)
-}
-
-fn extract(report: Str, options: Str) -> CommandResult {
-  write_file("report", report)
-  run_command("extract report -m marks {options}")
-}
-
-fn written(path: Str) -> Text { read_file(path) else panic("{path} wasn't written") }
-
 test "hidden columns are left off a card, with no gap" with scenarios {
-  at_elm(() => {
-    expect extract(monday, "-o mon {hide_most}")
-      == CommandResult { stdout: "{room_counts}\n{verdict}" }
+  with_inputs(elm_marks, monday, () => {
+    expect run_extract("-o mon {hide_most}") == CommandResult { stdout: "{room_counts}\n{verdict}" }
     expect printed_cards(written("mon/cards.html"))[0] == """
 
         <header><b>Available</b><span>DOGS</span></header>
@@ -75,7 +63,7 @@ fn without_detail(page: Str, title: Str) -> Text {
 }
 
 test "nothing else changes but its heading, even in a report that needs review" with scenarios {
-  at_elm(() => {
+  with_inputs(elm_marks, monday, () => {
     title = each("KENNEL", "AGE", "DAYS", "HOLD", "STATUS")
     report = each(
       monday,
@@ -83,7 +71,7 @@ test "nothing else changes but its heading, even in a report that needs review" 
       monday.replace("3Y   9   ", "HOLD HOLD").replace("30    NO    AVAILABLE", "30    NO    GONE"),
     )
 
-    expect extract(report, "-o hidden --hide {title}") == extract(report, "-o plain")
+    expect run_extract_on(report, "-o hidden --hide {title}") == run_extract_on(report, "-o plain")
     heading = if title == "STATUS" { "{title}" } else { "{title} (hidden)" }
     (before, some(after)) = written("plain/animals.csv").cut_text(title) else panic("it's a title")
     expect written("hidden/animals.csv") == "{before}{heading}{after}"
@@ -92,18 +80,16 @@ test "nothing else changes but its heading, even in a report that needs review" 
 }
 
 test "a column of the report that's titled NOTES is hidden, and the notes stay" with scenarios {
-  at_elm(() => {
+  with_inputs(elm_marks, monday, () => {
     write_file("marks", elm_marks.replace("DAYS  HOLD", "NOTES HOLD"))
-    _ = extract(monday.replace("DAYS  HOLD", "NOTES HOLD"), "-o mon --hide Notes")
+    _ = run_extract_on(monday.replace("DAYS  HOLD", "NOTES HOLD"), "-o mon --hide Notes")
     page = written("mon/cards.html")
     expect page.contains("<p>Likes walks.</p>") and not page.contains("NOTES")
   })
 }
 
-const outputs = ["animals.csv", "cards.html", "new-cards.html", "card-changes.txt"]
-
 test "a column that's unknown, or has the names or ids, changes no file" with scenarios {
-  at_elm(() => {
+  with_inputs(elm_marks, monday, () => {
     known = "the report has KENNEL, ID, NAME, AGE, DAYS, HOLD, STATUS"
     (title, message) = each(
       ("Notes", "no column is titled \"Notes\": {known}"),
@@ -114,14 +100,14 @@ test "a column that's unknown, or has the names or ids, changes no file" with sc
     )
 
     for name in outputs { write_file("mon/{name}", "old") }
-    expect extract(monday, "-o mon {each("", "--hide DAYS")} --hide {title}")
+    expect run_extract("-o mon {each("", "--hide DAYS")} --hide {title}")
       == CommandResult { exit_code: 2, stderr: "kennel: {message}\n" }
     for name in outputs { expect read_file("mon/{name}") == "old" }
   })
 }
 
 test "the help has the option" with scenarios {
-  at_elm(() => {
+  with_inputs(elm_marks, monday, () => {
     expect run_command("extract --help").stdout.contains(
       "--hide COLUMN       the title of a column to leave off the cards (can be repeated)\n"
     )
@@ -162,34 +148,34 @@ const wednesday = """
 const none_changed = "Cards: 0 to take down, 0 to replace, 0 to put up, 4 unchanged.\n"
 
 test "a card is unchanged if only a hidden column differs" with scenarios {
-  at_elm(() => {
-    expect extract(monday, "-o mon --hide DAYS")
-      == CommandResult { stdout: "{room_counts}\n{verdict}" }
-    expect extract(tuesday, "-o tue --hide days --since mon/animals.csv")
+  with_inputs(elm_marks, monday, () => {
+    expect run_extract("-o mon --hide DAYS") == CommandResult { stdout: "{room_counts}\n{verdict}" }
+    expect run_extract_on(tuesday, "-o tue --hide days --since mon/animals.csv")
       == CommandResult { stdout: "{room_counts}\n{none_changed}\n{verdict}" }
   })
 }
 
 test "other changes are listed and printed without the hidden column" with scenarios {
-  at_elm(() => {
-    _ = extract(tuesday, "-o tue --hide days")
-    expect extract(wednesday, "-o wed --hide DAYS --since tue/animals.csv") == CommandResult {
-      stdout: """
-        ROOM  EXTRACTED  PRINTED  CARDS  CHECK
-        DOGS          3        3      2  ok
-        CATS          3        3      3  ok
+  with_inputs(elm_marks, monday, () => {
+    _ = run_extract_on(tuesday, "-o tue --hide days")
+    expect run_extract_on(wednesday, "-o wed --hide DAYS --since tue/animals.csv")
+      == CommandResult {
+        stdout: """
+          ROOM  EXTRACTED  PRINTED  CARDS  CHECK
+          DOGS          3        3      2  ok
+          CATS          3        3      3  ok
 
-        CARD       WHERE      NAME  ID     WHY
-        take down  DOGS D-02  LUNA  A1002  on hold
-        put up     DOGS D-03  MAX   A1003  now available
-        replace    CATS C-01  TOM   A1005  changed: AGE
-        put up     CATS C-04  IVY   A1009  new
-        Cards: 1 to take down, 1 to replace, 2 to put up, 2 unchanged.
+          CARD       WHERE      NAME  ID     WHY
+          take down  DOGS D-02  LUNA  A1002  on hold
+          put up     DOGS D-03  MAX   A1003  now available
+          replace    CATS C-01  TOM   A1005  changed: AGE
+          put up     CATS C-04  IVY   A1009  new
+          Cards: 1 to take down, 1 to replace, 2 to put up, 2 unchanged.
 
-        6 animals, 5 cards. Nothing needs review.
+          6 animals, 5 cards. Nothing needs review.
 
-        """,
-    }
+          """,
+      }
 
     page = written("wed/new-cards.html")
     expect names_on_cards(page) == ["MAX", "TOM", "IVY"]
@@ -198,10 +184,10 @@ test "other changes are listed and printed without the hidden column" with scena
 }
 
 test "a hidden column of kennels still gives a card's place" with scenarios {
-  at_elm(() => {
-    _ = extract(monday, "-o mon {hide_most}")
+  with_inputs(elm_marks, monday, () => {
+    _ = run_extract("-o mon {hide_most}")
     moved = tuesday.replace("D-01", "D-07")
-    expect extract(moved, "-o tue {hide_most} --since mon/animals.csv") == CommandResult {
+    expect run_extract_on(moved, "-o tue {hide_most} --since mon/animals.csv") == CommandResult {
       stdout: """
         {room_counts}
         CARD       WHERE      NAME  ID     WHY
@@ -219,10 +205,9 @@ test "a hidden column of kennels still gives a card's place" with scenarios {
 fn without_ids(text: Str) -> Text { text.replace("KENNEL ID ", "KENNEL LOT") }
 
 test "a card with no id is unchanged too, if only a hidden column differs" with scenarios {
-  at_elm(() => {
-    write_file("marks", without_ids(elm_marks))
-    _ = extract(without_ids(monday), "-o mon --hide DAYS")
-    _ = extract(without_ids(tuesday), "-o tue --hide DAYS --since mon/animals.csv")
+  with_inputs(without_ids(elm_marks), "", () => {
+    _ = run_extract_on(without_ids(monday), "-o mon --hide DAYS")
+    _ = run_extract_on(without_ids(tuesday), "-o tue --hide DAYS --since mon/animals.csv")
     expect written("tue/card-changes.txt") == none_changed
   })
 }
@@ -240,10 +225,10 @@ fn litter_after(days: Int) -> Text {
 }
 
 test "animals that only a hidden column tells apart each get a card, and keep it" with scenarios {
-  at_elm(() => {
-    write_file("marks", without_ids(elm_marks))
-    expect extract(litter_after(3), "-o mon --hide DAYS").exit_code == 0
-    expect extract(litter_after(4), "-o tue --hide DAYS --since mon/animals.csv").exit_code == 0
+  with_inputs(without_ids(elm_marks), "", () => {
+    expect run_extract_on(litter_after(3), "-o mon --hide DAYS").exit_code == 0
+    expect run_extract_on(litter_after(4), "-o tue --hide DAYS --since mon/animals.csv").exit_code
+      == 0
     expect written("tue/card-changes.txt")
       == "Cards: 0 to take down, 0 to replace, 0 to put up, 3 unchanged.\n"
   })
@@ -287,8 +272,7 @@ fn three_dogs_with(list: Str) -> CommandResult {
 }
 
 test "a card is replaced when a change in --hide makes it read differently" with scenarios {
-  at_elm(() => {
-    write_file("marks", days_marks)
+  with_inputs(days_marks, "", () => {
     write_file(
       "mon/animals.csv",
       """
@@ -300,14 +284,14 @@ test "a card is replaced when a change in --hide makes it read differently" with
     )
 
     tue = three_dogs("3Y   13", "9M   10", "     1")
-    expect extract(tue, "-o tue --hide days --since mon/animals.csv") == three_dogs_with("""
+    expect run_extract_on(tue, "-o tue --hide days --since mon/animals.csv") == three_dogs_with("""
       replace  DOGS D-01  REX   A1001  changed: DAYS
       replace  DOGS D-02  LUNA  A1002  changed: AGE, DAYS
       Cards: 0 to take down, 2 to replace, 0 to put up, 1 unchanged.
       """)
 
     wed = three_dogs("3Y   13", "9M", "     2")
-    expect extract(wed, "-o wed --hide AGE --since tue/animals.csv") == three_dogs_with("""
+    expect run_extract_on(wed, "-o wed --hide AGE --since tue/animals.csv") == three_dogs_with("""
       replace  DOGS D-01  REX   A1001  changed: AGE, DAYS
       replace  DOGS D-02  LUNA  A1002  changed: AGE
       replace  DOGS D-03  MAX   A1003  changed: DAYS
@@ -317,8 +301,7 @@ test "a card is replaced when a change in --hide makes it read differently" with
 }
 
 test "so it is when a column is no longer hidden, unless its cell is blank" with scenarios {
-  at_elm(() => {
-    write_file("marks", days_marks)
+  with_inputs(days_marks, "", () => {
     write_file(
       "copy.csv",
       """
@@ -330,7 +313,7 @@ test "so it is when a column is no longer hidden, unless its cell is blank" with
     )
 
     tue = three_dogs("3Y   12", "8M", "5Y")
-    expect extract(tue, "-o tue --since copy.csv") == three_dogs_with("""
+    expect run_extract_on(tue, "-o tue --since copy.csv") == three_dogs_with("""
       replace  DOGS D-01  REX   A1001  changed: DAYS
       Cards: 0 to take down, 1 to replace, 0 to put up, 2 unchanged.
       """)

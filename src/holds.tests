@@ -1,15 +1,6 @@
 // The ways in which a report can show a hold, from its marks to its cards.
-import server/scenarios { CommandResult, read_file, run_command }
-import ./fixtures { names_on_cards }
-import ./main
-
-fn with_report(sheet: Str, report: Str, scene: fn()) {
-  scenarios.run(main.main, autostart: false, files: [("marks", sheet), ("report", report)], scene)
-}
-
-fn extract() -> CommandResult { run_command("extract report --marks marks --out out") }
-
-fn written(name: Str) -> Text { read_file("out/{name}") else panic("{name} wasn't written") }
+import server/scenarios { CommandResult }
+import ./rig { names_in, run_extract, with_inputs, written }
 
 // What's printed for a sound report of one room.
 fn all_is_well(animals: Int, cards: Int) -> CommandResult {
@@ -54,10 +45,10 @@ test "a line with the marked holds' stars is a hold, and so is one with HLD" wit
      SUBTOTAL FOR DOGS: 5
     """
 
-  with_report(sheet, report, () => {
-    expect extract() == all_is_well(5, 2)
-    expect names_on_cards(written("cards.html")) == ["LUNA", "PIP"]
-    expect written("animals.csv").contains("MAX,AVAILABLE,,COURT ORDER **,no,on hold,")
+  with_inputs(sheet, report, () => {
+    expect run_extract() == all_is_well(5, 2)
+    expect names_in("out/cards.html") == ["LUNA", "PIP"]
+    expect written("out/animals.csv").contains("MAX,AVAILABLE,,COURT ORDER **,no,on hold,")
   })
 }
 
@@ -92,11 +83,11 @@ test "a hold phrase counts when it wraps out of a cell, or onto a labeled line" 
      SUBTOTAL FOR DOGS: 4
     """
 
-  with_report(sheet, report, () => {
-    expect extract() == all_is_well(4, 2)
-    expect names_on_cards(written("cards.html")) == ["REX", "BO"]
-    expect written("animals.csv").contains(",REMARKS: Bit a child. Do not adopt.,no,on hold,")
-    expect written("animals.csv").contains(",Note: Bit a child. Do not NOTE (CONT): adopt.,no,")
+  with_inputs(sheet, report, () => {
+    expect run_extract() == all_is_well(4, 2)
+    expect names_in("out/cards.html") == ["REX", "BO"]
+    expect written("out/animals.csv").contains(",REMARKS: Bit a child. Do not adopt.,no,on hold,")
+    expect written("out/animals.csv").contains(",Note: Bit a child. Do not NOTE (CONT): adopt.,no,")
   })
 }
 
@@ -123,8 +114,8 @@ const report_with_zoe = """
   """
 
 test "a line whose Y is one place to the left of HOLD is reported" with scenarios {
-  with_report(aged_marks, report_with_zoe, () => {
-    expect extract() == CommandResult {
+  with_inputs(aged_marks, report_with_zoe, () => {
+    expect run_extract() == CommandResult {
       exit_code: 1,
       stdout: """
         ROOM  EXTRACTED  PRINTED  CARDS  CHECK
@@ -140,14 +131,14 @@ test "a line whose Y is one place to the left of HOLD is reported" with scenario
         """,
     }
 
-    expect names_on_cards(written("cards.html")) == ["REX", "LITTLE BIT"]
+    expect names_in("out/cards.html") == ["REX", "LITTLE BIT"]
   })
 }
 
 test "once that line is marked, its Y is a hold" with scenarios {
-  with_report("{aged_marks}\nanimal|{zoe}", report_with_zoe, () => {
-    expect extract() == all_is_well(4, 2)
-    expect written("animals.csv").contains("ZOË,2Y,Y,AVAILABLE,,HOLD: Y,no,on hold,")
+  with_inputs("{aged_marks}\nanimal|{zoe}", report_with_zoe, () => {
+    expect run_extract() == all_is_well(4, 2)
+    expect written("out/animals.csv").contains("ZOË,2Y,Y,AVAILABLE,,HOLD: Y,no,on hold,")
   })
 }
 
@@ -180,8 +171,8 @@ const report_with_counts = """
   """
 
 test "HOLDS: 1 is reported, though HOLDS: 0 is marked as filler" with scenarios {
-  with_report(filler_marks, report_with_counts, () => {
-    expect extract() == CommandResult {
+  with_inputs(filler_marks, report_with_counts, () => {
+    expect run_extract() == CommandResult {
       exit_code: 1,
       stdout: """
         ROOM  EXTRACTED  PRINTED  CARDS  CHECK
@@ -203,8 +194,8 @@ test "HOLDS: 1 is reported, though HOLDS: 0 is marked as filler" with scenarios 
 }
 
 test "and it can be marked as a hold" with scenarios {
-  with_report("{filler_marks}\nhold|    HOLDS: 1", report_with_counts, () => {
-    expect extract() == all_is_well(4, 2)
-    expect names_on_cards(written("cards.html")) == ["REX", "MAX"]
+  with_inputs("{filler_marks}\nhold|    HOLDS: 1", report_with_counts, () => {
+    expect run_extract() == all_is_well(4, 2)
+    expect names_in("out/cards.html") == ["REX", "MAX"]
   })
 }

@@ -1,18 +1,10 @@
-// These tests run the real main on a simulated machine.
+// Each command on the example report, and the files that a run writes.
 import server/scenarios { CommandResult, check_concurrent, read_file, run_command, write_file }
-import ./fixtures { example_marks, example_report, names_on_cards }
-
-fn with_tool(scene: fn()) {
-  scenarios.run(
-    main,
-    autostart: false,
-    files: [("report", example_report), ("marks", example_marks)],
-    scene,
-  )
-}
+import ./fixtures { example_marks, example_report }
+import ./rig { names_in, outputs, run_extract, with_inputs, write_report_of_adoptions, written }
 
 test "sheet prints each line beside an empty margin" with scenarios {
-  with_tool(() => {
+  with_inputs(example_marks, example_report, () => {
     write_file("short", "ROOM: A\n\u{c}PAGE 2\n")
     expect run_command("sheet short") == CommandResult {
       stdout: "{marks.instructions}\n            1 |ROOM: A\n            2 |\n            2 |PAGE 2\n",
@@ -21,14 +13,14 @@ test "sheet prints each line beside an empty margin" with scenarios {
 }
 
 test "a file that can't be read is named" with scenarios {
-  with_tool(() => {
+  with_inputs(example_marks, example_report, () => {
     expect run_command("sheet x")
       == CommandResult { exit_code: 2, stderr: "kennel: \"x\": no such file or folder\n" }
   })
 }
 
 test "learn shows the fixed features" with scenarios {
-  with_tool(() => {
+  with_inputs(example_marks, example_report, () => {
     shown = run_command("learn marks").stdout
     expect shown.contains("\nsubtotal  column 3       SUBTOTAL FOR … : <number>\n")
     expect shown.contains("\nsubtotal  room's name    SUBTOTAL FOR … <number>\n")
@@ -37,7 +29,7 @@ test "learn shows the fixed features" with scenarios {
 }
 
 test "what classify prints can be used as marks" with scenarios {
-  with_tool(() => {
+  with_inputs(example_marks, example_report, () => {
     first = run_command("classify report -m marks")
     expect first.exit_code == 0
     expect first.stdout.contains("\nroom        6 |ROOM: DOG RUN 1\n")
@@ -47,7 +39,7 @@ test "what classify prints can be used as marks" with scenarios {
 }
 
 test "classify points out an unclassified line" with scenarios {
-  with_tool(() => {
+  with_inputs(example_marks, example_report, () => {
     write_file("odd", "JAM\n")
     expect run_command("classify odd -m marks")
       == CommandResult { exit_code: 1, stdout: "?           1 |JAM\n" }
@@ -55,7 +47,7 @@ test "classify points out an unclassified line" with scenarios {
 }
 
 test "a sheet that nobody has marked is refused" with scenarios {
-  with_tool(() => {
+  with_inputs(example_marks, example_report, () => {
     write_file("unmarked", run_command("sheet report").stdout)
     expect run_command("learn unmarked") == CommandResult {
       exit_code: 2,
@@ -67,8 +59,8 @@ test "a sheet that nobody has marked is refused" with scenarios {
 const example_table: [u8] = embed "../examples/animals.csv"
 
 test "extract writes the example's table, and checks its counts" with scenarios {
-  with_tool(() => {
-    expect run_command("extract report -m marks -o out") == CommandResult {
+  with_inputs(example_marks, example_report, () => {
+    expect run_extract() == CommandResult {
       stdout: """
         ROOM        EXTRACTED  PRINTED  CARDS  CHECK
         DOG RUN 1           4        4      2  ok
@@ -85,18 +77,18 @@ test "extract writes the example's table, and checks its counts" with scenarios 
 }
 
 test "a repeated heading in other letters keeps an animal with its hold" with scenarios {
-  with_tool(() => {
+  with_inputs(example_marks, example_report, () => {
     heading = each("Room: Dog Run 1 (continued)", "ROOM: DOG RUN #1, CONT'D")
     write_file("report", example_report.replace("ROOM: DOG RUN 1 (CONTINUED)", heading))
-    expect run_command("extract report -m marks -o out").exit_code == 0
+    expect run_extract().exit_code == 0
     expect read_file("out/animals.csv") == example_table.utf8_lossy()
   })
 }
 
 test "a smudged animal line flags its room, and withholds the card above it" with scenarios {
-  with_tool(() => {
-    write_file("report", example_report.replace("A104310", "A1#43?0"))
-    expect run_command("extract report -m marks -o out") == CommandResult {
+  report = example_report.replace("A104310", "A1#43?0")
+  with_inputs(example_marks, report, () => {
+    expect run_extract() == CommandResult {
       exit_code: 1,
       stdout: """
         ROOM        EXTRACTED  PRINTED  CARDS  CHECK
@@ -120,9 +112,9 @@ test "a smudged animal line flags its room, and withholds the card above it" wit
 }
 
 test "a subtotal that names another room flags the room above it" with scenarios {
-  with_tool(() => {
-    write_file("report", example_report.replace("SUBTOTAL FOR CATTERY", "SUBTOTAL FOR BARN"))
-    expect run_command("extract report -m marks -o out") == CommandResult {
+  report = example_report.replace("SUBTOTAL FOR CATTERY", "SUBTOTAL FOR BARN")
+  with_inputs(example_marks, report, () => {
+    expect run_extract() == CommandResult {
       exit_code: 1,
       stdout: """
         ROOM          EXTRACTED  PRINTED  CARDS  CHECK
@@ -144,8 +136,8 @@ test "a subtotal that names another room flags the room above it" with scenarios
 }
 
 test "a shelter can add its own statuses and hold phrases" with scenarios {
-  with_tool(() => {
-    write_file("report", example_report.replace("AVAILABLE", "READY"))
+  report = example_report.replace("AVAILABLE", "READY")
+  with_inputs(example_marks, report, () => {
     command = "extract report -m marks -o out"
     expect run_command(command).stdout.contains("0 cards")
     expect run_command("{command} --available ready").stdout.contains("6 cards")
@@ -155,9 +147,8 @@ test "a shelter can add its own statuses and hold phrases" with scenarios {
 }
 
 test "an empty report needs review" with scenarios {
-  with_tool(() => {
-    write_file("report", "")
-    expect run_command("extract report -m marks -o out") == CommandResult {
+  with_inputs(example_marks, "", () => {
+    expect run_extract() == CommandResult {
       exit_code: 1,
       stdout: "No rooms were found.\n\n0 animals, 0 cards. The report needs review.\n",
     }
@@ -165,14 +156,14 @@ test "an empty report needs review" with scenarios {
 }
 
 test "a report that stops between two rooms needs review" with scenarios {
-  with_tool(() => {
+  with_inputs(example_marks, example_report, () => {
     numbered = example_report
       .replace("PAGE   1", "PAGE 1 OF 4")
       .replace("PAGE   2", "PAGE 2 OF 4")
       .replace("PAGE   3", "PAGE 3 OF 4")
     write_file("marks", example_marks.replace("PAGE   1", "PAGE 1 OF 4"))
     write_file("report", numbered.cut_text("ROOM: SMALL PETS").0)
-    expect run_command("extract report -m marks -o out") == CommandResult {
+    expect run_extract() == CommandResult {
       exit_code: 1,
       stdout: """
         ROOM       EXTRACTED  PRINTED  CARDS  CHECK
@@ -192,8 +183,8 @@ test "a report that stops between two rooms needs review" with scenarios {
 }
 
 test "an input is never written over" with scenarios {
-  with_tool(() => {
-    name = each("animals.csv", "cards.html", "new-cards.html", "card-changes.txt")
+  with_inputs(example_marks, example_report, () => {
+    name = outputs[each(0..outputs.size)]
     (inputs, contents) =
       each(("{name} -m marks", example_report), ("report -m {name}", example_marks))
     write_file(name, contents)
@@ -206,41 +197,33 @@ test "an input is never written over" with scenarios {
   })
 }
 
-fn carded() -> List<Text>? {
-  read_file("out/cards.html").map(page => names_on_cards(page))
-}
-
-fn write_report_of_adoptions() {
-  write_file("later", example_report.replace("AVAILABLE", "ADOPTED"))
-}
-
 test "the available animals get cards, which the next run replaces" with scenarios {
-  with_tool(() => {
-    _ = run_command("extract report -m marks -o out")
-    expect carded()?.join(" ") == "BISCUIT JUNO MOCHI WALTER CLOVER A104391"
+  with_inputs(example_marks, example_report, () => {
+    _ = run_extract()
+    expect names_in("out/cards.html").join(" ") == "BISCUIT JUNO MOCHI WALTER CLOVER A104391"
 
     write_report_of_adoptions()
     _ = run_command("extract later -m marks -o out")
-    expect carded()?.size == 0
+    expect names_in("out/cards.html").size == 0
   })
 }
 
 test "two runs at once don't mix their table and cards" with scenarios {
-  with_tool(() => {
+  with_inputs(example_marks, example_report, () => {
     write_report_of_adoptions()
     check_concurrent("extract report -m marks -o out", "extract later -m marks -o out")
   })
 }
 
 test "whatever fails, old cards aren't left beside a new table" with scenarios {
-  with_tool(() => {
-    _ = run_command("extract report -m marks -o out")
+  with_inputs(example_marks, example_report, () => {
+    _ = run_extract()
     write_report_of_adoptions()
     simulate(() => { _ = run_command("extract later -m marks -o out") })
 
-    if carded() is some(names) {
+    if read_file("out/cards.html") is not none {
       has_old_table = read_file("out/animals.csv") == example_table.utf8_lossy()
-      expect names.size == if has_old_table { 6 } else { 0 }
+      expect names_in("out/cards.html").size == if has_old_table { 6 } else { 0 }
     }
   })
 }
@@ -256,12 +239,11 @@ const two_line_titles = """
   """
 
 test "HOLD over UNTIL is refused until the column names are on one row" with scenarios {
-  with_tool(() => {
-    kinds = ["page", "page", "page", "room", "animal", "animal", "subtotal"]
-    var sheet = "# Elm Shelter\n"
-    for at, line in two_line_titles.lines() { sheet.add("{kinds[at]}|{line}\n") }
-    write_file("report", two_line_titles)
-    write_file("marks", sheet)
+  kinds = ["page", "page", "page", "room", "animal", "animal", "subtotal"]
+  var sheet = "# Elm Shelter\n"
+  for at, line in two_line_titles.lines() { sheet.add("{kinds[at]}|{line}\n") }
+
+  with_inputs(sheet, two_line_titles, () => {
     command = each("extract report -m marks -o out", "classify report -m marks", "learn marks")
     expect run_command(command) == CommandResult {
       exit_code: 2,
@@ -269,10 +251,10 @@ test "HOLD over UNTIL is refused until the column names are on one row" with sce
         + "put the whole column names on one row marked 'columns'\n",
     }
 
-    expect read_file("out/animals.csv") is none and carded() is none
+    expect read_file("out/animals.csv") is none and read_file("out/cards.html") is none
 
     write_file("marks", "{sheet}columns|ID     NAME    SEX  STATUS     HOLD UNTIL\n")
-    expect run_command("extract report -m marks -o out") == CommandResult {
+    expect run_extract() == CommandResult {
       stdout: """
         ROOM  EXTRACTED  PRINTED  CARDS  CHECK
         DOGS          2        2      1  ok
@@ -282,7 +264,7 @@ test "HOLD over UNTIL is refused until the column names are on one row" with sce
         """,
     }
 
-    expect carded()?.join(" ") == "REX"
+    expect names_in("out/cards.html").join(" ") == "REX"
   })
 }
 
@@ -293,43 +275,38 @@ const elm_luna = "A1002  LUNA    F    AVAILABLE"
 const elm_tom = "A1003  TOM     M    AVAILABLE"
 
 // `heading` is the marked lines above the column names.
-fn extract_at_elm(heading: [Str], report: Str, options: Str = "") -> CommandResult {
-  write_file("report", report)
-  write_file(
-    "marks",
-    heading.map(line => "page|{line}\n").join("") + """
-      page    |{elm_columns}
-      room    |ROOM: DOGS
-      animal  |{elm_rex}
-      note    |    NOTE: Likes long
-      note    |          walks.
-      animal  |{elm_luna}
-      hold    |  ** HOLD: Owner is coming.
-      subtotal| SUBTOTAL FOR DOGS: 2
-      room    |ROOM: CATS
-      animal  |{elm_tom}
-      subtotal| SUBTOTAL FOR CATS: 1
-      """,
-  )
-  run_command("extract report -m marks -o out {options}")
+fn elm_marks(heading: [Str] = [elm_heading]) -> Text {
+  heading.map(line => "page|{line}\n").join("") + """
+    page    |{elm_columns}
+    room    |ROOM: DOGS
+    animal  |{elm_rex}
+    note    |    NOTE: Likes long
+    note    |          walks.
+    animal  |{elm_luna}
+    hold    |  ** HOLD: Owner is coming.
+    subtotal| SUBTOTAL FOR DOGS: 2
+    room    |ROOM: CATS
+    animal  |{elm_tom}
+    subtotal| SUBTOTAL FOR CATS: 1
+    """
 }
 
 test "a hold under a room's heading withholds the room's cards" with scenarios {
-  with_tool(() => {
-    report = """
-      {elm_heading}
-      {elm_columns}
-      ROOM: DOGS
-        ** HOLD: Parvo exposure, whole room.
-      {elm_rex}
-      {elm_luna}
-       SUBTOTAL FOR DOGS: 2
-      ROOM: CATS
-      {elm_tom}
-       SUBTOTAL FOR CATS: 1
-      """
+  report = """
+    {elm_heading}
+    {elm_columns}
+    ROOM: DOGS
+      ** HOLD: Parvo exposure, whole room.
+    {elm_rex}
+    {elm_luna}
+     SUBTOTAL FOR DOGS: 2
+    ROOM: CATS
+    {elm_tom}
+     SUBTOTAL FOR CATS: 1
+    """
 
-    expect extract_at_elm([elm_heading], report) == CommandResult {
+  with_inputs(elm_marks(), report, () => {
+    expect run_extract() == CommandResult {
       exit_code: 1,
       stdout: """
         ROOM  EXTRACTED  PRINTED  CARDS  CHECK
@@ -347,29 +324,29 @@ test "a hold under a room's heading withholds the room's cards" with scenarios {
         """,
     }
 
-    expect carded()?.join(" ") == "TOM"
-    expect read_file("out/animals.csv")?.lines().get(1)
+    expect names_in("out/cards.html").join(" ") == "TOM"
+    expect written("out/animals.csv").lines().get(1)
       == "DOGS,A1001,REX,M,AVAILABLE,,,no,its room may be on hold,no,5"
   })
 }
 
 test "so does a hold after its subtotal" with scenarios {
-  with_tool(() => {
-    report = """
-      {elm_heading}
-      {elm_columns}
-      ROOM: DOGS
-      {elm_rex}
-      {elm_luna}
-        ** HOLD: Owner is coming.
-       SUBTOTAL FOR DOGS: 2
-        ** HOLD: Bite case.
-      ROOM: CATS
-      {elm_tom}
-       SUBTOTAL FOR CATS: 1
-      """
+  report = """
+    {elm_heading}
+    {elm_columns}
+    ROOM: DOGS
+    {elm_rex}
+    {elm_luna}
+      ** HOLD: Owner is coming.
+     SUBTOTAL FOR DOGS: 2
+      ** HOLD: Bite case.
+    ROOM: CATS
+    {elm_tom}
+     SUBTOTAL FOR CATS: 1
+    """
 
-    expect extract_at_elm([elm_heading], report) == CommandResult {
+  with_inputs(elm_marks(), report, () => {
+    expect run_extract() == CommandResult {
       exit_code: 1,
       stdout: """
         ROOM  EXTRACTED  PRINTED  CARDS  CHECK
@@ -390,21 +367,21 @@ test "so does a hold after its subtotal" with scenarios {
 }
 
 test "so does a hold after a misnamed subtotal" with scenarios {
-  with_tool(() => {
-    report = """
-      {elm_heading}
-      {elm_columns}
-      ROOM: DOGS
-      {elm_rex}
-      {elm_luna}
-       SUBTOTAL FOR BARN: 2
-        ** HOLD: Parvo exposure.
-      ROOM: CATS
-      {elm_tom}
-       SUBTOTAL FOR CATS: 1
-      """
+  report = """
+    {elm_heading}
+    {elm_columns}
+    ROOM: DOGS
+    {elm_rex}
+    {elm_luna}
+     SUBTOTAL FOR BARN: 2
+      ** HOLD: Parvo exposure.
+    ROOM: CATS
+    {elm_tom}
+     SUBTOTAL FOR CATS: 1
+    """
 
-    expect extract_at_elm([elm_heading], report) == CommandResult {
+  with_inputs(elm_marks(), report, () => {
+    expect run_extract() == CommandResult {
       exit_code: 1,
       stdout: """
         ROOM          EXTRACTED  PRINTED  CARDS  CHECK
@@ -428,26 +405,26 @@ test "so does a hold after a misnamed subtotal" with scenarios {
 }
 
 test "so does a note with no animal above it, if it has a hold phrase" with scenarios {
-  with_tool(() => {
-    report = """
-      {elm_heading}
-      {elm_columns}
-      ROOM: DOGS
-          NOTE: These dogs are not
-      ELM SHELTER     PAGE 2
-      {elm_columns}
-      ROOM: DOGS (CONTINUED)
-                available until Monday.
-      {elm_rex}
-      {elm_luna}
-       SUBTOTAL FOR DOGS: 2
-      ROOM: CATS
-          NOTE: Mop at noon.
-      {elm_tom}
-       SUBTOTAL FOR CATS: 1
-      """
+  report = """
+    {elm_heading}
+    {elm_columns}
+    ROOM: DOGS
+        NOTE: These dogs are not
+    ELM SHELTER     PAGE 2
+    {elm_columns}
+    ROOM: DOGS (CONTINUED)
+              available until Monday.
+    {elm_rex}
+    {elm_luna}
+     SUBTOTAL FOR DOGS: 2
+    ROOM: CATS
+        NOTE: Mop at noon.
+    {elm_tom}
+     SUBTOTAL FOR CATS: 1
+    """
 
-    expect extract_at_elm([elm_heading], report) == CommandResult {
+  with_inputs(elm_marks(), report, () => {
+    expect run_extract() == CommandResult {
       exit_code: 1,
       stdout: """
         ROOM  EXTRACTED  PRINTED  CARDS  CHECK
@@ -469,25 +446,25 @@ test "so does a note with no animal above it, if it has a hold phrase" with scen
         """,
     }
 
-    expect extract_at_elm([elm_heading], report, "--hold mop").exit_code == 1
-    expect carded()?.size == 0
+    expect run_extract("-o out --hold mop").exit_code == 1
+    expect names_in("out/cards.html").size == 0
   })
 }
 
 test "a lost page is noticed under ELM SHELTER 1 OF 3" with scenarios {
-  with_tool(() => {
-    report = """
-      ELM SHELTER 1 OF 3
-      {elm_columns}
-      ROOM: DOGS
-      {elm_rex}
-      ELM SHELTER 3 OF 3
-      {elm_columns}
-      {elm_luna}
-       SUBTOTAL FOR DOGS: 2
-      """
+  report = """
+    ELM SHELTER 1 OF 3
+    {elm_columns}
+    ROOM: DOGS
+    {elm_rex}
+    ELM SHELTER 3 OF 3
+    {elm_columns}
+    {elm_luna}
+     SUBTOTAL FOR DOGS: 2
+    """
 
-    expect extract_at_elm(["ELM SHELTER 1 OF 3"], report) == CommandResult {
+  with_inputs(elm_marks(["ELM SHELTER 1 OF 3"]), report, () => {
+    expect run_extract() == CommandResult {
       exit_code: 1,
       stdout: """
         ROOM  EXTRACTED  PRINTED  CARDS  CHECK
@@ -506,22 +483,22 @@ test "a lost page is noticed under ELM SHELTER 1 OF 3" with scenarios {
 }
 
 test "so is a lost last page" with scenarios {
-  with_tool(() => {
-    report = """
-      ELM SHELTER 1 OF 3
-      {elm_columns}
-      ROOM: DOGS
-      {elm_rex}
-      {elm_luna}
-       SUBTOTAL FOR DOGS: 2
-      ELM SHELTER 2 OF 3
-      {elm_columns}
-      ROOM: CATS
-      {elm_tom}
-       SUBTOTAL FOR CATS: 1
-      """
+  report = """
+    ELM SHELTER 1 OF 3
+    {elm_columns}
+    ROOM: DOGS
+    {elm_rex}
+    {elm_luna}
+     SUBTOTAL FOR DOGS: 2
+    ELM SHELTER 2 OF 3
+    {elm_columns}
+    ROOM: CATS
+    {elm_tom}
+     SUBTOTAL FOR CATS: 1
+    """
 
-    expect extract_at_elm(["ELM SHELTER 1 OF 3"], report) == CommandResult {
+  with_inputs(elm_marks(["ELM SHELTER 1 OF 3"]), report, () => {
+    expect run_extract() == CommandResult {
       exit_code: 1,
       stdout: """
         ROOM  EXTRACTED  PRINTED  CARDS  CHECK
@@ -539,25 +516,25 @@ test "so is a lost last page" with scenarios {
 }
 
 test "COPY 1 OF 2 counts for nothing where the marks give a page number" with scenarios {
-  with_tool(() => {
-    report = """
-      {elm_heading}
-      OFFICE COPY 1 OF 2
-      {elm_columns}
-      ROOM: DOGS
-      {elm_rex}
-      ELM SHELTER     PAGE 2
-      OFFICE COPY 1 OF 2
-      {elm_columns}
-        ** HOLD: Bite case.
-      ELM SHELTER     PAGE 3
-      OFFICE COPY 1 OF 2
-      {elm_columns}
-      {elm_luna}
-       SUBTOTAL FOR DOGS: 2
-      """
+  report = """
+    {elm_heading}
+    OFFICE COPY 1 OF 2
+    {elm_columns}
+    ROOM: DOGS
+    {elm_rex}
+    ELM SHELTER     PAGE 2
+    OFFICE COPY 1 OF 2
+    {elm_columns}
+      ** HOLD: Bite case.
+    ELM SHELTER     PAGE 3
+    OFFICE COPY 1 OF 2
+    {elm_columns}
+    {elm_luna}
+     SUBTOTAL FOR DOGS: 2
+    """
 
-    expect extract_at_elm([elm_heading, "OFFICE COPY 1 OF 2"], report) == CommandResult {
+  with_inputs(elm_marks([elm_heading, "OFFICE COPY 1 OF 2"]), report, () => {
+    expect run_extract() == CommandResult {
       stdout: """
         ROOM  EXTRACTED  PRINTED  CARDS  CHECK
         DOGS          2        2      1  ok

@@ -1,7 +1,7 @@
 // These tests run `extract --since` on a simulated machine.
 import server/scenarios { CommandResult, check_concurrent, read_file, run_command, write_file }
-import ./fixtures { names_on_cards, printed_cards }
-import ./main
+import ./fixtures { printed_cards }
+import ./rig { names_in, outputs, run_extract, with_inputs, write_report_of_adoptions, written }
 
 const elm_marks = """
   page        1 |ELM SHELTER     PAGE 1
@@ -21,20 +21,11 @@ const elm_marks = """
 const elm_heading =
   "Room,KENNEL,ID,NAME,AGE,STATUS,Notes,Holds,Available,Why not,Room flagged,Report line"
 
-const command = "extract report -m marks -o tue --since mon/animals.csv"
+const since_monday = "-o tue --since mon/animals.csv"
 
 // Monday's table, as a run writes it.
 fn table_of(rows: Str) -> Text {
   "\u{feff}\"{elm_heading.replace(",", "\",\"")}\"\r\n{rows.replace("\n", "\r\n")}\r\n"
-}
-
-fn at_elm(monday: Str, tuesday: Str, scene: fn()) {
-  scenarios.run(
-    main.main,
-    autostart: false,
-    files: [("marks", elm_marks), ("mon/animals.csv", monday), ("report", tuesday)],
-    scene,
-  )
 }
 
 const monday_rows = """
@@ -67,8 +58,9 @@ const tuesday_report = """
   """
 
 test "the list says which cards to take down, replace and put up" with scenarios {
-  at_elm(table_of(monday_rows), tuesday_report, () => {
-    expect run_command(command) == CommandResult {
+  with_inputs(elm_marks, tuesday_report, () => {
+    write_file("mon/animals.csv", table_of(monday_rows))
+    expect run_extract(since_monday) == CommandResult {
       stdout: """
         ROOM  EXTRACTED  PRINTED  CARDS  CHECK
         DOGS          4        4      2  ok
@@ -116,8 +108,9 @@ test "another order, page break, status word or formula's guard is no change" wi
      SUBTOTAL FOR DOGS: 2
     """
 
-  at_elm(table_of(rows), report, () => {
-    expect run_command(command) == CommandResult {
+  with_inputs(elm_marks, report, () => {
+    write_file("mon/animals.csv", table_of(rows))
+    expect run_extract(since_monday) == CommandResult {
       stdout: """
         ROOM  EXTRACTED  PRINTED  CARDS  CHECK
         CATS          1        1      1  ok
@@ -155,8 +148,9 @@ test "a card that moves is taken down and put up" with scenarios {
      SUBTOTAL FOR LOBBY: 1
     """
 
-  at_elm(table_of(rows), report, () => {
-    expect run_command(command) == CommandResult {
+  with_inputs(elm_marks, report, () => {
+    write_file("mon/animals.csv", table_of(rows))
+    expect run_extract(since_monday) == CommandResult {
       stdout: """
         ROOM   EXTRACTED  PRINTED  CARDS  CHECK
         DOGS           2        2      2  ok
@@ -205,8 +199,9 @@ test "a report that needs review gets its list too" with scenarios {
      SUBTOTAL FOR CATS: 3
     """
 
-  at_elm(table_of(rows), report, () => {
-    expect run_command(command) == CommandResult {
+  with_inputs(elm_marks, report, () => {
+    write_file("mon/animals.csv", table_of(rows))
+    expect run_extract(since_monday) == CommandResult {
       exit_code: 1,
       stdout: """
         ROOM  EXTRACTED  PRINTED  CARDS  CHECK
@@ -270,9 +265,9 @@ test "animals with no id are matched by all their details" with scenarios {
      SUBTOTAL FOR CATS: 1
     """
 
-  at_elm(table, report, () => {
-    write_file("marks", sheet)
-    expect run_command("{command} --hold 'court case'") == CommandResult {
+  with_inputs(sheet, report, () => {
+    write_file("mon/animals.csv", table)
+    expect run_extract("{since_monday} --hold 'court case'") == CommandResult {
       stdout: """
         ROOM  EXTRACTED  PRINTED  CARDS  CHECK
         DOGS          2        2      1  ok
@@ -291,10 +286,9 @@ test "animals with no id are matched by all their details" with scenarios {
   })
 }
 
-const outputs = ["animals.csv", "cards.html", "new-cards.html", "card-changes.txt"]
-
 test "an earlier table that can't be used changes no file" with scenarios {
-  at_elm(table_of(monday_rows.replace("walks.,,yes", "walks.,,maybe")), tuesday_report, () => {
+  with_inputs(elm_marks, tuesday_report, () => {
+    write_file("mon/animals.csv", table_of(monday_rows.replace("walks.,,yes", "walks.,,maybe")))
     (table, fault) = each(
       ("mon/animals.csv", "can't be used: row 2 has an Available that isn't yes or no"),
       ("lost.csv", "can't be read: \"lost.csv\": no such file or folder"),
@@ -302,74 +296,76 @@ test "an earlier table that can't be used changes no file" with scenarios {
     )
 
     for name in outputs { write_file("tue/{name}", "old") }
-    expect run_command("extract report -m marks -o tue --since {table}")
+    expect run_extract("-o tue --since {table}")
       == CommandResult { exit_code: 2, stderr: "kennel: the earlier table {fault}\n" }
     for name in outputs { expect read_file("tue/{name}") == "old" }
   })
 }
 
 test "the earlier table is never written over" with scenarios {
-  at_elm("", tuesday_report, () => {
+  with_inputs(elm_marks, tuesday_report, () => {
     table = "tue/{outputs[each(0..outputs.size)]}"
     write_file(table, table_of(monday_rows))
-    expect run_command("extract report -m marks -o tue --since {each("", "./")}{table}")
-      == CommandResult {
-        exit_code: 2,
-        stderr: "kennel: the earlier table would be replaced by this run: give --out another folder\n",
-      }
+    expect run_extract("-o tue --since {each("", "./")}{table}") == CommandResult {
+      exit_code: 2,
+      stderr: "kennel: the earlier table would be replaced by this run: give --out another folder\n",
+    }
 
     expect read_file(table) == table_of(monday_rows)
   })
 }
 
-fn written(name: Str) -> Text { read_file("tue/{name}") else panic("{name} wasn't written") }
 fn files_in(folder: Str) -> List<Text?> { outputs.map(name => read_file("{folder}/{name}")) }
 
 test "the list is saved, and so are just the cards to replace or put up" with scenarios {
-  at_elm(table_of(monday_rows), tuesday_report, () => {
-    paragraphs = run_command(command).stdout.split_text("\n\n").map(part => "{part}\n")
-    expect written("card-changes.txt") == paragraphs[1]
-    expect names_on_cards(written("cards.html")).join(" ") == "REX BO TOM A1008 PIP"
-    expect printed_cards(written("new-cards.html")) == printed_cards(written("cards.html"))[1..4]
+  with_inputs(elm_marks, tuesday_report, () => {
+    write_file("mon/animals.csv", table_of(monday_rows))
+    paragraphs = run_extract(since_monday).stdout.split_text("\n\n").map(part => "{part}\n")
+    expect written("tue/card-changes.txt") == paragraphs[1]
+    expect names_in("tue/cards.html").join(" ") == "REX BO TOM A1008 PIP"
+    expect printed_cards(written("tue/new-cards.html"))
+      == printed_cards(written("tue/cards.html"))[1..4]
   })
 }
 
 test "a run's own table gives no changes, and nothing to print" with scenarios {
-  at_elm("", tuesday_report, () => {
-    _ = run_command("extract report -m marks -o mon")
-    expect run_command(command).exit_code == 0
-    expect written("card-changes.txt")
+  with_inputs(elm_marks, tuesday_report, () => {
+    _ = run_extract("-o mon")
+    expect run_extract(since_monday).exit_code == 0
+    expect written("tue/card-changes.txt")
       == "Cards: 0 to take down, 0 to replace, 0 to put up, 5 unchanged.\n"
-    expect written("new-cards.html").contains("<main>\n<p>No cards to print.</p></main>")
+    expect written("tue/new-cards.html").contains("<main>\n<p>No cards to print.</p></main>")
   })
 }
 
 test "a run without --since writes the same table and cards, and removes the rest" with scenarios {
-  at_elm(table_of(monday_rows), tuesday_report, () => {
-    _ = run_command(command)
+  with_inputs(elm_marks, tuesday_report, () => {
+    write_file("mon/animals.csv", table_of(monday_rows))
+    _ = run_extract(since_monday)
     with_since = files_in("tue")
-    _ = run_command("extract report -m marks -o tue")
+    _ = run_extract("-o tue")
     expect files_in("tue") == [with_since[0], with_since[1], none, none]
   })
 }
 
-fn write_report_of_adoptions() {
-  write_file("later", tuesday_report.replace("AVAILABLE", "ADOPTED"))
-}
-
 test "two runs at once don't mix their tables and lists" with scenarios {
-  at_elm(table_of(monday_rows), tuesday_report, () => {
+  with_inputs(elm_marks, tuesday_report, () => {
+    write_file("mon/animals.csv", table_of(monday_rows))
     write_report_of_adoptions()
-    check_concurrent(command, "extract later -m marks -o tue {each("", "--since mon/animals.csv")}")
+    check_concurrent(
+      "extract report -m marks {since_monday}",
+      "extract later -m marks -o tue {each("", "--since mon/animals.csv")}",
+    )
   })
 }
 
 test "whatever fails, the files that are left are all one run's" with scenarios {
-  at_elm(table_of(monday_rows), tuesday_report, () => {
+  with_inputs(elm_marks, tuesday_report, () => {
+    write_file("mon/animals.csv", table_of(monday_rows))
     write_report_of_adoptions()
     later = "extract later -m marks {each("", "--since mon/animals.csv")}"
     _ = run_command("{later} -o whole")
-    _ = run_command(command)
+    _ = run_extract(since_monday)
     (old_files, new_files) = (files_in("tue"), files_in("whole"))
 
     simulate(() => { _ = run_command("{later} -o tue") })
