@@ -24,6 +24,30 @@ pub const small_marks = """
 
 pub fn small_layout() -> Layout { Layout.learn(marks.parse(small_marks)) }
 
+// A report format with every kind of line but a total, for tests that run the command.
+pub const elm_heading = "ELM SHELTER     PAGE 1"
+pub const elm_columns = "ID     NAME    SEX  STATUS"
+pub const elm_rex = "A1001  REX     M    AVAILABLE"
+pub const elm_luna = "A1002  LUNA    F    AVAILABLE"
+pub const elm_tom = "A1003  TOM     M    AVAILABLE"
+
+// `heading` is the marked lines above the column names.
+pub fn elm_marks(heading: [Str] = [elm_heading]) -> Text {
+  heading.map(line => "page|{line}\n").join("") + """
+    page    |{elm_columns}
+    room    |ROOM: DOGS
+    animal  |{elm_rex}
+    note    |    NOTE: Likes long
+    note    |          walks.
+    animal  |{elm_luna}
+    hold    |  ** HOLD: Owner is coming.
+    subtotal| SUBTOTAL FOR DOGS: 2
+    room    |ROOM: CATS
+    animal  |{elm_tom}
+    subtotal| SUBTOTAL FOR CATS: 1
+    """
+}
+
 pub fn extracted(sheet: [u8], report: [u8]) -> Inventory {
   layout = Layout.learn(marks.parse(sheet))
   Inventory.extract(layout.classify(report), layout, Policy())

@@ -1,5 +1,8 @@
+import server/scenarios { CommandResult }
+import ./fixtures { example_marks, example_report }
 import ./layout { Layout }
 import ./marks
+import ./rig { run_extract, with_inputs }
 
 // Whether a subtotal passes for a room's, given the marked headings and subtotals.
 fn is_own(line: Str, room: Str, headings: [Str], subtotals: [Str]) -> Bool {
@@ -34,4 +37,28 @@ test "otherwise the words that vary have to be in the name" {
 test "a subtotal that names no room is any room's" {
   expect is_own("COUNT: 1", "CATS", ["1"], ["COUNT: 1"])
   expect is_own("COUNT: 2 (2 held)", "CATS", ["DOGS"], ["COUNT: 1", "COUNT: 3 (1 on hold)"])
+}
+
+test "a subtotal that names another room flags the room above it" with scenarios {
+  report = example_report.replace("SUBTOTAL FOR CATTERY", "SUBTOTAL FOR BARN")
+  with_inputs(example_marks, report, () => {
+    expect run_extract() == CommandResult {
+      exit_code: 1,
+      stdout: """
+        ROOM          EXTRACTED  PRINTED  CARDS  CHECK
+        DOG RUN 1             4        4      2  ok
+        CATTERY               3     none      1  FLAGGED
+        (no heading)          0        3      0  FLAGGED
+        SMALL PETS            2        2      2  ok
+
+        Line 40 is the subtotal of a different room from the one above it:
+          |  SUBTOTAL FOR BARN:   3
+
+        No card for WALTER (line 31): its entry may be cut short.
+
+        9 animals, 5 cards. The report needs review.
+
+        """,
+    }
+  })
 }
