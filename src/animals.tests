@@ -1,6 +1,4 @@
-import ./fixtures { small_layout }
-
-const rex = "A100  REX   AVAILABLE"
+import ./fixtures { rex, small_layout }
 
 fn first_animal(report: Str) -> Animal {
   layout = small_layout()

@@ -1,4 +1,5 @@
 // What several modules' tests share.
+import ./cards
 import ./inventory { Inventory }
 import ./layout { Layout }
 import ./lines { Content, Line }
@@ -65,4 +66,38 @@ pub fn names_on_cards(page: Str) -> List<Text> {
 
 pub fn printed_cards(page: Str) -> List<Text> {
   page.split_text("<article>").list()[1..].map(card => "{card.cut_text("</article>").0}")
+}
+
+pub const rex = "A100  REX   AVAILABLE"
+pub const tom = "A200  TOM   AVAILABLE"
+
+// The marked lines of each kind, for tests that vary one feature of a report's format.
+pub data Format {
+  columns: Text = "ID    NAME  STATUS",
+  pages: List<Text> = [],
+  rooms: List<Text> = ["ROOM: DOGS"],
+  animals: List<Text> = [rex],
+  notes: List<Text> = ["   shy"],
+  holds: List<Text> = ["  LEGAL: court case"],
+  subtotals: List<Text> = ["COUNT: 1"],
+}
+
+pub fn Format.extract(self, report: [Text]) -> Inventory {
+  rows = @pages.map(line => "page|{line}")
+    + ["columns|{@columns}"]
+    + @holds.map(line => "hold|{line}")
+    + @rooms.map(line => "room|{line}")
+    + @animals.map(line => "animal|{line}")
+    + @notes.map(line => "note|{line}")
+    + @subtotals.map(line => "subtotal|{line}")
+  extracted(rows.join("\n"), report.join("\n"))
+}
+
+pub fn carded(found: Inventory) -> List<Text> { names_on_cards(cards.render(found).text()) }
+
+// Who gets a card, from a sound room with these animals.
+pub fn Format.cards_for(self, animals: [Text]) -> List<Text> {
+  found = @extract(["ROOM: A", animals.join("\n"), "COUNT: {animals.size}"])
+  expect not found.needs_review()
+  carded(found)
 }

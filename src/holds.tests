@@ -1,19 +1,7 @@
-// The ways in which a report can show a hold, from its marks to its cards.
+// Which lines and words are holds. Their titles, their wrapping and stray ones are tested apart.
 import server/scenarios { CommandResult }
-import ./rig { names_in, run_extract, with_inputs, written }
-
-// What's printed for a sound report of one room.
-fn all_is_well(animals: Int, cards: Int) -> CommandResult {
-  CommandResult {
-    stdout: """
-      ROOM  EXTRACTED  PRINTED  CARDS  CHECK
-      DOGS          {animals}        {animals}      {cards}  ok
-
-      {animals} animals, {cards} cards. Nothing needs review.
-
-      """,
-  }
-}
+import ./fixtures { Format, carded, rex, tom }
+import ./rig { all_is_well, names_in, run_extract, with_inputs, written }
 
 test "a line with the marked holds' stars is a hold, and so is one with HLD" with scenarios {
   sheet = """
@@ -52,94 +40,46 @@ test "a line with the marked holds' stars is a hold, and so is one with HLD" wit
   })
 }
 
-test "a hold phrase counts when it wraps out of a cell, or onto a labeled line" with scenarios {
-  sheet = """
-    page        1 |ELM SHELTER     PAGE 1
-    page        2 |ID     NAME   STATUS     REMARKS
-    room        3 |ROOM: DOGS
-    animal      4 |A1001  REX    AVAILABLE  Likes long walks and
-    note        5 |                         squeaky toys.
-    animal      6 |A1002  LUNA   AVAILABLE  Shy.
-    note        7 |    NOTE: Likes long
-    note        8 |    NOTE (CONT): walks.
-    subtotal    9 | SUBTOTAL FOR DOGS: 2
-    """
-
-  report = """
-    ELM SHELTER     PAGE 1
-    ID     NAME   STATUS     REMARKS
-    ROOM: DOGS
-    A1001  REX    AVAILABLE  On a diet. Do not
-                             feed treats.
-    A1002  LUNA   AVAILABLE  Bit a child. Do not
-                             adopt.
-    A1003  MAX    AVAILABLE  Shy.
-        NOTE: Bit a child. Do not
-    ELM SHELTER     PAGE 2
-    ID     NAME   STATUS     REMARKS
-    ROOM: DOGS (CONTINUED)
-        NOTE (CONT): adopt.
-    A1004  BO     AVAILABLE  Friendly.
-     SUBTOTAL FOR DOGS: 4
-    """
-
-  with_inputs(sheet, report, () => {
-    expect run_extract() == all_is_well(4, 2)
-    expect names_in("out/cards.html") == ["REX", "BO"]
-    expect written("out/animals.csv").contains(",REMARKS: Bit a child. Do not adopt.,no,on hold,")
-    expect written("out/animals.csv").contains(",Note: Bit a child. Do not NOTE (CONT): adopt.,no,")
-  })
+// What a note or a hold may begin with. A run of one sign counts as that sign.
+table Opening | text: Str | sign: Str {
+  word        | ""        | ""
+  star        | "*"       | "*"
+  stars       | "** "     | "*"
+  bangs       | "!! "     | "!"
+  dash        | "- "      | "-"
+  bracket     | "["       | "["
 }
 
-const aged_marks = """
-  page        1 |ELM SHELTER     PAGE 1
-  page        2 |ID     NAME        AGE  HOLD  STATUS
-  room        3 |ROOM: DOGS
-  animal      4 |A1001  REX         3Y   N     AVAILABLE
-  animal      5 |A1002  LUNA        3Y   Y     AVAILABLE
-  subtotal    6 | SUBTOTAL FOR DOGS: 2
-  """
+test "whatever its words, a line is a hold just if only marked holds begin with its sign" (
+  of_holds: List<Opening>,
+  of_notes: List<Opening>,
+) {
+  format = Format {
+    holds: of_holds.map(opening => "   {opening.text}BITE CASE"),
+    notes: ["   shy"] + of_notes.map(opening => "   {opening.text}likes cats"),
+  }
 
-const zoe = "A1003  ZOË        2Y   Y     AVAILABLE"
-
-const report_with_zoe = """
-  ELM SHELTER     PAGE 1
-  ID     NAME        AGE  HOLD  STATUS
-  ROOM: DOGS
-  A1001  REX         3Y   N     AVAILABLE
-  A1002  LUNA        3Y   Y     AVAILABLE
-  {zoe}
-  A1004  LITTLE BIT  1Y   N     AVAILABLE
-   SUBTOTAL FOR DOGS: 4
-  """
-
-test "a line whose Y is one place to the left of HOLD is reported" with scenarios {
-  with_inputs(aged_marks, report_with_zoe, () => {
-    expect run_extract() == CommandResult {
-      exit_code: 1,
-      stdout: """
-        ROOM  EXTRACTED  PRINTED  CARDS  CHECK
-        DOGS          3        4      2  FLAGGED
-
-        Line 6 fits none of the samples:
-          |{zoe}
-
-        No card for LUNA (line 5): on hold; its entry has an unclassified line.
-
-        3 animals, 2 cards. The report needs review.
-
-        """,
-    }
-
-    expect names_in("out/cards.html") == ["REX", "LITTLE BIT"]
-  })
+  line = each(Opening.all)
+  is_hold = not line.sign.is_empty()
+    and of_holds.any(opening => opening.sign == line.sign)
+    and not of_notes.any(opening => opening.sign == line.sign)
+  animals: List<Text> = ["{rex}\n   {line.text}COURT ORDER", "{tom}\n   Sweet {line.text}boy"]
+  expect format.cards_for(animals) == if is_hold { ["TOM"] } else { ["REX", "TOM"] }
 }
 
-test "once that line is marked, its Y is a hold" with scenarios {
-  with_inputs("{aged_marks}\nanimal|{zoe}", report_with_zoe, () => {
-    expect run_extract() == all_is_well(4, 2)
-    expect written("out/animals.csv").contains("ZOË,2Y,Y,AVAILABLE,,HOLD: Y,no,on hold,")
-  })
+test "a word for a hold counts in a title, a cell, a note and a room's name alike" {
+  word = each("HOLD", "Holds", "HLD", "Hld.", "QUARANTINE", "UNAVAILABLE")
+  (title, room, entry) = each(
+    ("VET {word}", "A", "{rex}  Y"),
+    ("REMARKS", "A", "{rex}  VET {word}"),
+    ("REMARKS", "A", "{rex}\n   VET {word} to 01/15"),
+    ("REMARKS", "A", "   VET {word} to 01/15\n{rex}"),
+    ("REMARKS", "VET {word}", "{rex}"),
+  )
+
+  format = Format { columns: "ID    NAME  STATUS     {title}" }
+  found = format.extract(["ROOM: {room}", entry, "COUNT: 1", "ROOM: B", tom, "COUNT: 1"])
+  expect carded(found) == ["TOM"]
 }
 
 const filler_marks = """
@@ -193,7 +133,7 @@ test "HOLDS: 1 is reported, though HOLDS: 0 is marked as filler" with scenarios 
   })
 }
 
-test "and it can be marked as a hold" with scenarios {
+test "HOLDS: 1 can be marked as a hold, though HOLDS: 0 is marked as filler" with scenarios {
   with_inputs("{filler_marks}\nhold|    HOLDS: 1", report_with_counts, () => {
     expect run_extract() == all_is_well(4, 2)
     expect names_in("out/cards.html") == ["REX", "MAX"]

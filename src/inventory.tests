@@ -1,8 +1,5 @@
 import ./availability { Obstacle }
-import ./fixtures { small_layout }
-
-const rex = "A100  REX   AVAILABLE"
-const tom = "A200  TOM   AVAILABLE"
+import ./fixtures { rex, small_layout, tom }
 
 fn inventory_of(lines: [Str]) -> Inventory {
   layout = small_layout()

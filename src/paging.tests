@@ -1,7 +1,9 @@
 // Page numbers, lost pages, and reports that stop early.
 import server/scenarios { CommandResult }
+import ./audit { Fault }
 import ./fixtures {
-  elm_columns, elm_heading, elm_luna, elm_marks, elm_rex, elm_tom, example_marks, example_report,
+  Format, carded, rex, tom, elm_columns, elm_heading, elm_luna, elm_marks, elm_rex, elm_tom,
+  example_marks, example_report,
 }
 import ./rig { run_extract, with_inputs }
 
@@ -125,4 +127,111 @@ test "COPY 1 OF 2 counts for nothing where the marks give a page number" with sc
         """,
     }
   })
+}
+
+test "a lost page is noticed at the Page County shelter" {
+  heading = "PAGE COUNTY SHELTER  PAGE"
+  format = Format { pages: ["{heading} 1"] }
+  expect carded(format.extract(["{heading} 1", "ROOM: A", rex, "{heading} 3", "COUNT: 1"]))
+    .is_empty()
+}
+
+test "a footer that points to a lost page doesn't stand in for it" {
+  format = Format { pages: ["PAGE 1", "CONTINUED ON PAGE 2"] }
+  found = format.extract(["PAGE 1", "ROOM: A", rex, "CONTINUED ON PAGE 2", "PAGE 3", "COUNT: 1"])
+  expect carded(found).is_empty()
+}
+
+test "a lost first page is noticed when the numbers are in the footers" {
+  expect Format { pages: ["PAGE 1"] }.extract(["ROOM: A", rex, "COUNT: 1", "PAGE 2"]).needs_review()
+}
+
+test "the end of a room isn't the end of the report" {
+  format = Format { pages: ["END OF ROOM", "END OF REPORT"] }
+  expect format.extract(["ROOM: A", rex, "COUNT: 1", "END OF ROOM"]).needs_review()
+}
+
+// In these, # is the page's number, and < and > are its neighbors'.
+table PageStyle | top: Str                             | bottom: Str {
+  heading       | "PAGE #"                             | ""
+  footer        | ""                                   | "PG. #"
+  both          | "PAGE #"                             | "END OF PAGE #"
+  bare          | ""                                   | "- # -"
+  out_of        | "# of 4"                             | ""
+  place_name    | "PAGE COUNTY SHELTER  PAGE #"        | ""
+  province      | "ANIMAL CONTROL, BARRIE, ON  PAGE #" | ""
+  points_on     | "PAGE #"                             | "(CONT'D ON PAGE >)"
+  points_back   | "CONTINUED FROM PAGE <   PAGE #"     | "SEE PAGE >"
+  no_label      | "ELM SHELTER # OF 4"                 | ""
+  sheet         | ""                                   | "Sheet # of 4, as of 1/8/27"
+  first_pair    | "DISTRICT 9  (# OF 4)  COPY 1 OF 2"  | ""
+  beside_copy   | "COPY 1 OF 2"                        | "PAGE #"
+  pair_points   | "ELM SHELTER # OF 4"                 | "CONTINUED ON PAGE > OF 4"
+  pair_refers   | "CONTINUED FROM < OF 4   # OF 4"     | "SEE SHEET > OF 4"
+}
+
+fn with_numbers(line: Str, page: Int) -> Text {
+  line.replace("#", "{page}").replace("<", "{page - 1}").replace(">", "{page + 1}")
+}
+
+test "however it's numbered, a report needs review just if it has lost a page" {
+  style = each(PageStyle.all)
+  margins = [style.top, style.bottom].filter(line => not line.is_empty())
+  format = Format {
+    pages: margins.map(line => with_numbers(line, 1)) + ["END OF ROOM", "END OF REPORT"],
+  }
+
+  bodies: List<Text> = [
+    "ROOM: A\nCOUNT: 0\nEND OF ROOM",
+    "ROOM: B\n{rex}",
+    "  LEGAL: bite",
+    "{tom}\nCOUNT: 2\nEND OF ROOM\nEND OF REPORT",
+  ]
+
+  var pages = List<Text>()
+  for at, body in bodies {
+    if each(true, false) {
+      pages.push(with_numbers("{style.top}\n{body}\n{style.bottom}", at + 1))
+    }
+  }
+
+  found = format.extract(pages)
+  expect found.needs_review() == (pages.size < bodies.size)
+  expect not carded(found).has("REX")
+}
+
+test "a page number among the column names keeps COPY 1 OF 2 from counting" {
+  columns = "ID    NAME  STATUS     PAGE 1"
+  format = Format { columns, pages: ["COPY 1 OF 2"] }
+  expect format.cards_for(["{columns}\nCOPY 1 OF 2\n{rex}"]) == ["REX"]
+}
+
+// The faults and the obstacles of a report whose pages have these numbers, out of 3.
+fn findings(
+  label: Str,
+  marked: Int,
+  pages: [Int],
+  is_footer: Bool,
+) -> (List<(Int, Fault)>, List<Text>) {
+  var report: List<Text> = ["ROOM: A"]
+  for at, page in pages {
+    animal = "A{at.zero_pad(3)}  REX   AVAILABLE"
+    margin = "{label} {page} OF 3"
+    report += if is_footer { [animal, margin] } else { [margin, animal] }
+  }
+
+  found = Format { pages: ["{label} {marked} OF 3"] }.extract(report + ["COUNT: {pages.size}"])
+  (
+    found.problems.map(problem => (problem.line, problem.fault)),
+    found.sections[0].listings.map(listing => listing.reasons()),
+  )
+}
+
+type PageOfThree = Int where 0 <= it <= 4  // with one too low and one too high
+
+test "numbers joined by OF mean the same with or without PAGE" (pages: List<PageOfThree>) {
+  marked = each(1, 2)
+  is_footer = each(true, false)
+  expect findings("ELM SHELTER", marked, pages, is_footer)
+    == findings("ELM SHELTER PAGE", marked, pages, is_footer)
 }

@@ -28,3 +28,16 @@ pub fn names_in(page: Str) -> List<Text> { names_on_cards(written(page)) }
 pub fn write_report_of_adoptions() {
   write_file("later", written("report").replace("AVAILABLE", "ADOPTED"))
 }
+
+// What's printed for a sound report of one room.
+pub fn all_is_well(animals: Int, cards: Int) -> CommandResult {
+  CommandResult {
+    stdout: """
+      ROOM  EXTRACTED  PRINTED  CARDS  CHECK
+      DOGS          {animals}        {animals}      {cards}  ok
+
+      {animals} animals, {cards} cards. Nothing needs review.
+
+      """,
+  }
+}

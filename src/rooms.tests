@@ -1,4 +1,4 @@
-import ./fixtures { numbered }
+import ./fixtures { Format, numbered }
 import ./lines { Content }
 import ./subtotals { Subtotal }
 
@@ -47,4 +47,15 @@ test "another room's subtotal ends a room, but doesn't count for it" {
 test "animals under an unreadable heading don't join the room before" {
   expect outline([heading("A"), subtotal(0), :unclassified(:no_fit), rex, subtotal(1)])
     == ["A []", "? [[4]]"]
+}
+
+test "a heading that ends in (CON'T) keeps an animal with its hold" {
+  found = Format {}.extract([
+    "ROOM: A",
+    fixtures.rex,
+    "\u{c}ROOM: A (CON'T)",
+    "  LEGAL: bite",
+    "COUNT: 1",
+  ])
+  expect found.sections[0].listings[0].animal.holds == ["LEGAL: bite"]
 }

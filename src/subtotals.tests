@@ -1,5 +1,5 @@
 import server/scenarios { CommandResult }
-import ./fixtures { example_marks, example_report }
+import ./fixtures { Format, example_marks, example_report, rex }
 import ./layout { Layout }
 import ./marks
 import ./rig { run_extract, with_inputs }
@@ -61,4 +61,36 @@ test "a subtotal that names another room flags the room above it" with scenarios
         """,
     }
   })
+}
+
+test "a room's number isn't taken for its subtotal" {
+  format = Format { subtotals: ["DOGS TOTAL: 2", "OLD CATS TOTAL: 3"] }
+  found = format.extract(["ROOM: SMALL ANIMALS 1", rex, "SMALL ANIMALS 1 TOTAL: 4"])
+  expect found.sections[0].room.is_flagged()
+}
+
+test "a subtotal gives its printed count, whatever the room is called" {
+  count = each(1, 12)
+  form = each(
+    "@ TOTAL: #",
+    "SUBTOTAL @: #",
+    "SUBTOTAL @ .... #",
+    "@ ANIMAL COUNT: #",
+    "@ HEAD .... #",
+    "# animals in @",
+    "@ HAS # (1 on hold)",
+  )
+  (first, second) = each(("DOGS", "OLD CATS"), ("2ND FLOOR", "SMALL ANIMALS 2"), ("101", "CATS"))
+  room = each("BARN", "RUN 1", "SMALL ANIMALS 1", "1ST FLOOR", "1 EAST", "7", "2 ANIMALS PER RUN")
+  format = Format {
+    rooms: ["ROOM: {first}", "ROOM: {second}"],
+    subtotals: [subtotal(form, first, 5), subtotal(form, second, 6)],
+  }
+
+  found = format.extract(["ROOM: {room}", rex, subtotal(form, room, count)])
+  expect found.sections.size == 1 and found.sections[0].room.subtotal == count
+}
+
+fn subtotal(form: Str, room: Str, count: Int) -> Text {
+  form.replace("@", room).replace("#", "{count}")
 }
