@@ -155,7 +155,7 @@ test "staff who follow the list end with today's cards, and never swap like for 
   follow_the_list(day(monday), day(tuesday))
 }
 
-test "so they do for every pair of lookalikes with no id" {
+test "following the list works for every pair of lookalikes with no id" {
   var days = List<Inventory>()
   for first in 0..=3 {
     for second in 0..=3 {
@@ -182,7 +182,7 @@ test "lookalikes with no id keep their cards if a hidden column gives one the ot
   expect listed(monday, dogs([older]), ["AGE"]) == ["take down DOGS P-1: not found in the report"]
 }
 
-test "hiding a column doesn't otherwise change how they're matched" {
+test "lookalikes that keep their own details are matched by them, though one is hidden" {
   expect listed(dogs([younger, older]), dogs([younger, Pet { ..older, note: 1 }]), ["AGE"])
     == ["replace DOGS P-1: changed: Notes"]
   expect listed(dogs([younger]), dogs([Pet { ..younger, note: 2 }, older]), ["AGE"])
@@ -240,7 +240,7 @@ fn follow_the_list_hiding(earlier: Inventory, today: Inventory) {
   }
 }
 
-test "with hidden columns too, staff end with today's cards, and keep those that read the same" (
+test "following the list works when both runs hid the same columns" (
   monday: List<Ward>,
   tuesday: List<Ward>,
   hides_pen: Bool,
@@ -249,7 +249,7 @@ test "with hidden columns too, staff end with today's cards, and keep those that
   follow_the_list_hiding(day(monday, hidden), day(tuesday, hidden))
 }
 
-test "so they do whatever either run hid" (
+test "following the list works whatever either run hid" (
   monday: (List<Ward>, Hiding),
   tuesday: (List<Ward>, Hiding),
 ) {
@@ -260,7 +260,7 @@ test "so they do whatever either run hid" (
   follow_the_list_hiding(earlier, day(monday.0, tuesday.1.titles()))
 }
 
-test "so they do for every pair of lookalikes whose ages are hidden on either day" {
+test "following the list works for every pair of lookalikes whose ages are hidden on either day" {
   // The second's age is a year more, or blank.
   ages = [0, each(1, 2)]
   var days = List<List<Ward>>()

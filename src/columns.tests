@@ -51,7 +51,7 @@ test "a title that happens to line up isn't taken for the column names" {
   expect names(marked) == ["Name", "Animal#", "Status"]
 }
 
-test "nor is underlining with a stray letter in it" {
+test "underlining with a stray letter in it isn't taken for the column names" {
   expect names("page|a-- ---- ---\npage|ID  NAME AGE\nanimal|101 REX  3Y") == ["ID", "NAME", "AGE"]
 }
 

@@ -62,7 +62,7 @@ fn without_detail(page: Str, title: Str) -> Text {
   parts[0] + parts[1..].map(part => part.cut_text("</div>").1 else panic("a div ends")).join("")
 }
 
-test "nothing else changes but its heading, even in a report that needs review" with scenarios {
+test "--hide changes only the cards and a heading, even if the report needs review" with scenarios {
   with_inputs(elm_marks, monday, () => {
     title = each("KENNEL", "AGE", "DAYS", "HOLD", "STATUS")
     report = each(
@@ -106,7 +106,7 @@ test "a column that's unknown, or has the names or ids, changes no file" with sc
   })
 }
 
-test "the help has the option" with scenarios {
+test "the help describes --hide" with scenarios {
   with_inputs(elm_marks, monday, () => {
     expect run_command("extract --help").stdout.contains(
       "--hide COLUMN       the title of a column to leave off the cards (can be repeated)\n"
@@ -155,7 +155,7 @@ test "a card is unchanged if only a hidden column differs" with scenarios {
   })
 }
 
-test "other changes are listed and printed without the hidden column" with scenarios {
+test "changes are listed and printed without the hidden column" with scenarios {
   with_inputs(elm_marks, monday, () => {
     _ = run_extract_on(tuesday, "-o tue --hide days")
     expect run_extract_on(wednesday, "-o wed --hide DAYS --since tue/animals.csv")
@@ -204,7 +204,7 @@ test "a hidden column of kennels still gives a card's place" with scenarios {
 // Under this title the numbers aren't ids, so animals are matched by all their details.
 fn without_ids(text: Str) -> Text { text.replace("KENNEL ID ", "KENNEL LOT") }
 
-test "a card with no id is unchanged too, if only a hidden column differs" with scenarios {
+test "a card with no id is unchanged if only a hidden column differs" with scenarios {
   with_inputs(without_ids(elm_marks), "", () => {
     _ = run_extract_on(without_ids(monday), "-o mon --hide DAYS")
     _ = run_extract_on(without_ids(tuesday), "-o tue --hide DAYS --since mon/animals.csv")
@@ -300,7 +300,8 @@ test "a card is replaced when a change in --hide makes it read differently" with
   })
 }
 
-test "so it is when a column is no longer hidden, unless its cell is blank" with scenarios {
+test "a card is replaced when a column is no longer hidden, unless its cell is blank"
+    with scenarios {
   with_inputs(days_marks, "", () => {
     write_file(
       "copy.csv",

@@ -74,7 +74,7 @@ test "a page mark with only a zero has no effect on a line with anything else th
   for mark in fillers { expect marked.content_of(mark.line("0")) == :page }
 }
 
-test "and such a line can be marked as any kind" {
+test "a line that differs from a page mark only in its zero can be marked as any kind" {
   mark = FillerMark { filler: each(Filler.all), is_indented: each(true, false) }
   kind: Kind = each(:hold, :note, :page)
   others = plain_marks.lines().first_items(3).join("\n") + "\nsubtotal|COUNT: 1"

@@ -47,7 +47,7 @@ test "whatever line a note repeats, it stays in its entry or is reported, and so
     or found.problems.map(problem => problem.line) == [3]
 }
 
-test "where notes begin in the animals' column, only the count gives such a note away" {
+test "where notes begin in the animals' column, the count gives away one that's like an animal" {
   format = Format { notes: ["shy"] }
   found = format.extract(["ROOM: A", rex, "A200  was   bitten", "  LEGAL: bite", "COUNT: 1"])
   expect carded(found).is_empty()

@@ -81,7 +81,7 @@ test "a table with another heading is refused" {
     == "doesn't have today's heading, which is {small_heading.replace(",", ", ")}"
 }
 
-test "so is one that isn't CSV" {
+test "a table that isn't CSV is refused" {
   expect refusal([0xff]) == "can't be read as CSV: it isn't UTF-8"
   expect refusal("{small_heading}\n\"A") == "can't be read as CSV: a quote isn't closed, on line 2"
 }

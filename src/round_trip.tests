@@ -299,7 +299,7 @@ test "one wrong byte gives no card to an animal on hold" (change: (u16, u8)) {
   expect_no_card_for_rocket_or_pepper(extracted(example_marks, damaged(example_report, [change])))
 }
 
-test "nor does a blank, a line break or a letter in any position" {
+test "a blank, a line break or a letter in any position gives no card to an animal on hold" {
   set_time_limit(120s)
   byte: u8 = each(' ', '\n', 'x')
   for at in 0..example_report.size {

@@ -174,7 +174,7 @@ test "a card that moves is taken down and put up" with scenarios {
   })
 }
 
-test "a report that needs review gets its list too" with scenarios {
+test "a report that needs review still gets its list of changes" with scenarios {
   rows = """
     DOGS,D-01,A1001,REX,3Y,AVAILABLE,,,yes,,no,4
     DOGS,D-02,A1002,LUNA,3Y,AVAILABLE,,,yes,,no,5

@@ -28,7 +28,7 @@ test "a room's number is told from the count" {
   expect is_own("SUBTOTAL 2: 3", room, ["7"], ["SUBTOTAL 7: 7"]) == (room == "2")
 }
 
-test "otherwise the words that vary have to be in the name" {
+test "where the marks show no whole name, a subtotal's varying words have to be in the name" {
   room = each("WARD 3 - BIRDS", "WARD 2 - CATS")
   expect is_own("TOTAL BIRDS: 1", room, ["WARD 1 - DOGS"], ["TOTAL DOGS: 1", "TOTAL CATS: 2"])
     == (room == "WARD 3 - BIRDS")

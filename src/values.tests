@@ -7,12 +7,12 @@ test "a room's name is the same on every page" {
   expect name("ROOM:", "ROOM:  DOG RUN 1{ending}") == "DOG RUN 1"
 }
 
-test "however its continuation is worded" {
+test "a room's name is the same however its continuation is worded" {
   ending = each(", continued", "...CONT’D", "-CONT", " (Continued from page 1)", "/cont.")
   expect name("ROOM:", "ROOM: DOG RUN 1{ending}") == "DOG RUN 1"
 }
 
-test "in any spelling, with any punctuation, before the name or after it" {
+test "a continuation mark is dropped in any spelling or punctuation, before or after the name" {
   mark =
     each("CONT", "Cont.", "CONT'D", "cont’d", "CON'T", "CONTINUED", "Continuation", "CONTINUES")
   heading = each("RUN 1 (@)", "RUN 1, @", "RUN 1 **@**", "RUN 1 — @", "(@) RUN 1", "@: RUN 1")
