@@ -234,6 +234,65 @@ test "animals that only a hidden column tells apart each get a card, and keep it
   })
 }
 
+test "lookalikes keep their cards, unless the one with their details is on hold" with scenarios {
+  sheet = """
+    page        1 |ELM SHELTER     PAGE 1
+    page        2 |PEN   COLOR  DAYS  STATUS
+    room        3 |ROOM: DOGS
+    animal      4 |D-01  TABBY  3     AVAILABLE
+    note        5 |    NOTE: Likes long
+    note        6 |          walks.
+    animal      7 |D-02  TABBY  12    AVAILABLE
+    hold        8 |  ** HOLD: Owner is coming.
+    subtotal    9 | SUBTOTAL FOR DOGS: 2
+    room       10 |ROOM: CATS
+    subtotal   11 | SUBTOTAL FOR CATS: 1
+    """
+
+  table = """
+    Room,PEN,COLOR,DAYS (hidden),STATUS,Notes,Holds,Available,Why not,Room flagged,Report line
+    CATS,C-01,TABBY,3,AVAILABLE,Bold.,,yes,,no,4
+    CATS,C-01,TABBY,4,AVAILABLE,Shy.,,yes,,no,6
+    CATS,C-02,TABBY,3,AVAILABLE,Loud.,,yes,,no,8
+    CATS,C-02,TABBY,4,AVAILABLE,Calm.,,yes,,no,10
+    """
+
+  report = """
+    ELM SHELTER     PAGE 1
+    PEN   COLOR  DAYS  STATUS
+    ROOM: CATS
+    C-01  TABBY  4     AVAILABLE
+        NOTE: Bold.
+    C-01  TABBY  5     AVAILABLE
+        NOTE: Shy.
+    C-02  TABBY  4     AVAILABLE
+        NOTE: Loud.
+      ** HOLD: Ringworm.
+    C-02  TABBY  5     AVAILABLE
+        NOTE: Calm.
+     SUBTOTAL FOR CATS: 4
+    """
+
+  with_inputs(sheet, report, () => {
+    write_file("mon/animals.csv", table)
+    expect run_extract("-o tue --hide DAYS --since mon/animals.csv") == CommandResult {
+      stdout: """
+        ROOM  EXTRACTED  PRINTED  CARDS  CHECK
+        CATS          4        4      3  ok
+
+        CARD       WHERE      NAME     ID  WHY
+        take down  CATS C-02  No name      not found in the report
+        take down  CATS C-02  No name      on hold
+        put up     CATS C-02  No name      new
+        Cards: 2 to take down, 0 to replace, 1 to put up, 2 unchanged.
+
+        4 animals, 3 cards. Nothing needs review.
+
+        """,
+    }
+  })
+}
+
 const days_marks = """
   page        1 |ELM SHELTER     PAGE 1
   page        2 |KENNEL ID     NAME    AGE  DAYS  STATUS

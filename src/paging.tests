@@ -34,6 +34,57 @@ test "a report that stops between two rooms needs review" with scenarios {
   })
 }
 
+test "a report that lacks its closing line needs review" with scenarios {
+  sheet = """
+    page        1 |ELM SHELTER     PAGE 1
+    columns     2 |ID     NAME   STATUS     ON HOLD
+    room        3 |ROOM: DOGS
+    animal      4 |A1001  REX    AVAILABLE
+    note        5 |    NOTE: Likes long
+    note        6 |          walks.
+    animal      7 |A1002  LUNA   ADOPTED
+    hold        8 |  ** HOLD: Owner is coming.
+    subtotal    9 | SUBTOTAL FOR DOGS: 2
+    room       10 |ROOM: CATS
+    subtotal   11 | SUBTOTAL FOR CATS: 1
+    page       12 |*** END OF REPORT ***
+    """
+
+  report = """
+    ELM SHELTER     PAGE 1
+    ID     NAME   STATUS     ON HOLD
+    ROOM: DOGS
+    A1001  REX    AVAILABLE  Y
+    A1002  LUNA   AVAILABLE     NO
+    A1003  MAX    AVAILABLE
+     SUBTOTAL FOR DOGS: 3
+    ROOM: CATS
+    A1004  TOM    AVAILABLE
+    A1005  IVY    AVAILABLE
+     SUBTOTAL FOR CATS: 1
+    """
+
+  with_inputs(sheet, report, () => {
+    expect run_extract() == CommandResult {
+      exit_code: 1,
+      stdout: """
+        ROOM  EXTRACTED  PRINTED  CARDS  CHECK
+        DOGS          3        3      2  ok
+        CATS          2        1      0  FLAGGED
+
+        Line 11 is the last, so the report stops before its total or its closing line:
+          | SUBTOTAL FOR CATS: 1
+
+        No card for TOM (line 9): its entry may be cut short.
+        No card for IVY (line 10): its entry may be cut short.
+
+        5 animals, 2 cards. The report needs review.
+
+        """,
+    }
+  })
+}
+
 test "a lost page is noticed under ELM SHELTER 1 OF 3" with scenarios {
   report = """
     ELM SHELTER 1 OF 3

@@ -1,4 +1,4 @@
-import server/scenarios
+import server/scenarios { CommandResult }
 import ./fixtures { Format, carded, rex, tom }
 import ./rig { all_is_well, names_in, run_extract, with_inputs, written }
 
@@ -38,6 +38,53 @@ test "a hold phrase counts when it wraps out of a cell, or onto a labeled line" 
     expect names_in("out/cards.html") == ["REX", "BO"]
     expect written("out/animals.csv").contains(",REMARKS: Bit a child. Do not adopt.,no,on hold,")
     expect written("out/animals.csv").contains(",Note: Bit a child. Do not NOTE (CONT): adopt.,no,")
+  })
+}
+
+test "a hold phrase counts when it wraps in a word, beside a cell or past a long label"
+    with scenarios {
+  sheet = """
+    page        1 |ELM SHELTER     PAGE 1
+    page        2 |ID     NAME   BEHAVIOR       REMARKS
+    room        3 |ROOM: DOGS
+    animal      4 |A1001  REX    Pulls on lead  Likes cats and mice
+    note        5 |    NOTE: Likes long
+    note        6 |          walks.
+    animal      7 |A1002  LUNA   Calm           Shy.
+    hold        8 |  ** HOLD: Owner is coming.
+    subtotal    9 | SUBTOTAL FOR DOGS: 2
+    room       10 |ROOM: CATS
+    subtotal   11 | SUBTOTAL FOR CATS: 1
+    """
+
+  report = """
+    ELM SHELTER     PAGE 1
+    ID     NAME   BEHAVIOR       REMARKS
+    ROOM: DOGS
+    A1001  REX    Calm           Coughs. In quaran-
+              tine until Monday.
+    A1002  LUNA   Pulls on       Bit a child. Do not
+              her lead           adopt.
+    A1003  MAX    Calm           Shy.
+        NOTE: He is not for
+              Note (continued from page 1): adoption.
+    A1004  BO     Calm           On a diet. Do not
+              feed treats.
+              Adopt him!
+     SUBTOTAL FOR DOGS: 4
+    """
+
+  with_inputs(sheet, report, () => {
+    expect run_extract() == CommandResult {
+      stdout: """
+        ROOM  EXTRACTED  PRINTED  CARDS  CHECK
+        DOGS          4        4      1  ok
+
+        No column gives a status, so any animal without a hold counts as available.
+        4 animals, 1 card. Nothing needs review.
+
+        """,
+    }
   })
 }
 
