@@ -33,11 +33,11 @@ spec fn has_same(card: Card, animal: Text, cards: Map<Text, Card>) -> Bool {
 pub fn Changes.since(table: [u8], inventory: Inventory) -> Changes {
   var earlier = Roster.read(table, inventory)
   today = Roster.of_today(inventory)
-  if earlier.hides_details or today.hides_details {
+  if [earlier.roles, today.roles].any(roles => not roles.hidden_details().is_empty()) {
     earlier.cards = unmatch_mistaken(earlier, today)
   }
 
-  Changes.between(earlier, today, spreadsheet.plain_heading(inventory))
+  Changes.between(earlier, today, spreadsheet.heading(inventory.columns).into_cells())
 }
 
 // An animal with no id passes for its lookalike if their hidden DAYS go from 3 and 4 to 4 and 5. So
@@ -98,7 +98,12 @@ pub fn Changes.between(earlier: Roster, today: Roster, heading: [Text]) -> Chang
     }
   }
 
-  hanging = Roster { cards: match_lookalikes(earlier, today), why_not: earlier.why_not }
+  hanging = Roster {
+    roles: earlier.roles,
+    cards: match_lookalikes(earlier, today),
+    why_not: earlier.why_not,
+  }
+
   to_print = cards_to_print(hanging, today, heading)
   Changes {
     take_downs: cards_to_take_down(hanging, today),
@@ -207,9 +212,10 @@ fn cards_to_print(earlier: Roster, today: Roster, heading: [Text]) -> List<Chang
 }
 
 fn what_changed(was: Card, now: Card, heading: [Text]) -> Text {
+  (before, after) = ((copy was.shown).into_cells(), (copy now.shown).into_cells())
   var differing = List<Text>()
   for at, title in heading {
-    if was.shown[at] != now.shown[at] { differing.push(title) }
+    if before[at] != after[at] { differing.push(title) }
   }
 
   "changed: {differing.join(", ")}"

@@ -108,10 +108,8 @@ pub fn Roles.is_shown(self, column: Int) -> Bool {
   not @statuses.has(column) and not @hidden.has(column)
 }
 
-// Hiding a status does nothing.
-pub fn Roles.hides(self, column: Int) -> Bool { @hidden.has(column) and not @statuses.has(column) }
-
-pub fn Roles.hides_details(self) -> Bool { @hidden.any(at => @hides(at)) }
+// The hidden columns that cards would otherwise show. Hiding a status does nothing.
+pub fn Roles.hidden_details(self) -> List<Int> { @hidden.filter(at => not @statuses.has(at)) }
 
 pub fn Roles.has_available_status(self, row: [Text], policy: Policy) -> Bool {
   @statuses.all(at => policy.means_available(row[at]))

@@ -3,6 +3,7 @@ import csv
 import ./inventory { Inventory }
 import ./roles { Roles, filled_cell }
 import ./room_names { RoomName }
+import ./rows { Row }
 import ./spreadsheet
 
 // `room` is the words of its name, so that "Cats" and "CATS" are one place.
@@ -12,15 +13,15 @@ pub data Card {
   title: Text,
   id: Text?,
   place: Place,
-  address: Text,      // the place as the table spells it, such as "DOGS D-01"
-  shown: List<Text>,  // the table's row, with a blank for each cell that isn't on the card
+  address: Text,  // the place as the table spells it, such as "DOGS D-01"
+  shown: Row,     // the table's row, with a blank for each cell that isn't on the card
 }
 
 // The maps are keyed by an animal's identity, and are in the table's order.
 pub data Roster {
+  roles: Roles,  // with the columns that the table's own run hid
   cards: Map<Text, Card> = Map(),
   why_not: Map<Text, Text> = Map(),  // from the animal's first row that has no card
-  hides_details: Bool = false,       // whether the table's run left a column off its cards
 }
 
 // The message goes on from "the earlier table".
@@ -35,9 +36,12 @@ table BadRow    | message: Str {
 pub fn Roster.lists(self, animal: Str) -> Bool { @cards.has(animal) or @why_not.has(animal) }
 
 pub fn Roster.of_today(inventory: Inventory) -> Roster {
-  var roster = Roster { hides_details: inventory.roles.hides_details() }
-  for row in spreadsheet.rows(inventory)[1..] {
-    roster.add(row, inventory.roles) catch bad { panic("a row of today's table {bad.message}") }
+  var roster = Roster { roles: inventory.roles }
+  for section in inventory.sections {
+    for listing in section.listings {
+      row = spreadsheet.row_of(listing, section.room)
+      roster.add(row) catch bad { panic("a row of today's table {bad.message}") }
+    }
   }
 
   roster
@@ -51,16 +55,16 @@ pub fn Roster.read(file: [u8], today: Inventory) -> Roster {
   // The reader would refuse lines that end in CR alone.
   lines = text.replace("\r\n", "\n").replace("\r", "\n")
   var reader = csv.reader(lines, ',')
-  heading = spreadsheet.plain_heading(today)
-  hidden = spreadsheet.hidden_columns(next_row(edit reader) else [], today)
-    else fail BadTable { message: "doesn't have today's heading, which is {heading.join(", ")}" }
+  hidden = spreadsheet.hidden_columns(next_row(edit reader) else [], today.columns) else {
+    titles = spreadsheet.heading(today.columns).into_cells().join(", ")
+    fail BadTable { message: "doesn't have today's heading, which is {titles}" }
+  }
 
-  roles = Roles { ..today.roles, hidden }
-  var roster = Roster { hides_details: roles.hides_details() }
-  while next_row(edit reader) is some(row) {
+  var roster = Roster { roles: Roles { ..today.roles, hidden } }
+  while next_row(edit reader) is some(cells) {
     {
-      if row.size != heading.size { fail BadRow.wrong_length }
-      roster.add(row, roles)
+      row = Row.from_cells(cells, today.columns.size) else fail BadRow.wrong_length
+      roster.add(row)
     } catch bad {
       fail BadTable { message: "can't be used: row {reader.row_number} {bad.message}" }
     }
@@ -74,41 +78,43 @@ fn next_row(edit reader: csv.Reader) -> List<Text>? {
   if has_row { reader.row.map(cell => csv.unescape_formula(cell)) } else { none }
 }
 
-fn Roster.add(edit self, row: [Text], roles: Roles) {
-  [room, .., notes, _, available, why_not, room_flagged, _] =
-    row else panic("a row is as long as its heading")
-  details = row[1..row.size - 6]
-  animal = roles.identity(details)
-  match available {
+fn Roster.add(edit self, take row: Row) {
+  animal = @roles.identity(row.details)
+  match row.available {
     "yes" if @cards.has(animal) => fail BadRow.second_card
-    "yes" => @cards[animal] = Card(room, details, notes, room_flagged, roles)
-    "no" => if not @why_not.has(animal) { @why_not[animal] = why_not }
+    "yes" => @cards[animal] = Card(row, @roles)
+    "no" => if not @why_not.has(animal) { @why_not[animal] = row.why_not }
     else => fail BadRow.not_yes_or_no
   }
 }
 
-fn Card.new(room: Str, details: [Text], notes: Str, room_flagged: Str, roles: Roles) -> Card {
+fn Card.new(take row: Row, roles: Roles) -> Card {
   // A hidden cell is never compared, but a hidden kennel is still the card's place.
-  claim every at, _ in details {
-    if roles.hidden.has(at) and roles.name != at { result.shown[at + 1] == "" }
+  claim every at, _ in (old row).details {
+    if roles.hidden.has(at) and roles.name != at { result.shown.details[at] == "" }
   }
 
-  claim result.place.kennel == filled_cell(details, roles.kennel)
+  claim result.place.kennel == filled_cell((old row).details, roles.kennel)
 
-  title = roles.title(details)
-  var shown: List<Text> = [room]
-  for at, cell in details {
-    shown.push(if roles.name == at { title } else if roles.is_shown(at) { cell } else { "" })
+  title = roles.title(row.details)
+  id = filled_cell(row.details, roles.id)
+  kennel = filled_cell(row.details, roles.kennel)
+  for at, edit cell in row.details {
+    if roles.name == at { cell = title } else if not roles.is_shown(at) { cell.clear() }
   }
 
-  shown += [notes, "", "", "", room_flagged, ""]
-
-  kennel = filled_cell(details, roles.kennel)
-  Card {
-    title,
-    id: filled_cell(details, roles.id),
-    place: Place { room: RoomName(room).words, kennel },
-    address: if kennel is some(name) { "{room} {name}" } else { room },
-    shown,
+  address: Text = if kennel is some(name) { "{row.room} {name}" } else { row.room }
+  place = Place { room: RoomName(row.room).words, kennel }
+  shown = Row {
+    room: row.room,
+    details: row.details,
+    notes: row.notes,
+    holds: "",
+    available: "",
+    why_not: "",
+    room_flagged: row.room_flagged,
+    report_line: "",
   }
+
+  Card { title, id, place, address, shown }
 }

@@ -13,7 +13,7 @@ test "each animal has a card or a reason, in the report's order" {
 test "a card has its place, and only the cells that are printed on it" {
   card = roster_of(example_report).cards["A104288"]
   expect card.id == "A104288" and card.address == "SMALL PETS S-1"
-  expect card.shown.join(",")
+  expect card.shown.into_cells().join(",")
     == "SMALL PETS,S-1,A104288,CLOVER,RABBIT,HOLLAND LOP,F,1Y,12/08/26,,Litter trained.,,,,no,"
 }
 
@@ -120,5 +120,7 @@ test "a table reads back with what its own run hid, whatever today's hides" {
   }
 
   if each(true, false) { tuesday.roles.hide([title, "AGE"], tuesday.columns) }
-  expect Roster.read(spreadsheet.render(monday), tuesday) == Roster.of_today(monday)
+  (read, written) = (Roster.read(spreadsheet.render(monday), tuesday), Roster.of_today(monday))
+  expect read.cards == written.cards and read.why_not == written.why_not
+  expect read.roles.hidden == monday.roles.hidden_details()
 }

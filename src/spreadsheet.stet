@@ -2,8 +2,10 @@
 import csv
 import ./animals
 import ./availability { Listing }
+import ./columns { Column }
 import ./inventory { Inventory }
 import ./rooms { Room }
+import ./rows { Row }
 
 // Ends the heading of a column that the run left off its cards.
 const hidden_suffix = " (hidden)"
@@ -29,9 +31,9 @@ spec fn is_row_of(row: [Text], listing: Listing, room: Room) -> Bool {
 pub fn render(inventory: Inventory) -> Text {
   // Read as CSV, the text gives these rows back.
   claim result.starts_with("\u{feff}")
-    and csv.is_written_table(result.bytes[3..], rows(inventory), ',', true)
+    and csv.is_written_table(result.bytes[3..], all_cells(inventory), ',', true)
 
-  table = rows(inventory)
+  table = all_cells(inventory)
   var writer = csv.Writer.for_people(',')
   for at, row in table {
     spec before = writer.pending_text()
@@ -43,36 +45,35 @@ pub fn render(inventory: Inventory) -> Text {
   "\u{feff}{writer.take_text()}"
 }
 
-// The table's heading, if nothing is hidden.
-pub fn plain_heading(inventory: Inventory) -> List<Text> {
-  var titles: List<Text> = ["Room"]
-  titles += inventory.columns.map(column => column.name)
-  titles + ["Notes", "Holds", "Available", "Why not", "Room flagged", "Report line"]
-}
+// `hidden` has the indexes of the columns to record as hidden.
+pub fn heading(columns: [Column], hidden: [Int] = []) -> Row {
+  var details = columns.map(column => column.name)
+  for at in hidden { details[at].add(hidden_suffix) }
 
-fn heading(inventory: Inventory) -> List<Text> {
-  var titles = plain_heading(inventory)
-  for at in 0..inventory.columns.size {
-    if inventory.roles.hides(at) { titles[at + 1].add(hidden_suffix) }
+  Row {
+    room: "Room",
+    details,
+    notes: "Notes",
+    holds: "Holds",
+    available: "Available",
+    why_not: "Why not",
+    room_flagged: "Room flagged",
+    report_line: "Report line",
   }
-
-  titles
 }
 
 // The columns that an earlier run hid, or none if its heading is otherwise unlike today's.
-pub fn hidden_columns(earlier_heading: [Text], today: Inventory) -> List<Int>? {
-  var titles = plain_heading(today), hidden = List<Int>()
-  for at, column in today.columns {
-    if earlier_heading.get(at + 1) == column.name + hidden_suffix {
-      titles[at + 1].add(hidden_suffix)
-      hidden.push(at)
-    }
+pub fn hidden_columns(take earlier_heading: List<Text>, columns: [Column]) -> List<Int>? {
+  earlier = try Row.from_cells(earlier_heading, columns.size)
+  var hidden = List<Int>()
+  for at, column in columns {
+    if earlier.details[at] == column.name + hidden_suffix { hidden.push(at) }
   }
 
-  if titles == earlier_heading { hidden } else { none }
+  if earlier == heading(columns, hidden) { hidden } else { none }
 }
 
-pub fn rows(inventory: Inventory) -> List<List<Text>> {
+fn all_cells(inventory: Inventory) -> List<List<Text>> {
   // Below the heading there's one row for each animal.
   claim result.size == 1 + inventory.sections.sum(section => section.listings.size)
   claim every section in inventory.sections {
@@ -83,29 +84,29 @@ pub fn rows(inventory: Inventory) -> List<List<Text>> {
 
   claim every row in result { row.size > 0 }
 
-  var table: List<List<Text>> = [heading(inventory)]
+  titles = heading(inventory.columns, inventory.roles.hidden_details())
+  var table: List<List<Text>> = [titles.into_cells()]
   for section in inventory.sections {
-    for listing in section.listings { table.push(row_of(listing, section.room)) }
+    for listing in section.listings { table.push(row_of(listing, section.room).into_cells()) }
   }
 
   table
 }
 
-fn row_of(listing: Listing, room: Room) -> List<Text> {
-  claim is_row_of(result, listing, room)
+pub fn row_of(listing: Listing, room: Room) -> Row {
+  claim is_row_of(result.into_cells(), listing, room)
 
   proof animals.joined_has_each(listing.animal.holds, "; ")
-  var row: List<Text> = [room.name?.text else ""]
-  row += listing.animal.cells
-  row += [
-    listing.animal.notes,
-    listing.animal.holds.join("; "),
-    yes_or_no(listing.is_available()),
-    listing.reasons(),
-    yes_or_no(room.is_flagged()),
-    "{listing.line_number()}",
-  ]
-  row
+  Row {
+    room: room.name?.text else "",
+    details: listing.animal.cells,
+    notes: listing.animal.notes,
+    holds: listing.animal.holds.join("; "),
+    available: yes_or_no(listing.is_available()),
+    why_not: listing.reasons(),
+    room_flagged: yes_or_no(room.is_flagged()),
+    report_line: "{listing.line_number()}",
+  }
 }
 
 fn yes_or_no(answer: Bool) -> Text {
