@@ -16,7 +16,7 @@ pub fn render(inventory: Inventory) -> Html {
 
 // Only the cards to replace or put up.
 pub fn render_new(inventory: Inventory, changes: Changes) -> Html {
-  identities = Set.of(changes.to_print.map(change => change.animal))
+  identities = Set.of(changes.to_print.map(change => change.owner.identity()))
   page(style, side_by_side(cards_for(identities, inventory), "No cards to print."))
 }
 

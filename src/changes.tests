@@ -119,13 +119,15 @@ fn follow_the_list(monday: Inventory, tuesday: Inventory) {
   changes = changes_between(monday, tuesday)
 
   var hanging = copy before
-  for change in changes.take_downs { expect hanging.swap_remove(change.animal) is not none }
+  for change in changes.take_downs {
+    expect hanging.swap_remove(change.owner.identity()) is not none
+  }
 
   new_cards = printed_cards(cards.render_new(tuesday, changes).text())
   expect new_cards.size == changes.to_print.size
   for at, change in changes.to_print {
-    expect hanging.has(change.animal) == (change.action is :replace)
-    hanging[change.animal] = new_cards[at]
+    expect hanging.has(change.owner.identity()) == (change.action is :replace)
+    hanging[change.owner.identity()] = new_cards[at]
   }
 
   // Today's cards are hanging, and none is on an animal that's listed with another card or none.
@@ -135,12 +137,12 @@ fn follow_the_list(monday: Inventory, tuesday: Inventory) {
 
   // No card is swapped for its like.
   for change in changes.take_downs + changes.to_print {
-    expect before.get(change.animal) != after.get(change.animal)
+    expect before.get(change.owner.identity()) != after.get(change.owner.identity())
   }
 
-  for gone in changes.take_downs.filter(change => not present.has(change.animal)) {
-    for new in changes.to_print.filter(change => not before.has(change.animal)) {
-      expect before[gone.animal] != after[new.animal]
+  for gone in changes.take_downs.filter(change => not present.has(change.owner.identity())) {
+    for new in changes.to_print.filter(change => not before.has(change.owner.identity())) {
+      expect before[gone.owner.identity()] != after[new.owner.identity()]
     }
   }
 
@@ -214,7 +216,7 @@ fn follow_the_list_hiding(earlier: Inventory, today: Inventory) {
   (before, after) = (cards_in_pens(earlier), cards_in_pens(today))
   changes = changes_between(earlier, today)
   expect printed_cards(cards.render_new(today, changes).text())
-    == changes.to_print.map(change => after[change.animal].1)
+    == changes.to_print.map(change => after[change.owner.identity()].1)
 
   // Staff take off the card that the list describes, or the animal's old one.
   known = Roster.of_today(earlier).cards
@@ -222,16 +224,17 @@ fn follow_the_list_hiding(earlier: Inventory, today: Inventory) {
   for change in changes.take_downs {
     animal = known.keys().first_where(key => known[key] == change.card) else panic("it's hanging")
     removed.push(before[animal])
-    if listings(today).map(identity).has(change.animal) and not after.has(change.animal) {
+    if listings(today).map(identity).has(change.owner.identity())
+        and not after.has(change.owner.identity()) {
       in_doubt.push(before[animal])
     }
   }
 
   for change in changes.to_print {
-    if change.action is :replace { removed.push(before[change.animal]) }
+    if change.action is :replace { removed.push(before[change.owner.identity()]) }
   }
 
-  added = changes.to_print.map(change => after[change.animal])
+  added = changes.to_print.map(change => after[change.owner.identity()])
   expect (before.values() + added).sorted() == (after.values() + removed).sorted()
 
   // A card is only swapped for its like if its animal may have none today.
