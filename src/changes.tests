@@ -107,47 +107,67 @@ fn identity(listing: Listing) -> Text {
   if cells[1].is_empty() { cells.join("\n") } else { cells[1] }
 }
 
-// Each animal's printed card, which also shows its room and its pen. No Roster goes into this.
-fn wall(inventory: Inventory) -> Map<Text, Text> {
+// A printed card shows its room, but a hidden column may leave off its pen.
+type Posted = (Text, Text)
+
+// Each animal's pen and printed card. No Roster goes into this.
+fn wall(inventory: Inventory) -> Map<Text, Posted> {
   printed = printed_cards(cards.render(inventory).text())
   carded = listings(inventory).filter(listing => listing.is_available())
-  Map.of_pairs(List.filled_by(carded.size, at => (identity(carded[at]), printed[at])))
+  Map.of_pairs(List.filled_by(carded.size, at => {
+    (identity(carded[at]), (carded[at].animal.cells[0], printed[at]))
+  }))
+}
+
+// The last column has the statuses, which no card shows anyway.
+fn hides_details(inventory: Inventory) -> Bool {
+  inventory.roles.hidden.any(at => at < inventory.columns.size - 1)
 }
 
 fn follow_the_list(monday: Inventory, tuesday: Inventory) {
   (before, after) = (wall(monday), wall(tuesday))
   changes = changes_between(monday, tuesday)
+  present = listings(tuesday).map(identity)
+  is_hiding = hides_details(monday) or hides_details(tuesday)
 
-  var hanging = copy before
-  for change in changes.take_downs {
-    expect hanging.swap_remove(change.owner.identity()) is not none
+  // With a column hidden, these may have the details that a lookalike had.
+  unsure = after.keys().filter(animal => is_hiding and animal.contains("\n"))
+
+  // Staff take off each card that the list describes, and each that's to be replaced.
+  described = Roster.of_today(monday).cards
+  var left = copy before, removed = List<Text>(), added = List<Text>()
+  for change in changes.take_downs + changes.to_print {
+    animal = change.owner.identity()
+    expect before.get(animal) != after.get(animal)
+    if change.action is :take_down { expect described.get(animal) == change.card }
+    if change.action is :put_up {
+      expect not left.has(animal) or unsure.has(animal)
+    } else {
+      expect left.swap_remove(animal) is not none
+      removed.push(animal)
+    }
+
+    if change.action is not :take_down { added.push(animal) }
   }
 
-  new_cards = printed_cards(cards.render_new(tuesday, changes).text())
-  expect new_cards.size == changes.to_print.size
-  for at, change in changes.to_print {
-    expect hanging.has(change.owner.identity()) == (change.action is :replace)
-    hanging[change.owner.identity()] = new_cards[at]
-  }
+  new_cards = added.map(animal => after[animal])
+  expect printed_cards(cards.render_new(tuesday, changes).text()) == new_cards.map(card => card.1)
+  expect changes.unchanged == left.size
 
   // Today's cards are hanging, and none is on an animal that's listed with another card or none.
-  present = listings(tuesday).map(identity)
-  expect hanging.values().sorted() == after.values().sorted()
-  for animal, card in hanging { expect after.get(animal) == card or not present.has(animal) }
-
-  // No card is swapped for its like.
-  for change in changes.take_downs + changes.to_print {
-    expect before.get(change.owner.identity()) != after.get(change.owner.identity())
+  expect (left.values() + new_cards).sorted() == after.values().sorted()
+  for animal, card in left {
+    expect after.get(animal) == card or not present.has(animal) or unsure.has(animal)
   }
 
-  for gone in changes.take_downs.filter(change => not present.has(change.owner.identity())) {
-    for new in changes.to_print.filter(change => not before.has(change.owner.identity())) {
-      expect before[gone.owner.identity()] != after[new.owner.identity()]
+  // A card is only swapped for its like if its animal may have none today. But with nothing hidden,
+  // lookalikes that differ only in their word for available are believed to be who they say.
+  for was in removed {
+    for now in added.filter(animal => after[animal] == before[was]) {
+      expect present.has(was) and not after.has(was)
+        or not is_hiding and (present.has(was) or before.has(now))
     }
   }
-
-  replaced = changes.to_print.count(change => change.action is :replace)
-  expect changes.unchanged == before.size - changes.take_downs.size - replaced
 }
 
 test "staff who follow the list end with today's cards, and never swap like for like" (
@@ -198,49 +218,10 @@ test "hiding a status changes no list" {
   expect listed(monday, tuesday, ["STATUS"]) == listed(monday, tuesday)
 }
 
-// Each printed card with its pen, which a hidden column would leave off it.
-fn cards_in_pens(inventory: Inventory) -> Map<Text, (Text, Text)> {
-  printed = wall(inventory)
-  Map.of(listings(inventory).filter(listing => listing.is_available()), listing => {
-    (identity(listing), (listing.animal.cells[0], printed[identity(listing)]))
-  })
-}
-
 data Hiding { pen: Bool = false, age: Bool = false, status: Bool = false }
 
 fn Hiding.titles(self) -> List<Text> {
   [("PEN", @pen), ("AGE", @age), ("STATUS", @status)].filter(it => it.1).map(it => "{it.0}")
-}
-
-fn follow_the_list_hiding(earlier: Inventory, today: Inventory) {
-  (before, after) = (cards_in_pens(earlier), cards_in_pens(today))
-  changes = changes_between(earlier, today)
-  expect printed_cards(cards.render_new(today, changes).text())
-    == changes.to_print.map(change => after[change.owner.identity()].1)
-
-  // Staff take off the card that the list describes, or the animal's old one.
-  known = Roster.of_today(earlier).cards
-  var removed = List<(Text, Text)>(), in_doubt = List<(Text, Text)>()
-  for change in changes.take_downs {
-    animal = known.keys().first_where(key => known[key] == change.card) else panic("it's hanging")
-    removed.push(before[animal])
-    if listings(today).map(identity).has(change.owner.identity())
-        and not after.has(change.owner.identity()) {
-      in_doubt.push(before[animal])
-    }
-  }
-
-  for change in changes.to_print {
-    if change.action is :replace { removed.push(before[change.owner.identity()]) }
-  }
-
-  added = changes.to_print.map(change => after[change.owner.identity()])
-  expect (before.values() + added).sorted() == (after.values() + removed).sorted()
-
-  // A card is only swapped for its like if its animal may have none today.
-  for card in added {
-    expect removed.count(other => other == card) == in_doubt.count(other => other == card)
-  }
 }
 
 test "following the list works when both runs hid the same columns" (
@@ -249,7 +230,7 @@ test "following the list works when both runs hid the same columns" (
   hides_pen: Bool,
 ) {
   hidden = Hiding { pen: hides_pen, age: true }.titles()
-  follow_the_list_hiding(day(monday, hidden), day(tuesday, hidden))
+  follow_the_list(day(monday, hidden), day(tuesday, hidden))
 }
 
 test "following the list works whatever either run hid" (
@@ -257,10 +238,10 @@ test "following the list works whatever either run hid" (
   tuesday: (List<Ward>, Hiding),
 ) {
   earlier = day(monday.0, monday.1.titles())
-  follow_the_list_hiding(earlier, day(tuesday.0, tuesday.1.titles()))
+  follow_the_list(earlier, day(tuesday.0, tuesday.1.titles()))
 
   // On most days, most of the report is the same.
-  follow_the_list_hiding(earlier, day(monday.0, tuesday.1.titles()))
+  follow_the_list(earlier, day(monday.0, tuesday.1.titles()))
 }
 
 test "following the list works for every pair of lookalikes whose ages are hidden on either day" {
@@ -279,6 +260,6 @@ test "following the list works for every pair of lookalikes whose ages are hidde
   mondays = days.map(wards => day(wards, Hiding { age: hides_age.0 }.titles()))
   tuesdays = days.map(wards => day(wards, Hiding { age: hides_age.1 }.titles()))
   for monday in mondays {
-    for tuesday in tuesdays { follow_the_list_hiding(monday, tuesday) }
+    for tuesday in tuesdays { follow_the_list(monday, tuesday) }
   }
 }
