@@ -114,7 +114,7 @@ fn remarks(lines: [Line]) -> (List<Text>, List<Text>) {
 }
 
 fn continues_hold(line: Str, hold_indent: Int) -> Bool {
-  printout.indent(line) > hold_indent and values.after_note_label(line) is none
+  printout.indent(line) > hold_indent and values.after_generic_label(line) is none
 }
 
 fn holds_in_cells(cells: [Text], columns: [Column], policy: Policy) -> List<Text> {

@@ -2,7 +2,7 @@
 import unicode
 import ./marks { Kind, Sample }
 import ./printout
-import ./wording { Symbol, Wording, label_size }
+import ./wording { Symbol, Wording, short_label_size }
 
 pub data Pattern {
   kind: Kind,
@@ -47,8 +47,8 @@ fn Pattern.of(sample: Sample) -> Pattern {
   line = wording.symbols(sample.text)
   signs = line.find_where(symbol => symbol is not :sign(_)) else line.size
   learned: Wording = match sample.kind {
-    :room | :hold => :around(copy line.first_items(label_size(line) else (signs + 1)), [])
-    :note => :around(copy line.first_items(label_size(line) else signs), [])
+    :room | :hold => :around(copy line.first_items(short_label_size(line) else (signs + 1)), [])
+    :note => :around(copy line.first_items(short_label_size(line) else signs), [])
     :page | :columns | :animal | :subtotal | :total => :exactly(line)
   }
 
@@ -61,10 +61,7 @@ fn Pattern.of(sample: Sample) -> Pattern {
   }
 }
 
-// Runs of three or more spaces, which a row of columns has and a sentence seldom does.
-fn wide_gaps(text: Str) -> Int {
-  text.split_text("   ").filter(part => not part.is_blank()).size - 1
-}
+fn wide_gaps(text: Str) -> Int { printout.split_at_wide_gaps(text).size - 1 }
 
 // Returns none if too little would be left to know the lines by.
 fn Pattern.merged_with(self, other: Pattern) -> Pattern? {

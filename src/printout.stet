@@ -51,4 +51,9 @@ pub fn as_printed(line: Str) -> Text {
 
 pub fn indent(text: Str) -> Int { text.size - text.trim_start().size }
 
+// A wide gap is three or more spaces, which a row of columns has and a sentence seldom does.
+pub fn split_at_wide_gaps(text: Str) -> List<Str> {
+  text.split_text("   ").filter_map(part => if part.is_blank() { none } else { part.trim() })
+}
+
 pub fn is_damaged(text: Str) -> Bool { text.contains("{damage}") }

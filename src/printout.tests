@@ -15,3 +15,6 @@ test "a form feed is a line of its own, and leaves the file's line numbers alone
     PrintedLine { number: 2, text: "c" },
   ]
 }
+
+expect split_at_wide_gaps("    his  lead    adopt       now") == ["his  lead", "adopt", "now"]
+expect split_at_wide_gaps("his   \u{a0}   lead") == ["his", "lead"]

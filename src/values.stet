@@ -6,8 +6,8 @@ const number_signs = ascii_set("<>-~#")
 const separators = ascii_set(" ([,.;:/-")
 const continuation_marks: List<Text> = ["CONT", "CONTD", "CONTINUED", "CONTINUES", "CONTINUATION"]
 
-// Any other label, such as "DIET:", is part of what the note says.
-const note_labels: List<Text> = ["NOTE", "NOTES", "MEMO", "COMMENT", "COMMENTS", "REMARKS"]
+// These only say that a line is a note. Any other label, such as "DIET:", is part of what it says.
+const generic_labels: List<Text> = ["NOTE", "NOTES", "MEMO", "COMMENT", "COMMENTS", "REMARKS"]
 
 // A heading that's repeated on a new page gives the same name, with or without "(continued)".
 pub fn room_name(line: Str, learned: Wording) -> Text {
@@ -39,7 +39,7 @@ fn is_continuation_mark(word: Str) -> Bool {
 // anything.
 pub fn remark(line: Str, learned: Wording) -> Text {
   fixed = learned.fixed()
-  unlabeled = if fixed.has(:sign(':')) { after_note_label(line) } else { none }
+  unlabeled = if fixed.has(:sign(':')) { after_generic_label(line) } else { none }
   text = unlabeled else without_bullet(line, fixed)
   text.words().list().join(" ")
 }
@@ -57,17 +57,22 @@ fn without_bullet(line: Str, fixed: [Symbol]) -> Str {
   line[if is_signed { start - 1 } else { start }..]
 }
 
-pub fn after_note_label(line: Str) -> Str? {
+pub fn after_generic_label(line: Str) -> Str? {
   (label, rest) = line.cut(':')
-  if note_labels.has(label.trim_chars(decoration).upper_ascii()) { rest } else { none }
+  if generic_labels.has(label.trim_chars(decoration).upper_ascii()) { rest } else { none }
 }
 
-// What follows any label. One such as "Note (continued from page 1):" may be of any length.
-pub fn after_label(line: Str) -> Str? {
+// As in "VET:" or "MEDICAL NOTE:", whatever the words are.
+pub fn after_short_label(line: Str) -> Str? {
+  (_, some(rest)) = line.cut(':') else return none
+  if wording.short_label_size(wording.symbols(line)) is none { none } else { rest.trim() }
+}
+
+// As in "Note (continued from page 1):", however long it is.
+pub fn after_continuation_label(line: Str) -> Str? {
   (label, some(rest)) = line.cut(':') else return none
-  is_label = wording.label_size(wording.symbols(line)) is not none
-    or wording.plain_words(label).any(word => continuation_marks.has(word))
-  if is_label { rest.trim() } else { none }
+  is_continued = wording.plain_words(label).any(word => continuation_marks.has(word))
+  if is_continued { rest.trim() } else { none }
 }
 
 pub fn count(line: Str) -> Int? {

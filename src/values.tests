@@ -39,6 +39,20 @@ test "a wrapped line keeps the sign of a number that begins it" {
   expect note(bullet, "    {bullet}{text}") == text
 }
 
+test "each kind of label is told from the other two" {
+  (line, generic, short, continuation) = each(
+    ("** Note: shy", true, true, false),
+    ("VET: shy", false, true, false),
+    ("NOTE (CONT): shy", false, true, true),
+    ("Note (continued from page 1): shy", false, false, true),
+    ("let him near cats: shy", false, false, false),
+  )
+
+  expect (after_generic_label(line)?.trim() == "shy") == generic
+  expect (after_short_label(line) == "shy") == short
+  expect (after_continuation_label(line) == "shy") == continuation
+}
+
 test "the count is told from a line's other numbers" {
   line = each(
     "SUBTOTAL FOR RUN 1:  4",

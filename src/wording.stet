@@ -16,7 +16,7 @@ const calendar_names = """
 const calendar_words: Set<Text> = Set.of(calendar_names.words().map(word => "{word}"))
 
 // A colon that comes later than this is part of a sentence, and doesn't end a label.
-const max_label_words = 3
+const max_short_label_words = 3
 
 type Run = letters | digits | repeated(Char)
 
@@ -79,10 +79,10 @@ pub fn first_sign(line: Str) -> Char? {
 }
 
 // How many symbols there are in a label such as "** MEDICAL HOLD:", if the line begins with one.
-pub fn label_size(line: [Symbol]) -> Int? {
+pub fn short_label_size(line: [Symbol]) -> Int? {
   colon = try line.find(:sign(':'))
   words = line[..colon].count(symbol => symbol is not :sign(_))
-  if words <= max_label_words { colon + 1 } else { none }
+  if words <= max_short_label_words { colon + 1 } else { none }
 }
 
 // The runs of letters and digits, in capitals.

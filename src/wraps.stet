@@ -1,5 +1,6 @@
 // Finds a hold phrase that's wrapped over several lines, between its words or inside one.
 import ./policy { Policy }
+import ./printout
 import ./values
 
 // The texts with which one line may go on from the line above.
@@ -8,7 +9,8 @@ type Readings = List<Text>
 // A label is passed over, as in "Do not" above "NOTE (CONT): adopt". But the line is also read as
 // it stands, since its label may be the end of the phrase, as in "adopt: he bites".
 fn readings_of(line: Str) -> Readings {
-  if values.after_label(line) is some(rest) { [line, rest] } else { [line] }
+  unlabeled = values.after_short_label(line) else values.after_continuation_label(line)
+  if unlabeled is some(rest) { [line, rest] } else { [line] }
 }
 
 pub fn has_hold(notes: [Text], policy: Policy) -> Bool {
@@ -28,8 +30,7 @@ pub fn find_cell(cells: [Text], notes: [Text], first_printed: Str, policy: Polic
 
     var lines: List<Readings> = [[text]]
     lines += notes.map(line => readings_of(line))
-    parts = first_printed.split_text("   ").filter(part => not part.is_blank())
-    for part in parts[1..] { lines[1].push(part.trim()) }
+    for part in printout.split_at_wide_gaps(first_printed)[1..] { lines[1].push(part) }
     if has_wrapped_phrase(lines, policy) { return at }
   }
 
