@@ -5,7 +5,7 @@ import ./policy { Policy, says_no }
 import ./printout
 import ./rooms { Entry }
 import ./values
-import ./wraps
+import ./wraps { NoteLine }
 
 pub data Animal { room: Text?, cells: List<Text>, notes: Text, holds: List<Text> }
 
@@ -66,35 +66,33 @@ pub fn Animal.read(entry: Entry, room: Text?, columns: [Column], policy: Policy)
 
   cells = entry.cells()
   (note_lines, hold_lines) = remarks(entry.lines)
-  notes = note_lines.join(" ")
-  var holds =
-    hold_lines + holds_in_cells(cells, columns, policy) + holds_in_notes(notes, note_lines, policy)
-  if holds.is_empty() and wrapped_from_cell(entry, note_lines, columns, policy) is some(hold) {
-    holds.push(hold)
-  }
-
+  var holds = holds_in_entry(hold_lines, cells, note_lines, columns, policy)
   if room is some(name) and policy.mentions_hold(name) { holds.push("Room: {name}") }
 
-  proof joined_has_each(note_lines, " ")
-  Animal { room, cells, notes, holds }
+  proof joined_has_each(texts(note_lines), " ")
+  Animal { room, cells, notes: joined(note_lines), holds }
 }
 
+fn texts(notes: [NoteLine]) -> List<Text> { notes.map(line => "{line.text}") }
+
+fn joined(notes: [NoteLine]) -> Text { texts(notes).join(" ") }
+
 // Returns the lines of the notes, and each hold with the lines that it's wrapped onto.
-fn remarks(lines: [Line]) -> (List<Text>, List<Text>) {
+fn remarks(lines: [Line]) -> (List<NoteLine>, List<Text>) {
   claim result.1.size == lines.count(line => line.content is :hold(_))
   claim every line in lines {
     match line.content {
       :hold(text) => any hold in result.1 { hold.starts_with(text) }
       :note(text) => text.size == 0
-        or result.0.has(text)
+        or texts(result.0).has(text)
         or any hold in result.1 { hold.contains(text) }
       else => true
     }
   }
 
-  claim if result.1.is_empty() { result.0 == note_texts(lines) }
+  claim if result.1.is_empty() { texts(result.0) == note_texts(lines) }
 
-  var notes = List<Text>(), holds = List<Text>()
+  var notes = List<NoteLine>(), holds = List<Text>()
   var hold_indent: Int? = none
   for line in lines {
     if line.content is :hold(text) {
@@ -104,7 +102,7 @@ fn remarks(lines: [Line]) -> (List<Text>, List<Text>) {
       if hold_indent is some(indent) and continues_hold(line.printed.text, indent) {
         holds[holds.size - 1].add(" {text}")
       } else {
-        if not text.is_empty() { notes.push(text) }
+        if not text.is_empty() { notes.push(NoteLine { text, printed: line.printed.text }) }
         hold_indent = none
       }
     }
@@ -115,6 +113,28 @@ fn remarks(lines: [Line]) -> (List<Text>, List<Text>) {
 
 fn continues_hold(line: Str, hold_indent: Int) -> Bool {
   printout.indent(line) > hold_indent and values.after_generic_label(line) is none
+}
+
+// A phrase that wraps from a cell onto the notes only counts if no part has a hold by itself.
+fn holds_in_entry(
+  hold_lines: [Text],
+  cells: [Text],
+  notes: [NoteLine],
+  columns: [Column],
+  policy: Policy,
+) -> List<Text> {
+  claim every hold in hold_lines { result.has(hold) }
+  claim if result.is_empty() {
+    has_no_hold_cell(cells, columns, policy)
+      and not policy.mentions_hold(cells.join(" "))
+      and not policy.mentions_hold(joined(notes))
+  }
+
+  holds = hold_lines + holds_in_cells(cells, columns, policy) + holds_in_notes(notes, policy)
+  if not holds.is_empty() { return holds }
+
+  at = wraps.find_cell(cells, notes, policy) else return []
+  ["{columns[at].name}: {cells[at]} {joined(notes)}"]
 }
 
 fn holds_in_cells(cells: [Text], columns: [Column], policy: Policy) -> List<Text> {
@@ -140,17 +160,10 @@ fn holds_in_cells(cells: [Text], columns: [Column], policy: Policy) -> List<Text
   holds
 }
 
-fn wrapped_from_cell(entry: Entry, notes: [Text], columns: [Column], policy: Policy) -> Text? {
-  first = try entry.lines.first_where(line => line.content is :note(text) and not text.is_empty())
-  cells = entry.cells()
-  at = try wraps.find_cell(cells, notes, first.printed.text, policy)
-  "{columns[at].name}: {cells[at]} {notes.join(" ")}"
-}
+fn holds_in_notes(lines: [NoteLine], policy: Policy) -> List<Text> {
+  claim if result.is_empty() { not policy.mentions_hold(joined(lines)) }
 
-// `notes` is the lines, joined.
-fn holds_in_notes(notes: Str, lines: [Text], policy: Policy) -> List<Text> {
-  claim if result.is_empty() { not policy.mentions_hold(notes) }
-
+  notes = joined(lines)
   var holds = List<Text>()
   for sentence in notes.split_text(". ") {
     if policy.mentions_hold(sentence) { holds.push("Note: {sentence}") }
@@ -167,7 +180,7 @@ fn holds_in_notes(notes: Str, lines: [Text], policy: Policy) -> List<Text> {
 // Whether these lines' notes would put an animal on hold, if they were its own.
 pub fn notes_mention_hold(lines: [Line], policy: Policy) -> Bool {
   (note_lines, _) = remarks(lines)
-  not holds_in_notes(note_lines.join(" "), note_lines, policy).is_empty()
+  not holds_in_notes(note_lines, policy).is_empty()
 }
 
 pub proof fn joined_has_each(parts: [Text], separator: Str) {

@@ -34,21 +34,28 @@ pub fn Policy.mentions_hold(self, text: Str) -> Bool {
   false
 }
 
-// Each end of the text that may begin a hold phrase, longest first, ready to have the next line
-// added. It comes with a space after it, and then without one if its last word may be cut in two.
-pub fn Policy.begun_holds(self, text: Str) -> List<Text> {
+// The start of a hold phrase, with which a line ends.
+pub data BegunHold { words: Text, is_mid_word: Bool = false }
+
+pub fn BegunHold.continued_by(self, line: Str) -> Text {
+  if @is_mid_word { "{@words}{line}" } else { "{@words} {line}" }
+}
+
+// Each end of the text that may begin a hold phrase, longest first. If its last word may be cut in
+// two, it comes a second time, as one that stops in the middle of a word.
+pub fn Policy.begun_holds(self, text: Str) -> List<BegunHold> {
   words = plain_words(text)
-  var endings = List<Text>()
+  var begun = List<BegunHold>()
   for at in 0..words.size {
     if not @hold_phrases.any(phrase => is_start_of(phrase, words[at..])) { continue }
     ending = words[at..].join(" ")
-    endings.push("{ending} ")
+    begun.push(BegunHold { words: ending })
     if unicode.upper(text.trim_suffix("-")).ends_with(words[words.size - 1]) {
-      endings.push(ending)
+      begun.push(BegunHold { words: ending, is_mid_word: true })
     }
   }
 
-  endings
+  begun
 }
 
 // The last word may be only the start of the phrase's.
@@ -72,7 +79,11 @@ expect not Policy().mentions_hold(each("", "quiet household", "likes to be held"
 expect Policy([], ["Court case"]).mentions_hold("a court case")
 expect Policy([], ["bite"]).mentions_hold(each("Bite?", "HLD", "ON HOLD"))
 
-expect Policy().begun_holds("Bit. Do not") == ["DO NOT ", "DO NOT", "NOT ", "NOT"]
-expect Policy().begun_holds("In quaran-") == ["QUARAN ", "QUARAN"]
-expect Policy().begun_holds("Ward H.") == ["H "]
+expect Policy().begun_holds("Bit. Do not").map(begun => begun.continued_by("X"))
+  == ["DO NOT X", "DO NOTX", "NOT X", "NOTX"]
+
+expect Policy().begun_holds("In quaran-")
+  == [BegunHold { words: "QUARAN" }, BegunHold { words: "QUARAN", is_mid_word: true }]
+
+expect Policy().begun_holds("Ward H.") == [BegunHold { words: "H" }]
 expect Policy().begun_holds(each("", "Do not feed", "knot")).is_empty()

@@ -1,51 +1,58 @@
 // Finds a hold phrase that's wrapped over several lines, between its words or inside one.
-import ./policy { Policy }
+import ./policy { BegunHold, Policy }
 import ./printout
 import ./values
 
+// `printed` still has the spacing that `text` has lost.
+pub data NoteLine { text: Str, printed: Str }
+
 // The texts with which one line may go on from the line above.
-type Readings = List<Text>
+type Readings = List<Str>
 
 // A label is passed over, as in "Do not" above "NOTE (CONT): adopt". But the line is also read as
 // it stands, since its label may be the end of the phrase, as in "adopt: he bites".
-fn readings_of(line: Str) -> Readings {
-  unlabeled = values.after_short_label(line) else values.after_continuation_label(line)
-  if unlabeled is some(rest) { [line, rest] } else { [line] }
+fn NoteLine.readings(self) -> Readings {
+  unlabeled = values.after_short_label(@text) else values.after_continuation_label(@text)
+  if unlabeled is some(rest) { [@text, rest] } else { [@text] }
 }
 
-pub fn has_hold(notes: [Text], policy: Policy) -> Bool {
-  has_wrapped_phrase(notes.map(line => readings_of(line)), policy)
+// Several cells may wrap onto one line, side by side.
+fn NoteLine.readings_under_cells(self) -> Readings {
+  @readings() + printout.split_at_wide_gaps(@printed)[1..]
+}
+
+pub fn has_hold(notes: [NoteLine], policy: Policy) -> Bool {
+  completes_hold([], notes.map(line => line.readings()), policy)
 }
 
 // Finds a cell at whose end a hold phrase is wrapped onto the notes, though it may begin in an
-// earlier one. `first_printed` is the notes' first line, with a part for each cell that wraps.
-pub fn find_cell(cells: [Text], notes: [Text], first_printed: Str, policy: Policy) -> Int? {
-  require notes.size > 0
-
-  var begun = ""
+// earlier one.
+pub fn find_cell(cells: [Text], notes: [NoteLine], policy: Policy) -> Int? {
+  first = try notes.first()
+  var begun = List<BegunHold>()
   for at, cell in cells {
-    text = begun + cell
-    begun = policy.begun_holds(text).first() else ""
+    text = if begun.first() is some(longest) { longest.continued_by(cell) } else { cell }
+    begun = policy.begun_holds(text)
     if begun.is_empty() { continue }
 
-    var lines: List<Readings> = [[text]]
-    lines += notes.map(line => readings_of(line))
-    for part in printout.split_at_wide_gaps(first_printed)[1..] { lines[1].push(part) }
-    if has_wrapped_phrase(lines, policy) { return at }
+    lines = [first.readings_under_cells()] + notes[1..].map(line => line.readings())
+    if completes_hold(begun, lines, policy) { return at }
   }
 
   none
 }
 
-fn has_wrapped_phrase(lines: [Readings], policy: Policy) -> Bool {
-  var begun = List<Text>()
+// Whether a line completes a phrase that's begun in an earlier one, or above them all.
+fn completes_hold(begun_above: [BegunHold], lines: [Readings], policy: Policy) -> Bool {
+  var begun = copy begun_above
   for readings in lines {
-    var next = List<Text>()
+    var next = List<BegunHold>()
     for reading in readings {
       for ending in policy.begun_holds(reading) { next.push_unique(ending) }
       for start in begun {
-        if policy.mentions_hold(start + reading) { return true }
-        for ending in policy.begun_holds(start + reading) { next.push_unique(ending) }
+        continued = start.continued_by(reading)
+        if policy.mentions_hold(continued) { return true }
+        for ending in policy.begun_holds(continued) { next.push_unique(ending) }
       }
     }
 
