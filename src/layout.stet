@@ -23,7 +23,7 @@ pub type Ending =
 pub type Layout {
   patterns: List<Pattern>,
   hold_signs: Set<Char>,  // A line that would be a note is a hold if it begins with one.
-  marked_indents: Set<(Kind, Int, Bool)>,  // with whether the sample needs a zero
+  animal_indents: Set<Int>,
   pub readonly columns: List<Column>,
   pub readonly numbering: Numbering,
   pub readonly ending: Ending,
@@ -38,12 +38,11 @@ pub fn Layout.learn(samples: [Sample]) -> Layout {
     }
   }
 
+  animals = samples.filter(sample => sample.kind is :animal)
   var layout = Layout {
     patterns: patterns.learn(samples),
     hold_signs: patterns.hold_signs(samples),
-    marked_indents: Set.of(samples.map(sample => {
-      (sample.kind.classified_as(), printout.indent(sample.text), sample.needs_zero())
-    })),
+    animal_indents: Set.of(animals.map(sample => printout.indent(sample.text))),
     columns: columns.learn(samples),
     numbering: Numbering.learn(samples),
     ending: learn_ending(samples),
@@ -106,11 +105,13 @@ fn Layout.content_of(self, text: Str) -> Content {
 // sample of that kind begins there too. A centered room heading may begin anywhere, and a note
 // that's mistaken for one flags its room.
 fn Layout.may_be_remark(self, text: Str, kind: Kind) -> Bool {
-  indent = printout.indent(text)
-  kind is not :note | :hold | :room
-    and not @marked_indents.has((kind, indent, false))
-    and not (@marked_indents.has((kind, indent, true)) and wording.has_only_zero(text))
-    and patterns.fits_remark(@patterns, text)
+  is_in_place = match kind {
+    :note | :hold | :room => return false
+    :animal => @animal_indents.has(printout.indent(text))
+    :page | :columns | :subtotal | :total => patterns.has_sample_at_indent(@patterns, kind, text)
+  }
+
+  not is_in_place and patterns.fits_remark(@patterns, text)
 }
 
 fn Layout.best_reading(self, text: Str) -> Content {
@@ -126,7 +127,8 @@ fn Layout.best_reading(self, text: Str) -> Content {
     return :animal(cells)
   }
 
-  best = fits.min_by(fit => fit.indent != printout.indent(text)) else return :unclassified(:no_fit)
+  best =
+    fits.min_by(fit => fit.indent() != printout.indent(text)) else return :unclassified(:no_fit)
   if fits.any(fit => fit.kind != best.kind) { return :unclassified(:ambiguous) }
   @read_as(best, text) else :unclassified(:no_value)
 }

@@ -3,7 +3,6 @@
 //
 //   room        6 |ROOM: DOG RUN 1
 import ./printout { PrintedLine }
-import ./wording
 
 pub type Kind = page | columns | room | animal | note | hold | subtotal | total
 
@@ -14,9 +13,6 @@ pub fn Kind.classified_as(self) -> Kind {
 
 // `row` is where the sample is in the marks file.
 pub data Sample { row: Int, kind: Kind, text: Text }
-
-// Filler such as "HOLDS: 0" mustn't stand for "HOLDS: 1", as "PAGE 1" does for "PAGE 2".
-pub fn Sample.needs_zero(self) -> Bool { @kind is :page and wording.has_only_zero(@text) }
 
 // What's wrong with the marks, in words that tell staff how to mend it.
 pub data BadMarks { message: Text }

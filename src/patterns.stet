@@ -4,12 +4,34 @@ import ./marks { Kind, Sample }
 import ./printout
 import ./wording { Symbol, Wording, short_label_size }
 
-pub data Pattern {
-  kind: Kind,
-  wording: Wording,
-  indent: Int?,      // This is none if the samples differ, as centered lines do.
-  wide_gaps: Int,    // The most that any sample had.
-  needs_zero: Bool,  // It only fits a line whose only number is zero.
+// Which numbers a pattern stands for. Filler such as "HOLDS: 0" mustn't stand for "HOLDS: 1", as
+// "PAGE 1" does for "PAGE 2". So its zero is one more fixed feature.
+table Numbers | fixed_features: Int | shown_as: Str {
+  varying     | 0                   | wording.any_number
+  lone_zero   | 1                   | "0"
+}
+
+fn Numbers.in_sample(sample: Sample) -> Numbers {
+  if sample.kind is :page and has_lone_zero(sample.text) { :lone_zero } else { :varying }
+}
+
+fn Numbers.fit(self, text: Str) -> Bool { self is :varying or has_lone_zero(text) }
+
+fn has_lone_zero(text: Str) -> Bool {
+  wording.tokens(text).filter(token => token.symbol is :number) is [only] and only.to_int() == 0
+}
+
+pub type Pattern {
+  pub readonly kind: Kind,
+  pub readonly wording: Wording,
+  numbers: Numbers,
+  indents: List<Int>,  // Each that a sample had.
+  wide_gaps: Int,      // The most that any sample had.
+}
+
+// This is none if the samples differ, as centered lines do.
+pub fn Pattern.indent(self) -> Int? {
+  if @indents is [only] { only } else { none }
 }
 
 // A kind can have several patterns, as a page has a title, column names and a footer.
@@ -55,9 +77,9 @@ fn Pattern.of(sample: Sample) -> Pattern {
   Pattern {
     kind: sample.kind.classified_as(),
     wording: learned,
-    indent: printout.indent(sample.text),
+    numbers: Numbers.in_sample(sample),
+    indents: [printout.indent(sample.text)],
     wide_gaps: wide_gaps(sample.text),
-    needs_zero: sample.needs_zero(),
   }
 }
 
@@ -65,9 +87,9 @@ fn wide_gaps(text: Str) -> Int { printout.split_at_wide_gaps(text).size - 1 }
 
 // Returns none if too little would be left to know the lines by.
 fn Pattern.merged_with(self, other: Pattern) -> Pattern? {
-  if @kind != other.kind or @needs_zero != other.needs_zero { return none }
+  if @kind != other.kind or @numbers != other.numbers { return none }
   shared = @wording.shared_with(other.wording)
-  has_same_indent = @indent == other.indent
+  has_same_indent = @indents == other.indents
   is_alike = match @kind {
     // A page heading is left out of the entries, so it has to be known by most of its words.
     :page | :columns => @wording == other.wording
@@ -81,18 +103,18 @@ fn Pattern.merged_with(self, other: Pattern) -> Pattern? {
   Pattern {
     kind: @kind,
     wording: shared,
-    indent: if has_same_indent { @indent } else { none },
+    numbers: @numbers,
+    indents: @indents + other.indents.filter(indent => not @indents.has(indent)),
     wide_gaps: max(@wide_gaps, other.wide_gaps),
-    needs_zero: @needs_zero,
   }
 }
 
 // How well a line fits: 0 if it doesn't, 1 by its wording or its indent alone, and by both, 1 more
-// for each fixed symbol and for a zero that it needs.
+// for each fixed feature.
 fn Pattern.score(self, text: Str, line: [Symbol]) -> Int {
-  if not @wording.matches(line) or @needs_zero and not wording.has_only_zero(text) { return 0 }
-  is_in_place = @indent is none or @indent == printout.indent(text)
-  fixed = @wording.fixed().size + if @needs_zero { 1 } else { 0 }
+  if not @wording.matches(line) or not @numbers.fit(text) { return 0 }
+  is_in_place = @indent() is none or @indent() == printout.indent(text)
+  fixed = @wording.fixed().size + @numbers.fixed_features
   if fixed > 0 {
     return if is_in_place { 1 + fixed } else { 1 }
   }
@@ -108,9 +130,9 @@ fn is_mostly_words(text: Str) -> Bool {
 }
 
 // The patterns that tie for the best fit.
-pub fn best_fits(patterns: [Pattern], text: Str) -> List<Pattern> {
+pub fn best_fits(patterns: [Pattern], text: Str) -> List<read Pattern> {
   line = wording.symbols(text)
-  var best = List<Pattern>(), best_score = 1
+  var best = List<read Pattern>(), best_score = 1
   for pattern in patterns {
     score = pattern.score(text, line)
     if score > best_score {
@@ -128,13 +150,20 @@ pub fn best_fits(patterns: [Pattern], text: Str) -> List<Pattern> {
 pub fn fits_remark(patterns: [Pattern], text: Str) -> Bool {
   patterns.any(pattern => {
     pattern.kind is :note | :hold
-      and pattern.indent == printout.indent(text)
+      and pattern.indent() == printout.indent(text)
       and pattern.score(text, wording.symbols(text)) > 0
   })
 }
 
+// Whether a sample of this kind begins where the line does, and stands for its numbers.
+pub fn has_sample_at_indent(patterns: [Pattern], kind: Kind, text: Str) -> Bool {
+  indent = printout.indent(text)
+  patterns.any(pattern => {
+    pattern.kind == kind and pattern.indents.has(indent) and pattern.numbers.fit(text)
+  })
+}
+
 pub fn Pattern.describe(self) -> List<Text> {
-  place = if @indent is some(indent) { "column {indent + 1}" } else { "any column" }
-  features = @wording.describe()
-  [@kind.name, place, if @needs_zero { features.replace("<number>", "0") } else { features }]
+  place = if @indent() is some(indent) { "column {indent + 1}" } else { "any column" }
+  [@kind.name, place, @wording.describe(@numbers.shown_as)]
 }

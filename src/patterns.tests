@@ -44,3 +44,10 @@ test "a page line's zero is a fixed feature, if it's the only number" {
   expect learned("page|HOLDS: 0\npage|PAGE 0 OF 3")
     == ["page, column 1, HOLDS : 0", "page, column 1, PAGE <number> OF <number>"]
 }
+
+test "a pattern keeps the indent of each sample, but a filler's only counts for a zero" {
+  known = learn(marks.parse("page|  PAGE 9\npage|    PAGE 10\npage|      HOLDS: 0"))
+  expect has_sample_at_indent(known, :page, each("  PAGE 1", "    PAGE 1", "      HOLDS: 0"))
+  expect not has_sample_at_indent(known, :page, each("   PAGE 1", "      HOLDS: 1"))
+  expect not has_sample_at_indent(known, :total, "  PAGE 1")
+}

@@ -68,10 +68,6 @@ pub fn Token.to_int(self) -> Int? { @text.replace(",", "").to_int() }
 
 pub fn symbols(line: Str) -> List<Symbol> { tokens(line).map(token => token.symbol) }
 
-pub fn has_only_zero(line: Str) -> Bool {
-  tokens(line).filter(token => token.symbol is :number) is [only] and only.to_int() == 0
-}
-
 // The sign that the line begins with, if it doesn't begin with a word or a number.
 pub fn first_sign(line: Str) -> Char? {
   (first, _) = try line.trim_start().decode_char(0)
@@ -137,20 +133,23 @@ pub fn Wording.shared_with(self, other: Wording) -> Wording {
   :around(copy head.first_items(head_size), copy tail.last_items(tail_size))
 }
 
-fn Symbol.describe(self) -> Text {
+pub const any_number = "<number>"
+
+fn Symbol.describe(self, number: Str) -> Text {
   match self {
     :word(word) => word
-    :number => "<number>"
+    :number => number
     :calendar => "<date>"
     :sign(char) => "{char}"
   }
 }
 
-pub fn Wording.describe(self) -> Text {
+// `number` is what stands for each number.
+pub fn Wording.describe(self, number: Str = any_number) -> Text {
   shown: List<Symbol> = match self {
     :exactly(all) => all
     :around(head, tail) => head + [Symbol.sign('…')] + tail
   }
 
-  shown.map(symbol => symbol.describe()).join(" ")
+  shown.map(symbol => symbol.describe(number)).join(" ")
 }
