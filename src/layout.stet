@@ -140,14 +140,17 @@ fn Layout.read_as(self, pattern: Pattern, text: Str) -> Content? {
       name = values.room_name(text, pattern.wording)
       if name.is_empty() { none } else { :room(RoomName(name)) }
     }
-    :note if wording.first_sign(text) is some(sign) and @hold_signs.has(sign) =>
-      :hold(values.remark(text, :around([:sign(sign)], [])))
+    :note if @has_hold_sign(text) => :hold(values.bulleted_remark(text))
     :note => :note(values.remark(text, pattern.wording))
     :hold => :hold(values.remark(text, pattern.wording))
     :subtotal => :subtotal(try subtotals.read(text, pattern.wording, @subtotal_frames))
     :total => :total(try values.count(text))
     :animal => panic("an animal's line has columns, and no pattern")
   }
+}
+
+fn Layout.has_hold_sign(self, text: Str) -> Bool {
+  wording.first_sign(text) is some(sign) and @hold_signs.has(sign)
 }
 
 pub fn Layout.describe(self) -> Text {

@@ -40,16 +40,21 @@ fn is_continuation_mark(word: Str) -> Bool {
 pub fn remark(line: Str, learned: Wording) -> Text {
   fixed = learned.fixed()
   unlabeled = if fixed.has(:sign(':')) { after_generic_label(line) } else { none }
-  text = unlabeled else without_bullet(line, fixed)
-  text.words().list().join(" ")
+  signs = fixed.find_where(symbol => symbol is not :sign(_)) else fixed.size
+  single_spaced(unlabeled else without_bullet(line, signs))
 }
 
-// A sign that touches a number isn't a bullet, as in "<2 years".
-fn without_bullet(line: Str, fixed: [Symbol]) -> Str {
+// For a line that's known by its first sign alone.
+pub fn bulleted_remark(line: Str) -> Text { single_spaced(without_bullet(line, signs: 1)) }
+
+fn single_spaced(text: Str) -> Text { text.words().list().join(" ") }
+
+// Drops up to that many signs. One that touches a number isn't a bullet, as in "<2 years".
+fn without_bullet(line: Str, signs: Int) -> Str {
   var start = 0
-  for symbol in fixed {
+  for _ in 0..signs {
     at = line.skip(start, " ")
-    if symbol is not :sign(_) or not decoration.has(line[at]) { break }
+    if not decoration.has(line[at]) { break }
     start = at + wording.tokens(line[at..])[0].text.size
   }
 

@@ -33,6 +33,9 @@ fn note(label: Str, line: Str) -> Text { remark(line, :around(wording.symbols(la
 expect note("NOTE:", "   Note:  shy   at first") == "shy at first"
 expect note("* DIET:", " ** DIET: wet food") == "DIET: wet food"
 
+expect bulleted_remark("   ** - COURT  ORDER **") == "- COURT ORDER **"
+expect bulleted_remark("   ! Note: bites") == "! Note: bites"
+
 test "a wrapped line keeps the sign of a number that begins it" {
   text = each("<2 years old", ">10 kg", "-5 lbs", "~3 cups", "#4 blade")
   bullet = each("", "> ", "** ")
