@@ -2,35 +2,17 @@
 import unicode
 import ./marks { BadMarks, Sample }
 import ./policy { Policy, says_no }
+import ./spans { Span, Word, text_of, words_of }
 import ./wording { plain_words }
 
 // Ids and dates have this many digits. Ages and weights, whose shapes vary, seldom do.
 const min_code_digits = 3
 
-// Positions count characters from 0, and `end` is the first one after.
 pub data Column {
   name: Text,
-  start: Int,
-  end: Int,
+  span: Span,
   shapes: List<Text> = [],  // If there are any, a cell has to have one of them.
 }
-
-data Word { text: Text, start: Int, end: Int }
-
-fn words_of(line: Str) -> List<Word> {
-  var words = List<Word>()
-  for at, char in line.char_list() {
-    if char is ' ' | '|' { continue }
-    if words.last()?.end != at { words.push(Word { text: "", start: at, end: at }) }
-    edit word = words[words.size - 1]
-    word.text.push_char(char)
-    word.end = at + 1
-  }
-
-  words
-}
-
-fn Column.overlaps(self, word: Word) -> Bool { word.start < @end and @start < word.end }
 
 // "D-01" has the shape "A-9".
 fn shape(cell: Str) -> Text {
@@ -53,7 +35,8 @@ pub fn learn(samples: [Sample]) -> List<Column> {
   heading = words_of(names.text)
   underlines = samples.filter(is_underlining).flat_map(sample => words_of(sample.text))
   below = details + underlines
-  var columns = divide(heading, below + hold_titles(heading, below, animals))
+  filled = below.map(word => word.span) + hold_titles(heading, below, animals)
+  var columns = divide(heading, filled)
   rows = animals.map(sample => cells(columns, sample.text) else panic("a sample fits its columns"))
   for at, edit column in columns {
     if rows.all(row => row[at].bytes.count(byte => byte.is_digit()) >= min_code_digits) {
@@ -71,8 +54,8 @@ pub fn learn(samples: [Sample]) -> List<Column> {
 
 // The line marked `columns`, or else the page heading whose words line up best with the details.
 fn find_heading(samples: [Sample], details: [Word]) -> Sample? {
-  starts = Set.of(details.map(word => word.start))
-  ends = Set.of(details.map(word => word.end))
+  starts = Set.of(details.map(word => word.span.start))
+  ends = Set.of(details.map(word => word.span.end))
   var best: Sample? = none, best_score = 0
   for sample in samples {
     words = words_of(sample.text)
@@ -82,7 +65,7 @@ fn find_heading(samples: [Sample], details: [Word]) -> Sample? {
 
     // A title may line up by chance, but its date or page number gives it away.
     if sample.kind is not :page or words.any(word => word.text[0].is_digit()) { continue }
-    aligned = names.count(word => starts.has(word.start) or ends.has(word.end))
+    aligned = names.count(word => starts.has(word.span.start) or ends.has(word.span.end))
     score = aligned - (words.size - aligned)
     if aligned > 1 and aligned * 3 >= words.size * 2 and score > best_score {
       best = sample
@@ -122,21 +105,23 @@ fn is_underlining(sample: Sample) -> Bool {
 
 // A column of holds may be empty in every sample, or have only a "Y" under the "ON" of "ON HOLD".
 // So its whole title is found, to show its width as underlining would.
-fn hold_titles(heading: [Word], below: [Word], animals: [Sample]) -> List<Word> {
-  var titles = List<Word>()
+fn hold_titles(heading: [Word], below: [Word], animals: [Sample]) -> List<Span> {
+  var titles = List<Span>()
   for first in 0..heading.size {
     var start = first, end = first + (hold_phrase_size(heading[first..]) else continue)
-    if not has_under(joined(heading[start..end]), below) {
-      while start > 0 and extends_title(heading[start], heading[start - 1], below, animals) {
+    if not heading[start].span.through(heading[end - 1].span).has_under(below) {
+      while start > 0
+          and extends_title(heading[start].span, heading[start - 1].span, below, animals) {
         start -= 1
       }
 
-      while end < heading.size and extends_title(heading[end - 1], heading[end], below, animals) {
+      while end < heading.size
+          and extends_title(heading[end - 1].span, heading[end].span, below, animals) {
         end += 1
       }
     }
 
-    titles.push(joined(heading[start..end]))
+    titles.push(heading[start].span.through(heading[end - 1].span))
   }
 
   titles
@@ -146,7 +131,7 @@ fn hold_titles(heading: [Word], below: [Word], animals: [Sample]) -> List<Word> 
 fn hold_phrase_size(words: [Word]) -> Int? {
   usual = Policy()
   for size in 1..=words.size {
-    if size > 1 and not words[size - 2].adjoins(words[size - 1]) { return none }
+    if size > 1 and not words[size - 2].span.adjoins(words[size - 1].span) { return none }
     if usual.mentions_hold(text_of(words[..size])) {
       return if usual.mentions_hold(text_of(words[1..size])) { none } else { size }
     }
@@ -157,43 +142,30 @@ fn hold_phrase_size(words: [Word]) -> Int? {
 
 // Until it reaches some cells, a title takes in each word under which an animal has a blank or a
 // "no". If that's wrong it withholds cards, where leaving the word out would hide holds.
-fn extends_title(edge: Word, next: Word, below: [Word], animals: [Sample]) -> Bool {
-  edge.adjoins(next) and not has_under(edge, below) and animals.any(animal => {
-    not has_under(next, words_of(animal.text).filter(word => not says_no(word.text)))
+fn extends_title(edge: Span, next: Span, below: [Word], animals: [Sample]) -> Bool {
+  edge.adjoins(next) and not edge.has_under(below) and animals.any(animal => {
+    not next.has_under(words_of(animal.text).filter(word => not says_no(word.text)))
   })
 }
 
-fn has_under(title: Word, below: [Word]) -> Bool {
-  below.any(word => word.start < title.end and title.start < word.end)
-}
-
-fn Word.adjoins(self, other: Word) -> Bool { @end + 1 == other.start or other.end + 1 == @start }
-
-fn text_of(words: [Word]) -> Text { words.map(word => word.text).join(" ") }
-
-fn joined(words: [Word]) -> Word {
-  Word { text: text_of(words), start: words[0].start, end: words[words.size - 1].end }
-}
-
-// Splits the page wherever every sample has a space.
-fn divide(heading: [Word], below: [Word]) -> List<Column> {
-  var strips = List<Column>()
-  for word in (heading + below).sorted_by(word => word.start) {
-    if strips.last() is some(last) and word.start <= last.end {
-      strips[strips.size - 1].end = max(last.end, word.end)
+// Splits the page wherever the heading and all that's below it have a space.
+fn divide(heading: [Word], filled: [Span]) -> List<Column> {
+  var strips = List<Span>()
+  for span in (heading.map(word => word.span) + filled).sorted_by(span => span.start) {
+    if strips.last() is some(last) and span.start <= last.end {
+      strips[strips.size - 1].end = max(last.end, span.end)
     } else {
-      strips.push(Column { name: "", start: word.start, end: word.end })
+      strips.push(span)
     }
   }
 
   var columns = List<Column>()
   for strip in strips {
-    name = text_of(heading.filter(word => strip.overlaps(word)))
-    named = Column { name, start: strip.start, end: strip.end }
-    is_filled = below.any(word => strip.overlaps(word))
+    named = Column { name: text_of(heading.filter(word => strip.overlaps(word.span))), span: strip }
+    is_filled = filled.any(span => strip.overlaps(span))
     if columns.last() is some(last) and continues(last, named, is_filled) {
       both = "{last.name} {named.name}"
-      columns[columns.size - 1] = Column { name: both.trim(), start: last.start, end: strip.end }
+      columns[columns.size - 1] = Column { name: both.trim(), span: last.span.through(strip) }
     } else {
       columns.push(named)
     }
@@ -204,15 +176,15 @@ fn divide(heading: [Word], below: [Word]) -> List<Column> {
 
 // A strip with no name holds a cell's second word, and one with no cells holds a name's.
 fn continues(last: Column, strip: Column, is_filled: Bool) -> Bool {
-  strip.name.is_empty() or not is_filled and strip.start == last.end + 1
+  strip.name.is_empty() or not is_filled and last.span.adjoins(strip.span)
 }
 
 // Returns none if a word crosses from one column into the next, or is left of them all.
 fn cells(columns: [Column], line: Str) -> List<Text>? {
   var row = List.filled(columns.size, List<Text>())
   for word in words_of(line) {
-    at = try columns.find_last_where(column => column.start < word.end)
-    if at > 0 and columns[at - 1].overlaps(word) { return none }
+    at = try columns.find_last_where(column => column.span.start < word.span.end)
+    if at > 0 and columns[at - 1].span.overlaps(word.span) { return none }
     row[at].push(word.text)
   }
 
@@ -232,13 +204,12 @@ pub fn read_animal(columns: [Column], line: Str) -> List<Text>? {
 // Whether a word lies between two columns, and may belong to either. One that comes a single space
 // after a cell, and is clear of the next column, is the rest of that cell.
 pub fn has_stray_word(columns: [Column], line: Str) -> Bool {
-  chars = line.char_list()
   words = words_of(line)
   for at, word in words {
-    next = columns.find_where(column => word.end <= column.start) else break
-    if next == 0 or columns[next - 1].overlaps(word) { continue }
-    continues_cell = at > 0 and words[at - 1].adjoins(word) and chars[word.start - 1] == ' '
-    if not continues_cell or word.end == columns[next].start { return true }
+    next = columns.find_where(column => word.span.end <= column.span.start) else break
+    if next == 0 or columns[next - 1].span.overlaps(word.span) { continue }
+    continues_cell = at > 0 and word.is_one_space_after(words[at - 1])
+    if not continues_cell or word.span.end == columns[next].span.start { return true }
   }
 
   false
@@ -246,5 +217,5 @@ pub fn has_stray_word(columns: [Column], line: Str) -> Bool {
 
 pub fn Column.describe(self) -> List<Text> {
   shapes = if @shapes.is_empty() { "" } else { ", shaped like {@shapes.join(" or ")}" }
-  ["animal", "columns {@start + 1}-{@end}", "{@name}{shapes}"]
+  ["animal", "columns {@span.start + 1}-{@span.end}", "{@name}{shapes}"]
 }

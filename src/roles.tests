@@ -1,5 +1,11 @@
+import ./spans { Span }
+
+fn columns_named(titles: [Text]) -> List<Column> {
+  titles.map(name => Column { name, span: Span { start: 0, end: 0 } })
+}
+
 fn roles_of(titles: [Text], row: [Text]) -> Roles {
-  Roles.find(titles.map(name => Column { name, start: 0, end: 0 }), [row], Policy())
+  Roles.find(columns_named(titles), [row], Policy())
 }
 
 expect roles_of(
@@ -16,7 +22,7 @@ expect roles_of([each("KENNEL COUGH", "RUN DATE", "OPEN")], [""]).kennel is none
 
 fn hidden_by(hide: [Text], titles: [Text]) -> List<Int> {
   var roles = roles_of(titles, titles.map(_ => ""))
-  roles.hide(hide, titles.map(name => Column { name, start: 0, end: 0 }))
+  roles.hide(hide, columns_named(titles))
   roles.hidden
 }
 
