@@ -101,3 +101,11 @@ pub fn Format.cards_for(self, animals: [Text]) -> List<Text> {
   expect not found.needs_review()
   carded(found)
 }
+
+// Columns with a title of two words, a number that's right-aligned and no cell under HOLD.
+pub const county_marks = """
+  page  |COUNTY SHELTER  PAGE 1
+  page  |ID     ANIMAL NAME  BREED        LB STATUS HOLD
+  animal|A-100  REX          BEAGLE MIX   22 READY
+  animal|B-2001 TOM          TABBY         9 SICK
+  """

@@ -1,5 +1,6 @@
 // All that's learned from the marked samples, and the classifying of other lines by it.
 import unicode
+import ./column_learning
 import ./columns { Column }
 import ./lines { Content, Line, kind_of }
 import ./marks { BadMarks, Kind, Sample }
@@ -43,7 +44,7 @@ pub fn Layout.learn(samples: [Sample]) -> Layout {
     patterns: patterns.learn(samples),
     hold_signs: patterns.hold_signs(samples),
     animal_indents: Set.of(animals.map(sample => printout.indent(sample.text))),
-    columns: columns.learn(samples),
+    columns: column_learning.learn(samples),
     numbering: Numbering.learn(samples),
     ending: learn_ending(samples),
   }
