@@ -1,17 +1,24 @@
 # kennel
 
-Recovers animal records from the paged inventory report of an old shelter system. You mark a few
-sample lines. It learns their fixed features, classifies the other lines, and puts each animal back
-together with its room, notes and holds. It writes a table of every animal and a kennel card for
-each available one, and checks its counts against the printed ones.
+An adoption desk's old shelter system can only print its inventory as a paged text report. `kennel`
+turns that report into a table of every animal, and a kennel card for each one that's available.
+
+You mark a few sample lines once. From them it learns what each kind of line looks like, and puts each
+animal back together with its room, notes and holds, even across a page break. It checks its counts
+against the printed ones, and tells you what needs review. Before you rely on the cards, read
+[Limits](#limits).
 
 ## Try it
+
+Run the commands on this page from the project's top folder. These build the program, and extract the
+example report:
 
     stet build
     cp tmp/main tmp/kennel
     tmp/kennel extract examples/report.txt --marks examples/marks.txt --out tmp/today
 
-That writes `animals.csv` and `cards.html`, which you can print from a browser, and shows:
+The folder `tmp/today` now has the table, `animals.csv`, and the cards, `cards.html`, which you can
+print from a browser. The terminal shows a summary:
 
     ROOM        EXTRACTED  PRINTED  CARDS  CHECK
     DOG RUN 1           4        4      2  ok
@@ -20,10 +27,12 @@ That writes `animals.csv` and `cards.html`, which you can print from a browser, 
 
     9 animals, 6 cards. Nothing needs review.
 
-It exits with 0 if all is well, 1 if it wrote the files but something needs review, and 2 if it
-couldn't do the job. If its own printing is lost, it exits with 101, or with 141 for a closed pipe.
+The program exits with 0 if all is well, 1 if it wrote the files but something needs review, and 2 if
+it couldn't do the job. If its own printing is lost, it exits with 101, or with 141 for a closed pipe.
 
 ## Mark your own report
+
+First make a sheet, which is the report with a margin to write in:
 
     tmp/kennel sheet examples/report.txt > tmp/marks.txt
 
@@ -44,7 +53,7 @@ use the same marks for each day's report. [examples/marks.txt](examples/marks.tx
 `page` also suits filler such as `HOLDS: 0`. If its only number is zero, it doesn't stand for
 `HOLDS: 1`, so mark that as a `hold`.
 
-To see what was learned, and what each line was taken for:
+These commands show what was learned, and what each line was taken for:
 
     tmp/kennel learn examples/marks.txt
     tmp/kennel classify examples/report.txt --marks examples/marks.txt
@@ -53,42 +62,71 @@ An unclassified line has a `?`. If it's a good line, copy its row into your mark
 animal's line is unclassified if a word has strayed between two columns, as when an accented name
 prints a space short. After you mark it, check in the table that its cells are in the right columns.
 
+### Which titles count
+
+The program knows a column by its title, in any case. A `#` counts as NO, and any other punctuation
+counts as a space.
+
+- The **ids** are under ID, ID NO, ANIMAL ID, PET ID, ANIMAL NO, ANIMAL NUMBER, A NO, TAG or TAG NO.
+- The **names** are under NAME, ANIMAL NAME, PET NAME, ANIMAL or PET. In both lists, an earlier title wins.
+- The **statuses** are under a title that has one of the words STATUS, STAT, STS, STAGE, DISPOSITION, DISP,
+  AVAIL, AVAILABLE, AVAILABILITY or ADOPTABLE. If no title has, they're in the column where some animal
+  in the report or the marks has a word that means available.
+- A column of **holds** has a hold phrase in its title, as ON HOLD does.
+
+If your report has other titles, you can **retitle** a column. Add a row to your marks that copies the
+row of column names, mark the copy `columns`, and type a known title in the old one's place. Keep the
+original row marked `page`.
+
+## Who gets a card
+
 An animal gets a card if its status is "available", "avail", "adoptable" or "available for
-adoption", it has no hold, and nothing about its entry is in doubt. A hold with no animal above it
-withholds every card of its room. If a marked hold begins with a sign such as `*`, and no marked note
-does, any note that begins with it is a hold too. Add your shelter's own words to `extract` with
-`--available READY` or `--hold "court case"`. [NOTES.md](NOTES.md) has the details.
+adoption", it has no hold, and nothing about its entry is in doubt. The card is headed with its name,
+or else its id. It shows its room, its notes and all its columns but the status and those you hide.
+
+An animal has a hold if it has a line like one marked `hold`, something other than a "no" in a column of
+holds, or a hold phrase in its notes, its details or its room's name. The usual phrases include "hold",
+"HLD", "quarantine" and "do not adopt", and [src/policy.stet](src/policy.stet) lists them all. If a
+marked hold begins with a sign such as `*`, and no marked note does, any note that begins with it is a
+hold too. A hold with no animal above it withholds every card of its room.
+
+Add your shelter's own words to `extract` with `--available READY` or `--hold "court case"`.
+[NOTES.md](NOTES.md) has the finer rules.
 
 ## Each day
 
-Hang all of `cards.html` on the first day. After that, give each day its own folder, and pass the
-table of the cards that are hanging:
+Give each day its own folder. On the first day, hang all of `cards.html`:
 
-    kennel extract report.txt --marks marks.txt --out mon --hide DAYS
-    kennel extract report.txt --marks marks.txt --out tue --hide DAYS --since mon/animals.csv
+    tmp/kennel extract examples/report.txt --marks examples/marks.txt --out tmp/fri --hide AGE
 
-`--hide DAYS` leaves the report's DAYS column off the cards, so that they aren't replaced as it goes up.
+`--hide AGE` leaves the report's AGE column off the cards, so that they aren't replaced as it goes up.
 Leave it out if you have no such column, or repeat it for more. Any column can be hidden but the names
-and the ids. The table keeps it, as `DAYS (hidden)`, and a hidden column of kennels still gives each
+and the ids. The table keeps it, as `AGE (hidden)`, and a hidden column of kennels still gives each
 card's place. If you change what you hide, the list replaces the cards that then read differently.
 
-The summary then says what to do:
+On each later day, use `--since` to pass the table of the cards that are hanging:
 
-    CARD       WHERE      NAME  ID     WHY
-    take down  DOGS D-02  LUNA  A1002  on hold
-    take down  DOGS D-03  MAX   A1003  moved to DOGS D-05
-    put up     DOGS D-04  BO    A1004  now available
-    put up     DOGS D-05  MAX   A1003  moved from DOGS D-03
-    replace    CATS C-01  TOM   A1005  changed: AGE, Notes
-    Cards: 2 to take down, 1 to replace, 2 to put up, 2 unchanged.
+    tmp/kennel extract examples/next-day.txt --marks examples/marks.txt --out tmp/sat --hide AGE \
+      --since tmp/fri/animals.csv
 
-1. If the report needs review, mend your marks and run the same command again. Monday's table is never
-   written over: a run that would do so is refused.
-2. Print `tue/card-changes.txt`, which is that list, and `tue/new-cards.html`, which has only the cards
-   to replace or put up.
-3. Follow the list, and keep the folder. Tomorrow, pass `--since tue/animals.csv`.
+The summary then has a list of what to do:
 
-`animals.csv` and `cards.html` are always complete. A run without `--since` removes the other two files.
+    CARD       WHERE           NAME    ID       WHY
+    take down  DOG RUN 1 D-02  JUNO    A104310  its status isn't available
+    take down  CATTERY C-05    WALTER  A104120  moved to CATTERY C-03
+    put up     CATTERY C-02    PEPPER  A104415  now available
+    put up     CATTERY C-03    WALTER  A104120  moved from CATTERY C-05
+    replace    SMALL PETS S-1  CLOVER  A104288  changed: Notes
+    Cards: 2 to take down, 1 to replace, 2 to put up, 3 unchanged.
+
+1. If the report needs review, mend your marks and run the same command again. Friday's table is never
+   written over, because a run that would do so is refused.
+2. Print `tmp/sat/card-changes.txt`, which is that list, and `tmp/sat/new-cards.html`, which has only the
+   cards to replace or put up.
+3. Follow the list, and keep the folder. Tomorrow, pass `--since tmp/sat/animals.csv`.
+
+Every run replaces `animals.csv` and `cards.html`, which are always complete. A run without `--since`
+removes the other two files.
 
 - **The earlier table is trusted to be what's hanging.** If nobody followed a day's list, pass the last
   table whose list was followed. If you can't tell, take every card down and hang `cards.html`.
@@ -144,13 +182,15 @@ animal a card, or show a hidden cell, with no warning. [REVIEWS.md](REVIEWS.md) 
 
 **The list of changes**
 
-These proofs start from each table's cards, already read and matched to their animals. An animal with no
-id is matched by all its details, so if any of them changes, it counts as one that has left the report.
+These proofs start from each table's cards, once they've been read. An animal with no id is known by all
+its details, so if any of them changes, it counts as one that has left the report.
 - If an animal is in today's report and gets no card, its old card is listed to take down.
-- So is every other card that's hanging, unless its animal has a card in that place today. The one
-  exception is a card whose animal has left the report, if another animal needs that very card.
+- So is every other card that's hanging, unless its animal has a card in that place today, or the card
+  is handed to another animal that has that very card today.
+- A card is only taken from its animal if that has left the report, or has no id and has a card today
+  that reads differently.
 - Each of today's cards is listed to replace or put up, unless it's already hanging in its place and is
-  left there. It's "replace" exactly when the animal's old card is in that place.
+  left there. It's "replace" exactly when the animal's old card is in that place, and wasn't taken from it.
 - An animal whose card is the same, in the same place, is never listed.
 
 **Review**
@@ -161,33 +201,38 @@ id is matched by all its details, so if any of them changes, it counts as one th
 
 ## What's only tested
 
-- Learning from the marks, splitting the file into lines, classifying them, and reading their cells,
-  text and counts.
-- Reading a room's name from a heading or a subtotal, and setting aside its case and punctuation.
-- Finding the columns of names, ids, kennels, statuses and holds, reading a status or a "no", and
-  matching hold phrases. Refusing marks in which a column of holds may be titled on two lines.
-- Finding a hold phrase that wraps out of a cell, past a label or in the middle of a word.
-- Withholding a room's cards for a note that has a hold phrase and no animal above it.
-- Whether a line under a hold is shown as part of the hold or as a note.
-- Noticing lost pages, a missing closing line and animals that are listed twice, and withholding
-  cards for them. That a sound report gets its cards and needs no review.
-- Reading and refusing an earlier table, and working out each row's animal, its place and what its card
-  shows. The list's reasons, order, layout and counts, and that `new-cards.html` has just its cards.
-- Telling apart lookalikes with no id, when a hidden column gives one the details that the other had.
-- That `--hide` changes neither the table's cells, who gets a card, the room counts nor what needs review.
-- Recording the hidden columns in the table's heading, and reading them back.
-- That `--since` changes neither the table nor the cards, and that no input is replaced or removed.
-- The table's heading and its other columns, writing the picked details on a card, the summary with its
-  verdict, the exit code, and saving the files through a crash.
+Tests, but no proofs, check that the program does these jobs.
+
+- It learns from the marks, splits the file into lines, classifies them, and reads their cells, text and
+  counts.
+- It reads a room's name from a heading or a subtotal, and sets aside its case and punctuation.
+- It finds the columns of names, ids, kennels, statuses and holds, reads a status or a "no", and matches
+  hold phrases. It refuses marks in which a column of holds may be titled on two lines.
+- It finds a hold phrase that wraps out of a cell, past a label or in the middle of a word.
+- It withholds a room's cards for a note that has a hold phrase and no animal above it.
+- It decides whether a line under a hold is shown as part of the hold or as a note.
+- It notices lost pages, a missing closing line and animals that are listed twice, and withholds cards
+  for them. It gives a sound report its cards, and asks for no review of it.
+- It reads or refuses an earlier table, and works out each row's animal, its place and what its card shows.
+- It gives the list its reasons, order, layout and counts, and puts just the list's cards in `new-cards.html`.
+- It decides which animals with no id have passed for their lookalikes, and hands on a card that can stay up.
+- It lets `--hide` change neither the table's cells, who gets a card, the room counts nor what needs
+  review. It records the hidden columns in the table's heading, and reads them back.
+- It lets `--since` change neither the table nor the cards, and it never replaces or removes an input.
+- It writes the table's heading and its other columns, the picked details on a card, and the summary with
+  its verdict. It exits with the right code, and saves the files safely through a crash.
 
 The tests print generated shelters in three styles with pages of any length from one to nine lines,
 and expect to get each shelter back. They also lose pages, cut reports short and damage them, print
 holds and notes under no animal, and vary the column titles, the subtotals' wording and the page
 numbering. They wrap hold phrases at any letter, and put a word at each place between two columns. They
 make up pairs of days, each with its own hidden columns, follow the list from one to the other, and
-compare the printed cards. No report from the real shelter system has been tried.
+compare the printed cards. A script runs the commands on this page. No report from the real shelter
+system has been tried.
 
-## What it can't notice
+## Limits
+
+The program can't notice these things.
 
 - A report that stops between two rooms, if it has no marked total or closing line and no "OF 4"
   after its page numbers.
