@@ -58,8 +58,7 @@
   checked as above. The notes and holds just below such a heading have no animal above them.
 
 ### Holds
-- A hold is a line like one marked `hold`, anything but a blank, dashes, N, NO or NONE in a column
-  whose title has a hold phrase, or a hold phrase in a note, the details or the room's name.
+- In a column of holds, a "no" is a blank, dashes, N, NO or NONE.
 - Phrases err on the safe side, so "likes to hold toys" and "no holds" withhold a card. A hold
   counts for as long as it's printed, whatever date it gives.
 - The sign that makes a note a hold is anything but a letter or a digit, and "*" and "**" are the same one.

@@ -128,23 +128,12 @@ The summary then has a list of what to do:
 Every run replaces `animals.csv` and `cards.html`, which are always complete. A run without `--since`
 removes the other two files.
 
-- **The earlier table is trusted to be what's hanging.** If nobody followed a day's list, pass the last
-  table whose list was followed. If you can't tell, take every card down and hang `cards.html`.
-- **A column that changes daily replaces every card, unless you hide it.** If the animals have no ids,
-  every card is taken down and put up as new. With the column hidden, a card that reads the same
-  stays up, but one that has changed or gone on hold is still taken down as "not found in the report".
-  [NOTES.md](NOTES.md) has a rare exception, for lookalikes.
-- An earlier table with no "(hidden)" in its heading is taken to have hidden nothing, even if it's from
-  a version that didn't record that.
-- If the report's columns change, the earlier table is refused, so start again from `cards.html`.
-  A spreadsheet that saves the table may rewrite its dates and ids, which then count as changes.
-
 ## What's proved
 
 These rules hold for every report, in any run that finishes. But they're about the report as it was
 read, and the reading is only tested: what kind each line is, which column each word is in, what a room
 is called, and which columns have the names, ids, statuses and holds. A slip there can give a held
-animal a card, or show a hidden cell, with no warning. [REVIEWS.md](REVIEWS.md) has examples.
+animal a card, or show a hidden cell, with no warning. [Limits](#limits) has the known cases.
 
 **Rooms and entries**
 - A room runs from its heading to the first subtotal, total or heading of another room. Animals and
@@ -232,32 +221,112 @@ system has been tried.
 
 ## Limits
 
-The program can't notice these things.
+### A held or unavailable animal can get a card
 
-- A report that stops between two rooms, if it has no marked total or closing line and no "OF 4"
-  after its page numbers.
-- A lost page that held only notes and holds, unless the pages are numbered with "PAGE" or "PG", on a
-  line by itself, or as in "SHELTER 1 OF 3". "SHEET 2" and "SHELTER 2/3" aren't read. The animal above
-  the lost page may then get a card.
-- That two numbers joined by OF aren't a page's. They only count if the marks have no other page number,
-  but then the first two in every page line do. So "COPY 1 OF 2" can make a sound report need review,
-  and ahead of the page's own numbers on the same line, it hides them.
-- A column of holds titled on two lines, unless a usual hold phrase or HELD is on the marked
-  `page` row just before or after the column names. Those marks are refused until you type a `columns`
-  row. The check misses NOT over AVAILABLE, a phrase from `--hold`, and a title with another marked
-  row in between. A `columns` row is trusted, so its title needs a hold phrase: HELD UNTIL
-  will do, but HELD BY won't.
-- A word that lands under the wrong column, or one space after the cell before. It may go unnoticed, and
-  be read as part of that cell. If it's the Y of a hold, the animal may get a card.
-- A count of holds on a line that's marked `page` and has other numbers too, as in "HOLDS: 0  BITES: 0".
-  That mark stands for any numbers, so "HOLDS: 1  BITES: 0" is left out with it.
-- A hold phrase that's interrupted by other words, such as a "(CONT)" with no colon after it.
-- Whom a hold with no animal above it is for. It counts against one room: the one that it's in, or
-  else the last above it, passing over the empty "(no heading)" room of a misnamed subtotal. So a
-  hold that's meant for the room below it, or for the whole shelter, is reported, but those animals get
-  cards. So do a room's animals if its hold is unclassified, or is a note with no hold phrase. A hold
-  under an animal is that animal's alone, even if it says "whole room".
-- A note that reads just like an animal or a subtotal, where they have the same indent, unless it
-  upsets a count. Even then, an animal above such a "subtotal" may get a card.
-- In some wordings, a subtotal for another room, or a room's number that's taken for the count, unless
-  a marked subtotal gives a marked room's whole name. `learn` then shows a "room's name" row.
+These give no warning, unless they say so. When a report does need review, its cards are still written,
+so check them against the report before you hang them.
+
+**Statuses**
+- A status column titled OUTCOME isn't found unless it has a word that means available, so EUTH LIST can
+  get a card. The summary does say that no column gives a status. Retitle the column STATUS, or give your
+  word with `--available`.
+- A column titled STATUS overrules one titled ADOPTION STATUS or ADOPTABLE, so a card can say "ADOPTION
+  STATUS ADOPTED". If both have the usual words for available, retitle both STATUS.
+- With `--available Y` for a column titled READY, a column such as BITES becomes a status too, on the day
+  that it has a Y. Only the biter then has a card, and the list calls it unchanged. Retitle READY as STATUS.
+
+**Columns**
+- HELD BY isn't the title of a column of holds, though HELD UNTIL is. Retitle it HOLD.
+- A column of holds that's titled on two lines can be missed. The marks are only refused if a usual hold
+  phrase or HELD is on the marked `page` row just before or after the column names. That misses NOT over
+  AVAILABLE, a phrase from `--hold`, and a title with another marked row in between. Type a `columns` row
+  with a hold phrase in that title.
+- One row of column names serves the whole report. If a room has its own, with HOLD where the first has
+  KIDS, its held animals get cards that say "KIDS Y". Extract a copy of just that room with its own
+  marks, and hang those cards instead.
+- Ids under another title, such as I.D., ID NUMBER or IMPOUND #, aren't known as ids. An animal that's listed
+  in two kennels, with a hold in one, then gets a card in the other. `--hide` accepts the column too, and
+  `--since` treats the animals as having no ids. Retitle it ID.
+- A word that lands under the wrong column, or one space after the cell before, may be read as part of
+  that cell, even if it's the Y of a hold.
+
+**Holds and notes**
+- Only the hold phrases count, so "Not yet available", "No longer available" and "Do not release" aren't
+  holds. Add them with `--hold`.
+- A hold phrase is missed if other words interrupt it, such as a "(CONT)" with no colon after it.
+- Two `page` marks that are alike, such as NO NOTES ON FILE and NO HOLDS ON FILE, stand for any line that
+  begins and ends as they do. "NO VISITORS, COURT HOLD ON FILE" then vanishes. `learn` shows this as
+  "NO … ON FILE". Mark only the filler that has a hold phrase, and let the other be a note.
+- A `page` mark with several numbers, such as "HOLDS: 0  BITES: 0", stands for any numbers. So
+  "HOLDS: 1  BITES: 0" is left out with it.
+- A hold under an animal is that animal's alone, even if it says "whole room".
+- A hold with no animal above it counts against one room at most: the one that it's in, or else the last
+  above it, passing over the empty "(no heading)" room of a misnamed subtotal. So animals get cards if it's
+  above the first room, or is meant for the room below it or the whole shelter. They also do if it's
+  unclassified, or is a note with no hold phrase. In each case the report needs review.
+- A note that reads just like an animal or a subtotal, at the same indent, is taken for one, and is only
+  noticed if it upsets a count. Even then, the animal above such a "subtotal" may get a card without its
+  later notes.
+
+**Rooms**
+- A label such as "ROOM:" isn't part of a room's name. So if "QUARANTINE: B" is marked, and is indented
+  unlike "ROOM: DOGS", its room is just "B" and its animals get cards.
+- If headings are centered, a wrapped note that resembles one, such as "room to run.", is taken for one.
+  That ends a quarantine room early, though the report then needs review. A line that only repeats the
+  room's name, such as "cat room.", is dropped from its note with no warning.
+- "Continued from" cuts off the rest of a heading. So the animals under "DOGS (CONTINUED FROM PAGE 1) -
+  QUARANTINE" get cards in a room called DOGS, though the report needs review.
+
+**Lost pages**
+- A lost page that held only notes and holds is only noticed by the page numbers. They have to follow PAGE
+  or PG, be on a line by themselves, or be as in "SHELTER 1 OF 3". "PAGE NUMBER 3", "PAGE NBR 3", "SHEET 2"
+  and "SHELTER 2/3" aren't read as page numbers, so the animal above the lost page may get a card.
+- If no marked line has another page number, the first two numbers joined by OF in each page line are
+  taken for the page's. So "COPY 1 OF 2" can make a sound report need review, and ahead of the page's own
+  numbers on the same line, it hides a lost page.
+- If a lost page held the heading of QUARANTINE, the animals after it join the room before and can get
+  cards there, though the report needs review. Print the report again.
+
+### A count can be wrong, or a card withheld
+
+- If the shelter's word is READY and nobody gives `--available READY`, there are no cards, and nothing
+  needs review.
+- A report that stops between two rooms passes, if it has no marked total or closing line and no "OF 4"
+  after its page numbers. Mark those lines if your report has them.
+- In "2 AVAILABLE, 3 TOTAL", the 2 is taken for the count. A room that has lost a line can then pass, and a
+  sound one can be flagged and lose its cards.
+- In some wordings, such as "1 ANIMALS IN FEL" under DOGS, another room's subtotal passes, or a room's number
+  is taken for the count. Mark a subtotal that gives a marked room's whole name, if the report has one.
+  `learn` then shows a "room's name" row.
+- A footer such as "ANIMALS ON THIS PAGE: 3" is read as page 3. A sound report then needs review, and an
+  animal at that page break loses its card.
+
+### A card can read wrongly
+
+- Names under another title, such as DOG NAME, aren't known as names. The cards are then headed with the id
+  or "No name", and `--hide` accepts the column. Retitle it NAME.
+- If the column names aren't underlined, a title of two words can become two columns. ANIMAL NAME then
+  splits LITTLE BIT, and `--hide "DAYS IN"` is refused. Part of a right-aligned cell can also go to the
+  column before, so that a card is headed "REX 3" though "3 DAYS" is hidden. For either, add a `page` row
+  to your marks with dashes across each column's full width.
+- A note's line that's only a date is dropped, if a marked page line is only a date at that indent. If
+  the page's date has another indent, the note's line is unclassified and can't be marked, so its animal
+  gets no card. Add a word to that line in the shelter's system.
+
+### The list of changes can mislead
+
+- The earlier table is trusted to be what's hanging. If nobody followed a day's list, pass the last table
+  whose list was followed. If you can't tell, take every card down and hang `cards.html`. Do that too if
+  the table has lost its last rows, since their cards would never be listed to take down.
+- A spreadsheet that saves the table may rewrite its dates and ids, which then count as changes. Pass the
+  table as it was written.
+- An earlier table with no "(hidden)" in its heading is taken to have hidden nothing, even if it's from
+  a version that didn't record that.
+- If the report's columns change, the earlier table is refused, so start again from `cards.html`.
+- A column that changes daily replaces every card, unless you hide it. If the animals have no ids, every
+  card is taken down and put up as new.
+- An animal with no id whose details have changed, even in a hidden column or from AVAILABLE to ADOPTED, is
+  "not found in the report", unless its card reads the same. Lookalikes with no id may have a card swapped
+  for its like.
+- A filler such as NONE in a column of ids counts as an id. If untagged LUNA leaves and untagged MAX arrives,
+  the list says that they "moved". Two such animals on one day need review, and neither gets a card.
